@@ -1,0 +1,21 @@
+# Notes
+
+## Open questions about the spec
+- **How do the branches learn the recording's size?** The spec doesn't say. Here they all know it
+  beforehand, as from a catalogue, along with the chunk size and the number of branches. That's what
+  bounds the rounds even when the source lies.
+- **What do the branches hold if the source is expelled?** Here they keep the chunks that they had
+  agreed on and stop, and the report calls the recording incomplete. They don't make up the rest.
+- **Is "one liar" a limit of the rules, or only of the simulator?** Here it's both. The branches
+  assume at most one liar, so there have to be at least four of them, and a second dispute expels.
+
+## Rules that must always hold
+With at most one liar, whatever it sends or keeps back:
+1. Honest branches end with identical bytes.
+2. If the source is honest, those bytes are its whole recording.
+3. Two honest branches are never placed in dispute.
+4. A branch is expelled only for a provable violation, or for disputing more peers than could be
+   lying. So an honest branch is never expelled.
+5. An honest branch neither sends nor listens on a disputed link, or on a link to an expelled branch.
+6. Every alarm teaches the branches something lasting: a new dispute or an expulsion. So a liar can
+   force at most two inquiries, and the broadcast ends in a bounded number of rounds.
