@@ -1,0 +1,65 @@
+// The small agreement, which takes two rounds. Each branch makes a statement to its three
+// witnesses, the branches that follow it in a ring. The witnesses echo it to everyone, and the
+// majority stands. If the speaker is the liar, its witnesses are all honest, so everyone gets the
+// same three echoes. If it isn't, at least two of the echoes are true.
+import ./plan { BranchCount, BranchId }
+
+// What one witness heard from each of the three branches before it, nearest first.
+pub type Echoes<T> = [T?; 3]
+
+pub fn witnesses(speaker: BranchId, count: BranchCount) -> [BranchId; 3] {
+  require speaker < count
+
+  [(speaker + 1) % count, (speaker + 2) % count, (speaker + 3) % count]
+}
+
+// `heard` has the statement that reached this witness from each branch.
+pub fn echo<T: Copy>(witness: BranchId, heard: [T?]) -> Echoes<T> {
+  require witness < heard.size, heard.size >= 4
+
+  [
+    heard[(witness - 1).floor_mod(heard.size)],
+    heard[(witness - 2).floor_mod(heard.size)],
+    heard[(witness - 3).floor_mod(heard.size)],
+  ]
+}
+
+// Returns what the speaker is agreed to have said, given the echoes that came from each branch.
+pub fn decide<T: Copy + Equal>(speaker: BranchId, echoes: [Echoes<T>]) -> T? {
+  require speaker < echoes.size, echoes.size >= 4
+
+  [first, second, third] = witnesses(speaker, echoes.size)
+  majority(echoes[first][0], echoes[second][1], echoes[third][2])
+}
+
+fn majority<T: Copy + Equal>(a: T?, b: T?, c: T?) -> T? {
+  if a == b or a == c { a } else if b == c { b } else { none }
+}
+
+// Each honest witness's echoes arrived as it sent them. `heard[w]` is what reached witness w.
+spec fn are_faithful<T: Copy + Equal>(echoes: [Echoes<T>], heard: [List<T?>], liar: Int) -> Bool {
+  echoes.size == heard.size >= 4 and every witness, statements in heard {
+    statements.size == heard.size
+      and (witness == liar or echoes[witness] == echo(witness, statements))
+  }
+}
+
+// Whatever the liar says or echoes to whom, any two honest branches decide alike for every speaker.
+pub proof fn honest_branches_agree<T: Copy + Equal>(
+  heard: [List<T?>],
+  mine: [Echoes<T>],
+  yours: [Echoes<T>],
+  liar: Int,
+  speaker: BranchId,
+  said: T,
+) {
+  require are_faithful(mine, heard, liar), are_faithful(yours, heard, liar), speaker < heard.size
+  require speaker == liar or every witness in witnesses(speaker, heard.size) {
+    witness == liar or heard[witness][speaker] == said
+  }
+
+  claim decide(speaker, mine) == decide(speaker, yours)
+
+  // The liar can't change or suppress what an honest branch said.
+  claim if speaker != liar { decide(speaker, mine) == said }
+}
