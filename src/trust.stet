@@ -1,0 +1,112 @@
+// The lasting record of who distrusts whom. Each branch keeps its own, and changes it only by
+// findings that all honest branches share.
+import ./plan { BranchId, max_liars }
+
+// Two branches whose stories conflict, so that one of them has to be lying.
+pub data Dispute { low: BranchId, high: BranchId } where low < high
+
+pub fn Dispute.between(a: BranchId, b: BranchId) -> Dispute {
+  require a != b
+
+  Dispute { low: min(a, b), high: max(a, b) }
+}
+
+pub fn Dispute.involves(self, branch: Int) -> Bool { @low == branch or @high == branch }
+
+// The ways that a branch's own agreed statements can show that it broke the rules.
+pub type Violation = no_transcript | false_alarm | hidden_mismatch
+
+pub type Grounds = violation(Violation) | too_many_disputes
+
+// What one inquiry showed.
+pub data Findings { disputes: List<Dispute> = [], violations: List<(BranchId, Violation)> = [] }
+
+pub spec fn Findings.blame_only(self, liar: Int) -> Bool {
+  (every dispute in @disputes { dispute.involves(liar) })
+    and every (branch, _) in @violations { branch == liar }
+}
+
+pub type Trust {
+  pub readonly disputes: Set<Dispute> = Set(),
+  pub readonly expelled: Map<BranchId, Grounds> = Map(),
+}
+
+pub fn Trust.new() -> Trust {
+  claim every liar: Int { result.blames_only(liar) }
+
+  Trust {}
+}
+
+pub spec fn Trust.blames_only(self, liar: Int) -> Bool {
+  (every dispute in @disputes { dispute.involves(liar) })
+    and every branch, _ in @expelled { branch == liar }
+}
+
+pub fn Trust.is_expelled(self, branch: BranchId) -> Bool { @expelled.has(branch) }
+
+// Whether the link between two branches is still in use. A branch has a link to itself.
+pub fn Trust.is_open(self, a: BranchId, b: BranchId) -> Bool {
+  // Honest branches can always reach each other.
+  claim every liar: Int {
+    if @blames_only(liar) and a != liar and b != liar { result }
+  }
+
+  if @is_expelled(a) or @is_expelled(b) { return false }
+  a == b or not @disputes.has(Dispute.between(a, b))
+}
+
+// An honest branch only ever disputes liars, so one with more disputes than that is a liar itself.
+fn disputes_too_many(disputes: Set<Dispute>, branch: BranchId) -> Bool {
+  claim result == any one in disputes {
+    any other in disputes {
+      one != other and one.involves(branch) and other.involves(branch)
+    }
+  }
+
+  disputes.count(dispute => dispute.involves(branch)) > max_liars
+}
+
+pub fn Trust.record(edit self, findings: Findings) {
+  // The record has just the disputes that were found, and forgets nothing.
+  claim every dispute: Dispute {
+    @disputes.has(dispute) == ((old @disputes).has(dispute) or findings.disputes.has(dispute))
+  }
+
+  // A branch is expelled exactly when it violated the rules or disputes too many peers.
+  claim every branch: BranchId {
+    @is_expelled(branch)
+      == ((old self).is_expelled(branch)
+        or findings.violations.any(((violator, _)) => violator == branch)
+        or disputes_too_many(@disputes, branch))
+  }
+
+  // If every finding involves the liar, no honest branch is expelled or disputes another.
+  claim every liar: Int {
+    if (old self).blames_only(liar) and findings.blame_only(liar) { @blames_only(liar) }
+  }
+
+  @disputes.extend(findings.disputes)
+  for at, (violator, violation) in findings.violations {
+    invariant every branch: BranchId {
+      @expelled.has(branch)
+        == ((old @expelled).has(branch)
+          or findings.violations[..at].any(((earlier, _)) => earlier == branch))
+    }
+
+    if not @is_expelled(violator) { @expelled[violator] = :violation(violation) }
+  }
+
+  spec violators = @expelled
+  disputants = @disputes.keys().flat_map(dispute => [dispute.low, dispute.high])
+  for at, disputant in disputants {
+    invariant every branch: BranchId {
+      @expelled.has(branch)
+        == (violators.has(branch)
+          or (disputants[..at].has(branch) and disputes_too_many(@disputes, branch)))
+    }
+
+    if disputes_too_many(@disputes, disputant) and not @is_expelled(disputant) {
+      @expelled[disputant] = :too_many_disputes
+    }
+  }
+}
