@@ -7,6 +7,9 @@ import ./plan { BranchCount, BranchId }
 // What one witness heard from each of the three branches before it, nearest first.
 pub type Echoes<T> = [T?; 3]
 
+// What stands in for the echoes of a witness that sent none.
+pub fn silence<T>() -> Echoes<T> { [none, none, none] }
+
 pub fn witnesses(speaker: BranchId, count: BranchCount) -> [BranchId; 3] {
   require speaker < count
 

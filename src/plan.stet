@@ -9,3 +9,15 @@ pub const max_liars = 1
 
 // Without signatures, no agreement is possible unless fewer than a third of the branches lie.
 pub type BranchCount = Int where it > 3 * max_liars, "has to be at least 4, to outvote a liar"
+
+pub type ChunkSize = Int where it >= 1
+
+pub data Plan { branch_count: BranchCount, recording_size: Size, chunk_size: ChunkSize }
+
+pub fn Plan.chunk_count(self) -> Size { @recording_size.ceil_div(@chunk_size) }
+
+// The first inquiry ends in at least one dispute, and a second in the liar's expulsion.
+pub const max_inquiries = max_liars + 1
+
+// Each chunk takes four rounds, and each inquiry two more.
+pub fn Plan.max_rounds(self) -> Int { 4 * @chunk_count() + 2 * max_inquiries }

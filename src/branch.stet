@@ -1,0 +1,197 @@
+// The rules that each branch follows. In each round a branch first says what it sends, and then
+// takes in what arrived. It knows nothing but the plan and its own messages.
+import ./agreement { Echoes }
+import ./exchange
+import ./inquiry { Testimony, Transcript }
+import ./message { Message, Round }
+import ./parity { Part }
+import ./plan { BranchId, Plan, source }
+import ./trust { Findings, Trust }
+
+// One message, and everyone that it goes to. That may include the sender.
+pub data Post { message: Message, recipients: List<BranchId> }
+
+// An inquiry that was held. Chunks are numbered from 0.
+pub data Inquiry { chunk: Size, alarmed: List<BranchId>, findings: Findings }
+
+// What a branch saw in an exchange, and the chunk that it read there unless it saw a mismatch.
+data Sighting { transcript: Transcript, chunk: List<u8>? }
+
+// The round that's next, with what the branch has to remember for it.
+type Stage =
+  | deal
+  | relay(Part?)
+  | alarm(Sighting)
+  | alarm_echo(Sighting, Echoes<Bool>)
+  | transcript(Transcript, alarms: List<Bool>)
+  | transcript_echo(Echoes<Transcript>, alarms: List<Bool>)
+
+pub type Branch {
+  pub readonly id: BranchId,
+  pub readonly contents: List<u8> = [],  // the chunks that have been agreed so far
+  pub readonly trust: Trust = Trust(),
+  pub readonly inquiries: List<Inquiry> = [],
+  plan: Plan,
+  master: Frozen<List<u8>>?,  // only the source has this
+  stage: Stage = :deal,
+}
+
+pub fn Branch.new_source(plan: Plan, master: Frozen<List<u8>>) -> Branch {
+  require master.size == plan.recording_size
+
+  Branch { id: source, plan, master }
+}
+
+pub fn Branch.new_peer(plan: Plan, id: BranchId) -> Branch {
+  require source < id < plan.branch_count
+
+  Branch { id, plan, master: none }
+}
+
+// The round that this branch takes part in next, or none if it has finished.
+pub fn Branch.round(self) -> Round? {
+  is_complete = @contents.size == @plan.recording_size
+  if is_complete or @trust.is_expelled(source) or @trust.is_expelled(@id) { return none }
+
+  match @stage {
+    :deal => :deal
+    :relay(_) => :relay
+    :alarm(_) => :alarm
+    :alarm_echo(_, _) => :alarm_echo
+    :transcript(_, _) => :transcript
+    :transcript_echo(_, _) => :transcript_echo
+  }
+}
+
+// The number of the chunk that's under way.
+pub fn Branch.chunk_number(self) -> Size { @contents.size / @plan.chunk_size }
+
+fn Branch.chunk_size(self) -> Size { min(@plan.chunk_size, @plan.recording_size - @contents.size) }
+
+fn Branch.master_chunk(self) -> [u8]? { (try @master).value[@contents.size..][..@chunk_size()] }
+
+// What this branch sends in this round.
+pub fn Branch.posts(self) -> List<Post> {
+  // Nothing is sent on a disputed link, or to an expelled branch.
+  claim every post in result {
+    every recipient in post.recipients { @trust.is_open(@id, recipient) }
+  }
+
+  if @round() is none { return [] }
+  var posts = @drafts()
+  for edit post in posts {
+    post.recipients.retain(recipient => @trust.is_open(@id, recipient))
+  }
+
+  posts
+}
+
+// What this branch would send if every link were open.
+fn Branch.drafts(self) -> List<Post> {
+  everyone = List<BranchId>.filled_by(@plan.branch_count, id => id)
+  peers = everyone.filter(id => id != source)
+  witnesses = agreement.witnesses(@id, @plan.branch_count)
+
+  match @stage {
+    :deal => {
+      chunk = @master_chunk() else return []
+      parts = parity.encode(chunk, peers.size)
+      peers.map(peer => post(:part(parts[exchange.slot_of(peer)]), [peer]))
+    }
+    :relay(none) => []
+    :relay(some(part)) => [post(:part(part), peers)]
+    :alarm(sighting) => [post(:alarm(sighting.chunk is none), witnesses)]
+    :alarm_echo(_, echoes) => [post(:alarm_echoes(echoes), everyone)]
+    :transcript(transcript, _) => [post(:transcript(transcript), witnesses)]
+    :transcript_echo(echoes, _) => [post(:transcript_echoes(echoes), everyone)]
+  }
+}
+
+fn post(take message: Message, recipients: [BranchId]) -> Post { Post { message, recipients } }
+
+// Ends the round. `inbox` has what came from each branch. A message of the wrong kind for this
+// round counts as silence.
+pub fn Branch.receive(edit self, take inbox: List<Message?>) {
+  require inbox.size == @plan.branch_count
+
+  if @round() is none { return }
+  heard = @without_closed_links(inbox)
+
+  @stage = match replace(edit @stage, :deal) {
+    :deal => :relay(part_in(heard[source]))
+    :relay(_) => :alarm(@sight(heard))
+    :alarm(sighting) => {
+      alarms = heard.map(message => if message is some(:alarm(raised)) { raised } else { none })
+      :alarm_echo(sighting, agreement.echo(@id, alarms))
+    }
+    :alarm_echo(sighting, _) => @keep_or_inquire(sighting, agreed_alarms(heard))
+    :transcript(_, alarms) => {
+      told = heard.map(message => if message is some(:transcript(it)) { it } else { none })
+      :transcript_echo(agreement.echo(@id, told), alarms)
+    }
+    :transcript_echo(_, alarms) => {
+      @hold_inquiry(agreed_testimonies(heard, alarms))
+      :deal
+    }
+  }
+}
+
+fn Branch.without_closed_links(self, take inbox: List<Message?>) -> List<Message?> {
+  for sender in 0..inbox.size {
+    if not @trust.is_open(sender, @id) { inbox[sender] = none }
+  }
+
+  inbox
+}
+
+fn part_in(message: Message?) -> Part? {
+  if message is some(:part(part)) { part } else { none }
+}
+
+fn Branch.sight(self, heard: [Message?]) -> Sighting {
+  if @master_chunk() is some(chunk) { return Sighting { transcript: :dealt(chunk), chunk } }
+
+  arrived = heard[source + 1..].map(part_in)
+  hand = exchange.screen(@trust, @id, arrived, @chunk_size())
+  Sighting { chunk: exchange.read(@trust, @id, hand, @chunk_size()), transcript: :held(hand) }
+}
+
+// Whether each branch is agreed to have raised an alarm. One that said nothing hasn't.
+fn agreed_alarms(heard: [Message?]) -> List<Bool> {
+  echoes = heard.map(message => {
+    if message is some(:alarm_echoes(echoed)) { copy echoed } else { agreement.silence() }
+  })
+
+  List.filled_by(heard.size, speaker => agreement.decide(speaker, echoes) == true)
+}
+
+fn agreed_testimonies(heard: [Message?], alarms: [Bool]) -> List<Testimony> {
+  echoes = heard.map(message => {
+    if message is some(:transcript_echoes(echoed)) { copy echoed } else { agreement.silence() }
+  })
+
+  List.filled_by(heard.size, speaker => {
+    Testimony { raised_alarm: alarms[speaker], transcript: agreement.decide(speaker, echoes) }
+  })
+}
+
+fn Branch.keep_or_inquire(edit self, take sighting: Sighting, take alarms: List<Bool>) -> Stage {
+  if alarms.has(true) { return :transcript(sighting.transcript, alarms) }
+
+  @contents.extend(sighting.chunk else panic("one liar can't suppress an honest alarm"))
+  :deal
+}
+
+// The source's transcript is the chunk itself, agreed byte for byte, so it needn't be dealt again.
+fn Branch.hold_inquiry(edit self, testimonies: [Testimony]) {
+  findings = inquiry.judge(@trust, testimonies, @chunk_size())
+  @trust.record(findings)
+  everyone = List<BranchId>.filled_by(testimonies.size, id => id)
+  alarmed = everyone.filter(id => testimonies[id].raised_alarm)
+  @inquiries.push(Inquiry { chunk: @chunk_number(), alarmed, findings })
+
+  if @trust.is_expelled(source) { return }
+  some(:dealt(chunk)) =
+    testimonies[source].transcript else panic("a source that gives no chunk is expelled")
+  @contents.extend(chunk)
+}
