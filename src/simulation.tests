@@ -1,4 +1,6 @@
 import random
+import ./inquiry { Transcript }
+import ./promises { expect_promises_kept }
 
 type FewBranches = Int where 4 <= it <= 7
 type SmallChunk = Int where 1 <= it <= 12
@@ -9,7 +11,7 @@ test "with no liar, every branch gets the recording, in four rounds a chunk" (
   branch_count: FewBranches,
   chunk_size: SmallChunk,
 ) {
-  outcome = run(Frozen.of(copy recording), branch_count, chunk_size)
+  outcome = run(Setup { master: Frozen.of(copy recording), branch_count, chunk_size }, _ => none)
   expect outcome.honest.size == branch_count
   expect outcome.honest.all(branch => branch.contents == recording and branch.inquiries.is_empty())
   expect outcome.rounds == 4 * recording.size.ceil_div(chunk_size)
@@ -18,10 +20,70 @@ test "with no liar, every branch gets the recording, in four rounds a chunk" (
 
 test "a quiet broadcast costs little more than sending each peer a copy" {
   var rng = random.new(1)
-  outcome = run(Frozen.of(rng.bytes(80_000)), 10, 40_000)
+  setup = Setup { master: Frozen.of(rng.bytes(80_000)), branch_count: 10, chunk_size: 40_000 }
+  outcome = run(setup, _ => none)
 
   // Each of 9 parts, an eighth of the chunk, goes to its peer and from there to 8 more.
   payload = 9 * 9 * 80_000 / 8
   expect payload <= outcome.bytes_sent[:parts] < payload + payload / 100
   expect outcome.bytes_sent[:alarms] < payload / 100
+}
+
+// A small world: four branches, three chunks, and a liar that does the same in each chunk.
+type PartLie = intact | altered | withheld
+type Story = truthful | refused | other_chunk | first_altered | last_altered
+data Script { parts: [PartLie; 3], alarms: [Bool; 3], story: Story }
+
+fn follow(script: Script, turn: Turn) -> Message? {
+  other = if turn.to < turn.liar.id { turn.to } else { turn.to - 1 }
+  match try turn.truth {
+    :part(part) => match script.parts[other] {
+      :intact => :part(part)
+      :altered => :part([part[0] +% 1])
+      :withheld => none
+    }
+    :alarm(_) => :alarm(script.alarms[other])
+    :alarm_echoes(_) => :alarm_echoes([other == 0, other == 1, other == 2])
+    :transcript(transcript) => :transcript(try tell(script.story, transcript))
+    :transcript_echoes(echoes) => :transcript_echoes([echoes[1], echoes[2], echoes[0]])
+  }
+}
+
+fn tell(story: Story, truth: Transcript) -> Transcript? {
+  match (story, truth) {
+    (:truthful, _) => truth
+    (:refused, _) => none
+    (:other_chunk, _) => :dealt([7, 7])
+    (:first_altered, :dealt(chunk)) => :dealt([chunk[0] +% 1, chunk[1]])
+    (:last_altered, :dealt(chunk)) => :dealt([chunk[0], chunk[1] +% 1])
+    (:first_altered, :held(hand)) => :held([[99], hand[1], hand[2]])
+    (:last_altered, :held(hand)) => :held([hand[0], hand[1], [99]])
+  }
+}
+
+test "no mix of wrong parts, split alarms, false echoes and stories breaks a rule" {
+  master = Frozen<List<u8>>.of([1, 2, 3, 4, 5, 6])
+  setup = Setup { master, branch_count: 4, chunk_size: 2, liar: each(0..4) }
+  parts = [each(PartLie.all), each(PartLie.all), each(PartLie.all)]
+  for story in Story.all {
+    for bits in 0..8 {
+      script = Script { parts, alarms: [(bits & 1) != 0, (bits & 2) != 0, (bits & 4) != 0], story }
+      expect_promises_kept(run(setup, turn => follow(script, turn)?.encode()))
+    }
+  }
+}
+
+test "the simulator's own check notices a run that broke a rule" {
+  setup = Setup { master: Frozen.of([1]), branch_count: 4, chunk_size: 1, liar: 3 }
+  expelling = run(setup, _ => none)
+  quiet = run(Setup { ..setup, liar: none }, _ => none)
+  other = run(Setup { ..setup, master: Frozen.of([2]) }, _ => none)
+
+  expect broken_rule(expelling) is none
+  expect broken_rule(Outcome { ..expelling, honest: [expelling.honest[0], other.honest[1]] })
+    == "honest branches hold different bytes"
+  expect broken_rule(Outcome { ..expelling, honest: [expelling.honest[0], quiet.honest[1]] })
+    == "honest branches are out of step"
+  expect broken_rule(Outcome { ..other, setup }) == "an honest source's recording was changed"
+  expect broken_rule(Outcome { ..expelling, setup: quiet.setup }) == "an honest branch was expelled"
 }

@@ -1,0 +1,37 @@
+// The rules in NOTES.md, as tests expect them of a finished run. They're written from the spec's
+// words, apart from the simulator's own check.
+import ./simulation { Outcome }
+
+pub fn expect_promises_kept(outcome: Outcome) {
+  setup = outcome.setup
+  liar = setup.liar
+  first = outcome.honest[0]
+  expect outcome.honest.size == setup.branch_count - Int(liar is not none)
+
+  for branch in outcome.honest {
+    expect branch.contents == first.contents
+    expect branch.inquiries == first.inquiries
+    if liar != 0 { expect branch.contents == setup.master.value }
+    if not branch.trust.expelled.has(0) { expect branch.contents.size == setup.master.size }
+
+    for dispute in branch.trust.disputes { expect dispute.low == liar or dispute.high == liar }
+    for expelled, grounds in branch.trust.expelled {
+      expect expelled == liar
+      match grounds {
+        :too_many_disputes => expect branch.trust.disputes.size >= 2
+        :violation(violation) => {
+          expect branch.inquiries.any(held => held.findings.violations.has((expelled, violation)))
+        }
+      }
+    }
+  }
+
+  // Every inquiry found something, and never a dispute that was known already.
+  disputes = first.inquiries.flat_map(held => held.findings.disputes)
+  expect disputes == first.trust.disputes.keys()
+  expect first.inquiries.all(
+    held => held.findings.disputes.size + held.findings.violations.size > 0
+  )
+  expect first.inquiries.size <= 2
+  expect outcome.rounds <= 4 * setup.master.size.ceil_div(setup.chunk_size) + 4
+}
