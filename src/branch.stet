@@ -28,10 +28,10 @@ type Stage =
 
 pub type Branch {
   pub readonly id: BranchId,
+  pub readonly plan: Plan,
   pub readonly contents: List<u8> = [],  // the chunks that have been agreed so far
   pub readonly trust: Trust = Trust(),
   pub readonly inquiries: List<Inquiry> = [],
-  plan: Plan,
   master: Frozen<List<u8>>?,  // only the source has this
   stage: Stage = :deal,
 }

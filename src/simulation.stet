@@ -50,7 +50,7 @@ pub fn run(setup: Setup, lie: fn(Turn) -> List<u8>?) -> Outcome {
 
     for branch in branches {
       if branch.id == liar {
-        send_lies(edit network, branch, round, branch_count, lie)
+        send_lies(edit network, branch, round, lie)
       } else {
         send_honestly(edit network, branch, round)
       }
@@ -73,15 +73,9 @@ fn send_honestly(edit network: Network, branch: Branch, round: Round) {
 }
 
 // The liar tells itself the truth, which keeps it in step with the others.
-fn send_lies(
-  edit network: Network,
-  liar: Branch,
-  round: Round,
-  branch_count: Size,
-  lie: fn(Turn) -> List<u8>?,
-) {
+fn send_lies(edit network: Network, liar: Branch, round: Round, lie: fn(Turn) -> List<u8>?) {
   posts = liar.posts()
-  for to in 0..branch_count {
+  for to in 0..liar.plan.branch_count {
     truth = posts.first_where(post => post.recipients.has(to))?.message
     wire = if to == liar.id { truth?.encode() } else { lie(Turn { liar, round, to, truth }) }
     if wire is some(bytes) { network.send(liar.id, to, Frozen.of(bytes), round.purpose) }

@@ -44,6 +44,10 @@ pub spec fn Trust.blames_only(self, liar: Int) -> Bool {
 
 pub fn Trust.is_expelled(self, branch: BranchId) -> Bool { @expelled.has(branch) }
 
+pub fn Trust.is_disputed(self, a: BranchId, b: BranchId) -> Bool {
+  a != b and @disputes.has(Dispute.between(a, b))
+}
+
 // Whether the link between two branches is still in use. A branch has a link to itself.
 pub fn Trust.is_open(self, a: BranchId, b: BranchId) -> Bool {
   // Honest branches can always reach each other.
@@ -51,8 +55,7 @@ pub fn Trust.is_open(self, a: BranchId, b: BranchId) -> Bool {
     if @blames_only(liar) and a != liar and b != liar { result }
   }
 
-  if @is_expelled(a) or @is_expelled(b) { return false }
-  a == b or not @disputes.has(Dispute.between(a, b))
+  not (@is_expelled(a) or @is_expelled(b) or @is_disputed(a, b))
 }
 
 // An honest branch only ever disputes liars, so one with more disputes than that is a liar itself.

@@ -1,0 +1,77 @@
+// The ways of lying that the simulator can act out. The branches' rules know nothing of these.
+import ./agreement
+import ./exchange { peer_at }
+import ./message { Message }
+import ./parity { Part }
+import ./plan { BranchId, source }
+import ./simulation { Turn }
+
+pub type Lie =
+  | corrupt      // spoil the part for one peer, deny it, and move on to the next peer
+  | grudge       // spoil the part for one peer, and leave the others alone
+  | slander      // raise an alarm, and say that a peer's part never came
+  | false_alarm  // raise an alarm, with a transcript that shows nothing wrong
+  | two_faced    // raise an alarm to just one witness, and echo other alarms falsely
+  | silent       // send nothing
+
+// The source is sent no parts, so it has nobody to slander.
+pub fn Lie.suits(self, liar: BranchId) -> Bool { self != :slander or liar != source }
+
+pub data Liar { lie: Lie, from_chunk: Size = 0 }
+
+// The bytes that the liar sends on this turn, if any.
+pub fn Liar.act(self, turn: Turn) -> List<u8>? {
+  if turn.liar.chunk_number() < @from_chunk { return turn.truth?.encode() }
+
+  @lie.twist(try turn.truth, turn)?.encode()
+}
+
+fn Lie.twist(self, truth: Message, turn: Turn) -> Message? {
+  match self {
+    :corrupt => if turn.to == next_victim(turn) { spoiled(truth) } else { truth }
+    :grudge => if turn.to == first_victim(turn) { spoiled(truth) } else { truth }
+    :slander => slanderous(truth, next_victim(turn))
+    :false_alarm => if truth is :alarm(_) { :alarm(true) } else { truth }
+    :two_faced => two_faced(truth, turn)
+    :silent => none
+  }
+}
+
+fn first_victim(turn: Turn) -> BranchId {
+  if turn.liar.id == 1 { 2 } else { 1 }
+}
+
+// The first other peer that still listens to the liar.
+fn next_victim(turn: Turn) -> BranchId {
+  liar = turn.liar.id
+  var victim = first_victim(turn)
+  while victim == liar or turn.liar.trust.is_disputed(liar, victim) { victim += 1 }
+  victim
+}
+
+fn spoiled(truth: Message) -> Message {
+  :part(part) = truth else return truth
+  var altered: Part = part
+  altered[0] ^= 1
+  :part(altered)
+}
+
+fn slanderous(truth: Message, victim: BranchId) -> Message {
+  match truth {
+    :alarm(_) => :alarm(true)
+    :transcript(:held(hand)) => :transcript(:held(List.filled_by(hand.size, slot => {
+      if peer_at(slot) == victim { none } else { hand[slot] }
+    })))
+    else => truth
+  }
+}
+
+fn two_faced(truth: Message, turn: Turn) -> Message {
+  is_odd = turn.to % 2 == 1
+  match truth {
+    :alarm(_) =>
+      :alarm(turn.to == agreement.witnesses(turn.liar.id, turn.liar.plan.branch_count)[0])
+    :alarm_echoes(_) => :alarm_echoes([is_odd, is_odd, is_odd])
+    else => truth
+  }
+}

@@ -1,0 +1,74 @@
+import ./promises { expect_promises_kept }
+import ./simulation { Outcome, Setup }
+import ./trust { Grounds }
+
+const recording = "It was the best of times."  // 25 bytes, in chunks of 6, 6, 6, 6 and 1
+
+fn play(liar: BranchId, lie: Lie, from_chunk: Size = 0, branch_count: Int = 4) -> Outcome {
+  setup = Setup { master: Frozen.of(copy recording.bytes), branch_count, chunk_size: 6, liar }
+  outcome = simulation.run(setup, turn => Liar { lie, from_chunk }.act(turn))
+  expect_promises_kept(outcome)
+  outcome
+}
+
+fn Outcome.disputed(self) -> List<(BranchId, BranchId)> {
+  @trust().disputes.map(dispute => (dispute.low, dispute.high))
+}
+
+fn Outcome.grounds(self) -> Grounds? { @trust().expelled.values().first() }
+
+test "every lie keeps the promises, whoever tells it and whenever it begins" {
+  branch_count = each(4..7)
+  for liar in 0..branch_count {
+    for lie in Lie.all.filter(lie => lie.suits(liar)) {
+      for from_chunk in 0..6 { _ = play(liar, lie, from_chunk, branch_count) }
+    }
+  }
+}
+
+test "a peer that corrupts parts is disputed, and expelled when it tries a second peer" {
+  outcome = play(2, :corrupt, from_chunk: 1)
+  expect outcome.disputed() == [(1, 2), (2, 3)]
+  expect outcome.inquiries().map(held => (held.chunk, held.alarmed)) == [(1, [1]), (2, [3])]
+  expect outcome.grounds() == :too_many_disputes
+  expect outcome.rounds == 5 * 4 + 2 * 2
+}
+
+test "one dispute expels nobody, and the broadcast goes round it with fewer bytes" {
+  liar = each(0, 2, 3)
+  outcome = play(liar, :grudge)
+  expect outcome.disputed() == [(min(liar, 1), max(liar, 1))]
+  expect outcome.grounds() is none
+  expect outcome.contents() == recording.bytes
+  expect outcome.bytes_sent[:parts] < play(liar, :grudge, from_chunk: 5).bytes_sent[:parts]
+}
+
+test "slander expels the slanderer and not its victims" {
+  outcome = play(1, :slander)
+  expect outcome.disputed() == [(1, 2), (1, 3)]
+  expect outcome.grounds() == :too_many_disputes
+}
+
+test "a false alarm expels at once, with no dispute" {
+  outcome = play(each(0..4), :false_alarm)
+  expect outcome.disputed().is_empty()
+  expect outcome.grounds() == :violation(:false_alarm)
+}
+
+test "a two-faced branch is outvoted, and costs no inquiry" {
+  outcome = play(each(0..4), :two_faced)
+  expect outcome.inquiries().is_empty()
+  expect outcome.contents() == recording.bytes
+}
+
+test "a source that falls silent is expelled, and the chunks before that are kept" {
+  outcome = play(source, :silent, from_chunk: 2)
+  expect outcome.grounds() == :violation(:no_transcript)
+  expect outcome.contents() == "It was the b".bytes
+  expect not outcome.is_complete()
+}
+
+test "a lying source can change the recording, but only for everyone alike" {
+  outcome = play(source, :corrupt)
+  expect outcome.is_complete() and outcome.contents() != recording.bytes
+}
