@@ -66,7 +66,10 @@ pub fn Branch.round(self) -> Round? {
 // The number of the chunk that's under way.
 pub fn Branch.chunk_number(self) -> Size { @contents.size / @plan.chunk_size }
 
-fn Branch.chunk_size(self) -> Size { min(@plan.chunk_size, @plan.recording_size - @contents.size) }
+// The last chunk may be short.
+pub fn Branch.chunk_size(self) -> Size {
+  min(@plan.chunk_size, @plan.recording_size - @contents.size)
+}
 
 fn Branch.master_chunk(self) -> [u8]? { (try @master).value[@contents.size..][..@chunk_size()] }
 

@@ -2,6 +2,7 @@
 import ./agreement
 import ./exchange { peer_at }
 import ./message { Message }
+import ./mischief
 import ./parity { Part }
 import ./plan { BranchId, source }
 import ./simulation { Turn }
@@ -13,27 +14,25 @@ pub type Lie =
   | false_alarm  // raise an alarm, with a transcript that shows nothing wrong
   | two_faced    // raise an alarm to just one witness, and echo other alarms falsely
   | silent       // send nothing
+  | random       // do whatever the seed says, even on closed links
 
 // The source is sent no parts, so it has nobody to slander.
 pub fn Lie.suits(self, liar: BranchId) -> Bool { self != :slander or liar != source }
 
-pub data Liar { lie: Lie, from_chunk: Size = 0 }
+pub data Liar { lie: Lie, from_chunk: Size = 0, seed: Int = 0 }
 
 // The bytes that the liar sends on this turn, if any.
 pub fn Liar.act(self, turn: Turn) -> List<u8>? {
   if turn.liar.chunk_number() < @from_chunk { return turn.truth?.encode() }
 
-  @lie.twist(try turn.truth, turn)?.encode()
-}
-
-fn Lie.twist(self, truth: Message, turn: Turn) -> Message? {
-  match self {
-    :corrupt => if turn.to == next_victim(turn) { spoiled(truth) } else { truth }
-    :grudge => if turn.to == first_victim(turn) { spoiled(truth) } else { truth }
-    :slander => slanderous(truth, next_victim(turn))
-    :false_alarm => if truth is :alarm(_) { :alarm(true) } else { truth }
-    :two_faced => two_faced(truth, turn)
+  match @lie {
+    :corrupt => spoil_for(next_victim(turn), try turn.truth, turn.to).encode()
+    :grudge => spoil_for(first_victim(turn), try turn.truth, turn.to).encode()
+    :slander => slanderous(try turn.truth, next_victim(turn)).encode()
+    :false_alarm => alarming(try turn.truth).encode()
+    :two_faced => two_faced(try turn.truth, turn).encode()
     :silent => none
+    :random => mischief.act(@seed, turn)
   }
 }
 
@@ -49,11 +48,16 @@ fn next_victim(turn: Turn) -> BranchId {
   victim
 }
 
-fn spoiled(truth: Message) -> Message {
+fn spoil_for(victim: BranchId, truth: Message, to: BranchId) -> Message {
+  if to != victim { return truth }
   :part(part) = truth else return truth
   var altered: Part = part
   altered[0] ^= 1
   :part(altered)
+}
+
+fn alarming(truth: Message) -> Message {
+  if truth is :alarm(_) { :alarm(true) } else { truth }
 }
 
 fn slanderous(truth: Message, victim: BranchId) -> Message {

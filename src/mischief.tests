@@ -1,0 +1,64 @@
+import ./promises { expect_promises_kept }
+import ./simulation { Outcome, Setup }
+
+// A small broadcast, with a liar in any place.
+fn setup_from(seed: Int) -> Setup {
+  var rng = random.new(seed)
+  branch_count = rng.between(4, 7)
+  Setup {
+    master: Frozen.of(rng.bytes(rng.below(40))),
+    branch_count,
+    chunk_size: rng.between(1, 9),
+    liar: rng.below(branch_count),
+  }
+}
+
+fn play(seed: Int) -> Outcome { simulation.run(setup_from(seed), turn => act(seed, turn)) }
+
+test "no random liar breaks a promise" (seed: Int) { expect_promises_kept(play(seed)) }
+
+fn ending_of(outcome: Outcome) -> Text {
+  trust = outcome.trust()
+  who = if outcome.setup.liar == 0 { "source" } else { "peer" }
+  fate = if trust.expelled.values().first() is some(grounds) {
+    "{grounds} in inquiry {outcome.inquiries().size}"
+  } else {
+    "{trust.disputes.size} disputes"
+  }
+
+  "{who}: {fate}"
+}
+
+test "nor do these, which between them end in every way that a broadcast can" {
+  var endings = Set<Text>()
+  for seed in 0..4000 {
+    outcome = play(seed)
+    expect_promises_kept(outcome)
+    endings.add(ending_of(outcome))
+  }
+
+  var possible = Set<Text>()
+  for who in ["source", "peer"] {
+    possible.extend(["{who}: 0 disputes", "{who}: 1 disputes"])
+    for inquiry in 1..=2 {
+      for grounds in ["too_many_disputes", "violation(false_alarm)", "violation(no_transcript)"] {
+        possible.add("{who}: {grounds} in inquiry {inquiry}")
+      }
+
+      possible.add("peer: violation(hidden_mismatch) in inquiry {inquiry}")
+    }
+  }
+
+  expect endings == possible
+}
+
+test "what the liar sends on a closed link changes nothing" (first_seed: i32) {
+  for seed in Int(first_seed)..Int(first_seed) + 5 {
+    muted = simulation.run(setup_from(seed), turn => {
+      if turn.liar.trust.is_open(turn.liar.id, turn.to) { act(seed, turn) } else { none }
+    })
+
+    noisy = play(seed)
+    expect muted.contents() == noisy.contents() and muted.inquiries() == noisy.inquiries()
+  }
+}
