@@ -8,7 +8,7 @@ pub const source: BranchId = 0
 pub const max_liars = 1
 
 // Without signatures, no agreement is possible unless fewer than a third of the branches lie.
-pub type BranchCount = Int where it > 3 * max_liars, "has to be at least 4, to outvote a liar"
+pub type BranchCount = Size where it > 3 * max_liars, "has to be at least 4, to outvote a liar"
 
 pub type ChunkSize = Int where it >= 1
 

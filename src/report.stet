@@ -1,0 +1,63 @@
+// Words the outcome of a broadcast for the person who ran it.
+import codec
+import sha256
+import ./branch { Inquiry }
+import ./plan { BranchId }
+import ./simulation { Outcome }
+import ./trust { Dispute, Grounds }
+
+pub fn describe(outcome: Outcome) -> Text {
+  plan = outcome.honest[0].plan
+  trust = outcome.trust()
+  expulsions = trust.expelled.map((branch, grounds) => "branch {branch}, {reason(grounds)}")
+
+  var lines: List<Text> = [
+    "recording: {plan.recording_size.with_noun("byte", "bytes")} in "
+      + plan.chunk_count().with_noun("chunk", "chunks"),
+    "rounds: {outcome.rounds.with_commas()} of at most {plan.max_rounds().with_commas()}",
+  ]
+  lines.extend(outcome.inquiries().map(inquiry_line))
+  lines.push("disputes: {listed(trust.disputes.map(pair))}")
+  lines.push("expelled: {listed(expulsions)}")
+  lines.push("bytes sent: {outcome.bytes_sent.values().sum().with_commas()}")
+  for purpose, bytes in outcome.bytes_sent { lines.push("  {purpose}: {bytes.with_commas()}") }
+
+  lines.push("honest branches: {numbers(outcome.honest.map(branch => branch.id))}")
+  lines.push(
+    "agreed contents: {outcome.contents().size.with_noun("byte", "bytes")}, {verdict(outcome)}"
+  )
+  lines.push("  sha256: {codec.hex(sha256.sha256(outcome.contents()))}")
+  lines.join("\n") + "\n"
+}
+
+fn inquiry_line(inquiry: Inquiry) -> Text {
+  var line = "inquiry in chunk {inquiry.chunk}: alarm from {numbers(inquiry.alarmed)}"
+  for dispute in inquiry.findings.disputes { line.add("; dispute {pair(dispute)}") }
+  for (branch, _) in inquiry.findings.violations { line.add("; violation by {branch}") }
+  line
+}
+
+table reason(grounds: Grounds) -> Str {
+  :too_many_disputes           => "for disputing more peers than could be lying"
+  :violation(:no_transcript)   => "for giving no valid transcript"
+  :violation(:false_alarm)     => "for an alarm that its own transcript doesn't bear out"
+  :violation(:hidden_mismatch) => "for keeping quiet about a mismatch in its own transcript"
+}
+
+fn verdict(outcome: Outcome) -> Str {
+  if not outcome.is_complete() {
+    "incomplete because the source was expelled"
+  } else if outcome.contents() == outcome.setup.master.value {
+    "the same as the source's recording"
+  } else {
+    "not the same as the lying source's recording"
+  }
+}
+
+fn pair(dispute: Dispute) -> Text { "{dispute.low}-{dispute.high}" }
+
+fn numbers(branches: [BranchId]) -> Text { listed(branches.map(branch => "{branch}")) }
+
+fn listed(items: [Text]) -> Text {
+  if items.is_empty() { "none" } else { items.join(", ") }
+}
