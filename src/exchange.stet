@@ -26,6 +26,12 @@ fn is_due(trust: Trust, slot: Size, receiver: BranchId) -> Bool {
 // Drops any part that has the wrong size, or that shouldn't have come at all.
 pub fn screen(trust: Trust, receiver: BranchId, arrived: [Part?], chunk_size: Size) -> Hand {
   require arrived.size >= 2
+  claim result.size == arrived.size
+  claim every slot, part in arrived {
+    is_kept =
+      part?.size == parity.part_size(chunk_size, arrived.size) and is_due(trust, slot, receiver)
+    result[slot] == if is_kept { part } else { none }
+  }
 
   width = parity.part_size(chunk_size, arrived.size)
   List.filled_by(arrived.size, slot => {

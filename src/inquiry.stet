@@ -19,11 +19,16 @@ type Account = violates(Violation) | stands_by(Hand)
 pub fn judge(trust: Trust, testimonies: [Testimony], chunk_size: Size) -> Findings {
   require testimonies.size >= 4
 
-  accounts = List.filled_by(testimonies.size, branch => {
+  accounts = examine_all(trust, testimonies, chunk_size)
+  Findings { disputes: disputes_in(trust, accounts), violations: violations_in(trust, accounts) }
+}
+
+fn examine_all(trust: Trust, testimonies: [Testimony], chunk_size: Size) -> List<Account> {
+  require testimonies.size >= 4
+
+  List.filled_by(testimonies.size, branch => {
     examine(trust, branch, testimonies[branch], chunk_size, testimonies.size - 1)
   })
-
-  Findings { disputes: disputes_in(trust, accounts), violations: violations_in(trust, accounts) }
 }
 
 fn examine(
@@ -52,6 +57,10 @@ fn examine(
 }
 
 fn violations_in(trust: Trust, accounts: [Account]) -> List<(BranchId, Violation)> {
+  claim every (branch, violation) in result {
+    branch < accounts.size and accounts[branch] == :violates(violation)
+  }
+
   var violations = List<(BranchId, Violation)>()
   for branch, account in accounts {
     if account is :violates(violation) and not trust.is_expelled(branch) {
@@ -63,6 +72,10 @@ fn violations_in(trust: Trust, accounts: [Account]) -> List<(BranchId, Violation
 }
 
 fn disputes_in(trust: Trust, accounts: [Account]) -> List<Dispute> {
+  claim every link in result {
+    link.high < accounts.size and conflict(link, accounts[link.low], accounts[link.high])
+  }
+
   var disputes = List<Dispute>()
   for high in 0..accounts.size {
     for low in 0..high {
@@ -81,4 +94,66 @@ fn conflict(link: Dispute, low: Account, high: Account) -> Bool {
   (:stands_by(one), :stands_by(other)) = (low, high) else return false
   one[slot_of(link.high)] != other[slot_of(link.high)]
     or (link.low != source and one[slot_of(link.low)] != other[slot_of(link.low)])
+}
+
+// However the liar acts and whatever it testifies, every finding involves it. `arrived[p]` has the
+// parts that reached peer p, and `chunk` matters only for its size if the source is the liar.
+pub proof fn spares_the_honest(
+  trust: Trust,
+  testimonies: [Testimony],
+  chunk: [u8],
+  arrived: [Hand],
+  liar: Int,
+) {
+  require testimonies.size == arrived.size >= 4, trust.blames_only(liar)
+  require every hand in arrived { hand.size == arrived.size - 1 }
+
+  // An honest source dealt the chunk's parts, and says so.
+  require liar == source
+    or (not testimonies[source].raised_alarm
+      and testimonies[source].transcript is some(:dealt(told))
+      and told == chunk)
+  require liar == source or every peer in 1..arrived.size {
+    peer == liar or arrived[peer][peer - 1] == parity.encode(chunk, arrived.size - 1)[peer - 1]
+  }
+
+  // Each honest peer relayed its part to the other honest peers.
+  require every peer in 1..arrived.size {
+    every other in 1..arrived.size {
+      peer == liar or other == liar or arrived[other][peer - 1] == arrived[peer][peer - 1]
+    }
+  }
+
+  // It reports the hand that it held, and raised an alarm just if it saw a mismatch there.
+  require every peer in 1..arrived.size {
+    peer == liar
+      or (testimonies[peer].transcript is some(:held(hand))
+        and hand == exchange.screen(trust, peer, arrived[peer], chunk.size)
+        and testimonies[peer].raised_alarm
+          == (exchange.read(trust, peer, hand, chunk.size) is none))
+  }
+
+  claim judge(trust, testimonies, chunk.size).blame_only(liar)
+
+  accounts = examine_all(trust, testimonies, chunk.size)
+  prove every peer in 1..arrived.size {
+    if peer != liar {
+      accounts[peer] is :stands_by(hand)
+        and hand == exchange.screen(trust, peer, arrived[peer], chunk.size)
+    }
+  } by {
+    held = exchange.screen(trust, peer, arrived[peer], chunk.size)
+    prove exchange.screen(trust, peer, held, chunk.size) == held
+  }
+
+  parts = parity.encode(chunk, arrived.size - 1)
+  prove if liar != source {
+    accounts[source] is :stands_by(hand)
+      and hand.size == parts.size
+      and every slot, part in parts { hand[slot] == part }
+  }
+
+  prove every link in disputes_in(trust, accounts) { link.involves(liar) } by {
+    cases link.low == source
+  }
 }
