@@ -5,7 +5,7 @@
 // It needs nothing: the link was the liar's, so the liar can't give it a part that others lack.
 import ./parity { Part }
 import ./plan { BranchId, source }
-import ./trust { Trust }
+import ./trust { Trust, has_one_rival_at_most }
 
 // The parts that one branch holds, in the order of the peers that they were dealt to.
 pub type Hand = List<Part?>
@@ -19,7 +19,7 @@ pub fn slot_of(peer: BranchId) -> Size {
 pub fn peer_at(slot: Size) -> Int { slot + 1 }
 
 // Whether the part in this slot can reach the receiver, from the source by way of its peer.
-fn is_due(trust: Trust, slot: Size, receiver: BranchId) -> Bool {
+pub fn is_due(trust: Trust, slot: Size, receiver: BranchId) -> Bool {
   trust.is_open(source, peer_at(slot)) and trust.is_open(peer_at(slot), receiver)
 }
 
@@ -49,4 +49,40 @@ pub fn read(trust: Trust, receiver: BranchId, hand: [Part?], chunk_size: Size) -
   }
 
   parity.decode(hand, chunk_size)
+}
+
+// One liar can't leave two gaps in the hand of a branch that's still in.
+proof fn has_one_gap_at_most(trust: Trust, receiver: BranchId, a: Size, b: Size, liar: Int) {
+  require trust.blames_only(liar), a < b < 1 << 48, receiver != source
+  require not trust.is_expelled(source), not trust.is_expelled(receiver)
+  claim is_due(trust, a, receiver) or is_due(trust, b, receiver)
+
+  has_one_rival_at_most(trust, source, a + 1, b + 1)
+  has_one_rival_at_most(trust, receiver, a + 1, b + 1)
+  has_one_rival_at_most(trust, receiver, source, a + 1)
+  has_one_rival_at_most(trust, receiver, source, b + 1)
+}
+
+// A hand with the right part in every slot that's due, and nothing else, is never a mismatch.
+pub proof fn true_parts_read_back(
+  trust: Trust,
+  receiver: BranchId,
+  hand: [Part?],
+  chunk: [u8],
+  liar: Int,
+) {
+  require trust.blames_only(liar), hand.size >= 2, receiver != source
+  require not trust.is_expelled(source), not trust.is_expelled(receiver)
+  require every slot, part in parity.encode(chunk, hand.size) {
+    if is_due(trust, slot, receiver) { hand[slot] == part } else { hand[slot] is none }
+  }
+
+  claim read(trust, receiver, hand, chunk.size) == chunk
+
+  gap = hand.find_where(part => part is none) else 0
+  prove every slot in gap + 1..hand.size { is_due(trust, slot, receiver) } by {
+    has_one_gap_at_most(trust, receiver, gap, slot, liar)
+  }
+
+  parity.survives_one_bad_part(chunk, hand, gap)
 }

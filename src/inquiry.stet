@@ -19,6 +19,10 @@ type Account = violates(Violation) | stands_by(Hand)
 pub fn judge(trust: Trust, testimonies: [Testimony], chunk_size: Size) -> Findings {
   require testimonies.size >= 4
 
+  // Whatever it finds is new.
+  claim every link in result.disputes { trust.is_open(link.low, link.high) }
+  claim every (branch, _) in result.violations { not trust.is_expelled(branch) }
+
   accounts = examine_all(trust, testimonies, chunk_size)
   Findings { disputes: disputes_in(trust, accounts), violations: violations_in(trust, accounts) }
 }
@@ -58,7 +62,13 @@ fn examine(
 
 fn violations_in(trust: Trust, accounts: [Account]) -> List<(BranchId, Violation)> {
   claim every (branch, violation) in result {
-    branch < accounts.size and accounts[branch] == :violates(violation)
+    branch < accounts.size
+      and accounts[branch] == :violates(violation)
+      and not trust.is_expelled(branch)
+  }
+
+  claim if result.is_empty() {
+    every branch, account in accounts { trust.is_expelled(branch) or account is :stands_by(_) }
   }
 
   var violations = List<(BranchId, Violation)>()
@@ -72,8 +82,23 @@ fn violations_in(trust: Trust, accounts: [Account]) -> List<(BranchId, Violation
 }
 
 fn disputes_in(trust: Trust, accounts: [Account]) -> List<Dispute> {
+  require every account in accounts {
+    if account is :stands_by(hand) { hand.size == accounts.size - 1 }
+  }
+
   claim every link in result {
-    link.high < accounts.size and conflict(link, accounts[link.low], accounts[link.high])
+    link.high < accounts.size
+      and conflict(link, accounts[link.low], accounts[link.high])
+      and trust.is_open(link.low, link.high)
+  }
+
+  claim if result.is_empty() {
+    every high in 0..accounts.size {
+      every low in 0..high {
+        not (trust.is_open(low, high)
+          and conflict(Dispute { low, high }, accounts[low], accounts[high]))
+      }
+    }
   }
 
   var disputes = List<Dispute>()
@@ -155,5 +180,48 @@ pub proof fn spares_the_honest(
 
   prove every link in disputes_in(trust, accounts) { link.involves(liar) } by {
     cases link.low == source
+  }
+}
+
+// Whoever raises an alarm, truly or not, the inquiry finds something.
+pub proof fn no_alarm_is_in_vain(
+  trust: Trust,
+  testimonies: [Testimony],
+  chunk_size: Size,
+  alarmed: BranchId,
+  liar: Int,
+) {
+  require testimonies.size >= 4, trust.blames_only(liar), not trust.is_expelled(source)
+  require alarmed < testimonies.size, testimonies[alarmed].raised_alarm
+  require not trust.is_expelled(alarmed)
+
+  claim judge(trust, testimonies, chunk_size) != Findings {}
+
+  // If nothing were found, the alarmed peer would hold just the parts of the source's chunk.
+  accounts = examine_all(trust, testimonies, chunk_size)
+  if violations_in(trust, accounts).is_empty() and disputes_in(trust, accounts).is_empty() {
+    prove accounts[source] is :stands_by(_) and accounts[alarmed] is :stands_by(_)
+    if testimonies[source].transcript is some(:dealt(chunk))
+        and accounts[alarmed] is :stands_by(hand) {
+      parts = parity.encode(chunk, hand.size)
+      prove hand == exchange.screen(trust, alarmed, hand, chunk_size)
+      prove every slot, part in parts {
+        if exchange.is_due(trust, slot, alarmed) { hand[slot] == part }
+      } by {
+        peer = slot + 1
+        prove accounts[peer] is :stands_by(_)
+        prove not conflict(Dispute { low: source, high: peer }, accounts[source], accounts[peer])
+        prove accounts[peer] is :stands_by(relayed) and relayed[slot] == part
+        prove if peer < alarmed {
+          not conflict(Dispute { low: peer, high: alarmed }, accounts[peer], accounts[alarmed])
+        }
+
+        prove if alarmed < peer {
+          not conflict(Dispute { low: alarmed, high: peer }, accounts[alarmed], accounts[peer])
+        }
+      }
+
+      exchange.true_parts_read_back(trust, alarmed, hand, chunk, liar)
+    }
   }
 }

@@ -30,6 +30,10 @@ pub type Trust {
   pub readonly disputes: Set<Dispute> = Set(),
   pub readonly expelled: Map<BranchId, Grounds> = Map(),
 }
+  // Nobody stays in with a second dispute.
+  claim every branch: BranchId {
+    if disputes_too_many(@disputes, branch) { @expelled.has(branch) }
+  }
 
 pub fn Trust.new() -> Trust {
   claim every liar: Int { result.blames_only(liar) }
@@ -96,7 +100,7 @@ pub fn Trust.record(edit self, findings: Findings) {
           or findings.violations[..at].any(((earlier, _)) => earlier == branch))
     }
 
-    if not @is_expelled(violator) { @expelled[violator] = :violation(violation) }
+    if not @expelled.has(violator) { @expelled[violator] = :violation(violation) }
   }
 
   spec violators = @expelled
@@ -108,8 +112,20 @@ pub fn Trust.record(edit self, findings: Findings) {
           or (disputants[..at].has(branch) and disputes_too_many(@disputes, branch)))
     }
 
-    if disputes_too_many(@disputes, disputant) and not @is_expelled(disputant) {
+    if disputes_too_many(@disputes, disputant) and not @expelled.has(disputant) {
       @expelled[disputant] = :too_many_disputes
     }
+  }
+}
+
+// So the liar has at most one closed link until it's expelled.
+pub proof fn has_one_rival_at_most(trust: Trust, branch: BranchId, a: BranchId, b: BranchId) {
+  claim if trust.is_disputed(branch, a) and trust.is_disputed(branch, b) {
+    a == b or trust.is_expelled(branch)
+  }
+
+  if trust.is_disputed(branch, a) and trust.is_disputed(branch, b) and a != b {
+    prove Dispute.between(branch, a) != Dispute.between(branch, b)
+    prove disputes_too_many(trust.disputes, branch)
   }
 }
