@@ -54,6 +54,11 @@ pub fn Trust.is_disputed(self, a: BranchId, b: BranchId) -> Bool {
 
 // Whether the link between two branches is still in use. A branch has a link to itself.
 pub fn Trust.is_open(self, a: BranchId, b: BranchId) -> Bool {
+  claim if @expelled.has(a) or @expelled.has(b) { not result }
+  claim every dispute in @disputes {
+    if (dispute.low, dispute.high) == (a, b) or (dispute.low, dispute.high) == (b, a) { not result }
+  }
+
   // Honest branches can always reach each other.
   claim every liar: Int {
     if @blames_only(liar) and a != liar and b != liar { result }
