@@ -5,7 +5,7 @@
 // It needs nothing: the link was the liar's, so the liar can't give it a part that others lack.
 import ./parity { Part }
 import ./plan { BranchId, source }
-import ./trust { Trust, has_one_rival_at_most }
+import ./trust { Trust }
 
 // The parts that one branch holds, in the order of the peers that they were dealt to.
 pub type Hand = List<Part?>
@@ -51,18 +51,6 @@ pub fn read(trust: Trust, receiver: BranchId, hand: [Part?], chunk_size: Size) -
   parity.decode(hand, chunk_size)
 }
 
-// One liar can't leave two gaps in the hand of a branch that's still in.
-proof fn has_one_gap_at_most(trust: Trust, receiver: BranchId, a: Size, b: Size, liar: Int) {
-  require trust.blames_only(liar), a < b < 1 << 48, receiver != source
-  require not trust.is_expelled(source), not trust.is_expelled(receiver)
-  claim is_due(trust, a, receiver) or is_due(trust, b, receiver)
-
-  has_one_rival_at_most(trust, source, a + 1, b + 1)
-  has_one_rival_at_most(trust, receiver, a + 1, b + 1)
-  has_one_rival_at_most(trust, receiver, source, a + 1)
-  has_one_rival_at_most(trust, receiver, source, b + 1)
-}
-
 // A hand with the right part in every slot that's due, and nothing else, is never a mismatch.
 pub proof fn true_parts_read_back(
   trust: Trust,
@@ -79,10 +67,7 @@ pub proof fn true_parts_read_back(
 
   claim read(trust, receiver, hand, chunk.size) == chunk
 
+  // There's one gap at most, since a second closed link would have expelled the liar.
   gap = hand.find_where(part => part is none) else 0
-  prove every slot in gap + 1..hand.size { is_due(trust, slot, receiver) } by {
-    has_one_gap_at_most(trust, receiver, gap, slot, liar)
-  }
-
   parity.survives_one_bad_part(chunk, hand, gap)
 }

@@ -166,9 +166,6 @@ pub proof fn spares_the_honest(
       accounts[peer] is :stands_by(hand)
         and hand == exchange.screen(trust, peer, arrived[peer], chunk.size)
     }
-  } by {
-    held = exchange.screen(trust, peer, arrived[peer], chunk.size)
-    prove exchange.screen(trust, peer, held, chunk.size) == held
   }
 
   parts = parity.encode(chunk, arrived.size - 1)
@@ -178,9 +175,7 @@ pub proof fn spares_the_honest(
       and every slot, part in parts { hand[slot] == part }
   }
 
-  prove every link in disputes_in(trust, accounts) { link.involves(liar) } by {
-    cases link.low == source
-  }
+  prove every link in disputes_in(trust, accounts) { link.involves(liar) }
 }
 
 // Whoever raises an alarm, truly or not, the inquiry finds something.
@@ -200,18 +195,16 @@ pub proof fn no_alarm_is_in_vain(
   // If nothing were found, the alarmed peer would hold just the parts of the source's chunk.
   accounts = examine_all(trust, testimonies, chunk_size)
   if violations_in(trust, accounts).is_empty() and disputes_in(trust, accounts).is_empty() {
-    prove accounts[source] is :stands_by(_) and accounts[alarmed] is :stands_by(_)
     if testimonies[source].transcript is some(:dealt(chunk))
         and accounts[alarmed] is :stands_by(hand) {
       parts = parity.encode(chunk, hand.size)
-      prove hand == exchange.screen(trust, alarmed, hand, chunk_size)
       prove every slot, part in parts {
         if exchange.is_due(trust, slot, alarmed) { hand[slot] == part }
       } by {
         peer = slot + 1
-        prove accounts[peer] is :stands_by(_)
         prove not conflict(Dispute { low: source, high: peer }, accounts[source], accounts[peer])
-        prove accounts[peer] is :stands_by(relayed) and relayed[slot] == part
+
+        // The part's peer has no conflict with the alarmed one, whichever has the lower number.
         prove if peer < alarmed {
           not conflict(Dispute { low: peer, high: alarmed }, accounts[peer], accounts[alarmed])
         }

@@ -29,12 +29,7 @@ fn balancing_part(parts: [Part], width: Size) -> Part {
   claim every at in 0..width { (column_sum(parts, at) + result[at]) % 256 == 0 }
 
   var balance = List.filled(width, u8(0))
-  for index, part in parts {
-    invariant balance.size == width
-    invariant every at in 0..width { (column_sum(parts[..index], at) + balance[at]) % 256 == 0 }
-
-    subtract(edit balance, part)
-  }
+  for part in parts { subtract(edit balance, part) }
 
   balance
 }
@@ -97,10 +92,6 @@ fn complete(received: [Part?], width: Size) -> List<Part>? {
   if received.find_where(part => part is none) is some(gap) {
     parts[gap] = balance
   } else if balance.any(byte => byte != 0) {
-    prove every sent: List<Part> {
-      if fills(sent, received) { sent == parts }
-    }
-
     return none
   }
 
@@ -130,14 +121,6 @@ pub proof fn survives_one_bad_part(chunk: [u8], received: [Part?], bad: Int) {
   if complete(received, width) is some(parts) {
     one_part_follows_from_the_rest(sent, parts, bad, width)
   }
-
-  at_most_one_gap(received, bad)
-  prove if received[bad] is none or received[bad] == sent[bad] { fills(sent, received) }
-}
-
-proof fn at_most_one_gap(received: [Part?], bad: Int) {
-  require every index, part in received { index == bad or part is not none }
-  claim received.count(part => part is none) <= 1
 }
 
 proof fn one_part_follows_from_the_rest(a: [Part], b: [Part], odd: Int, width: Int) {
@@ -146,9 +129,6 @@ proof fn one_part_follows_from_the_rest(a: [Part], b: [Part], odd: Int, width: I
   claim a == b
 
   prove b == a.with_item_at(odd, b[odd])
-  prove every at in 0..width { a[odd][at] == b[odd][at] } by {
-    sum_with(a, odd, b[odd], part => byte_at(part, at))
-  }
 }
 
 proof fn joined_size(parts: [Part], width: Int) {

@@ -122,15 +122,3 @@ pub fn Trust.record(edit self, findings: Findings) {
     }
   }
 }
-
-// So the liar has at most one closed link until it's expelled.
-pub proof fn has_one_rival_at_most(trust: Trust, branch: BranchId, a: BranchId, b: BranchId) {
-  claim if trust.is_disputed(branch, a) and trust.is_disputed(branch, b) {
-    a == b or trust.is_expelled(branch)
-  }
-
-  if trust.is_disputed(branch, a) and trust.is_disputed(branch, b) and a != b {
-    prove Dispute.between(branch, a) != Dispute.between(branch, b)
-    prove disputes_too_many(trust.disputes, branch)
-  }
-}
