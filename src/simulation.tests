@@ -86,4 +86,16 @@ test "the simulator's own check notices a run that broke a rule" {
     == "honest branches are out of step"
   expect broken_rule(Outcome { ..other, setup }) == "an honest source's recording was changed"
   expect broken_rule(Outcome { ..expelling, setup: quiet.setup }) == "an honest branch was expelled"
+
+  // The liar spoils the part for branch 1, and denies it.
+  disputing = run(setup, turn => {
+    if turn.round == :relay and turn.to == 1 {
+      Message.part([9]).encode()
+    } else {
+      turn.truth?.encode()
+    }
+  })
+
+  expect broken_rule(Outcome { ..disputing, setup: quiet.setup })
+    == "two honest branches are in dispute"
 }
