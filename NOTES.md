@@ -19,3 +19,14 @@ With at most one liar, whatever it sends or keeps back:
 5. An honest branch neither sends nor listens on a disputed link, or on a link to an expelled branch.
 6. Every alarm teaches the branches something lasting: a new dispute or an expulsion. So a liar can
    force at most two inquiries, and the broadcast ends in a bounded number of rounds.
+
+## Other rules
+- A lying source can get its own choice of bytes agreed, without being expelled. The report says
+  that they differ from its recording, but the exit code is 0 and `--out` saves them.
+- A part that's due and doesn't come is a mismatch, even where it could be rebuilt.
+- A message that can't be read, or is of the wrong kind for its round, counts as silence. Silence in
+  the agreement on alarms counts as no alarm, and isn't a violation.
+- A branch that's found in violation gains no disputes in that inquiry.
+- "Bytes sent" counts each encoded message once for each link that it crosses, the liar's included.
+- `--out` may not name the recording itself. `--lie` and `--from-chunk` are refused without
+  `--liar`, and `--seed` without `--lie random`.
