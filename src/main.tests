@@ -1,5 +1,5 @@
 // These tests run the real main on a simulated machine.
-import server/scenarios { CommandResult, read_file, run_command }
+import server/scenarios { CommandResult, read_file, run_command, write_file }
 
 const recording = "It was the best of times."
 
@@ -29,6 +29,59 @@ test "the report shows each inquiry, the bytes sent and what was agreed" with sc
     expect run_command("book --chunk-size 6 --liar 2 --from-chunk 1 --out copy")
       == CommandResult { stdout: expected }
     expect read_file("copy") == recording
+  })
+}
+
+test "with no options, four branches agree and nobody lies" with scenarios {
+  expected = """
+    recording: 25 bytes in 1 chunk
+    rounds: 4 of at most 8
+    disputes: none
+    expelled: none
+    bytes sent: 285
+      parts: 153
+      alarms: 132
+      transcripts: 0
+    honest branches: 0, 1, 2, 3
+    agreed contents: 25 bytes, the same as the source's recording
+      sha256: 4bd90e39fc50b9ac0ba0ced173d7b4a4f1eb42dc67d71f30377d2e6081ed384c
+
+    """
+
+  with_tool(() => {
+    expect run_command("book") == CommandResult { stdout: expected }
+  })
+}
+
+test "by default, a chunk has 65,536 bytes" with scenarios {
+  with_tool(() => {
+    write_file("full", "x".repeat(65_536))
+    write_file("over", "x".repeat(65_537))
+    expect run_command("full").stdout.lines()[0] == "recording: 65,536 bytes in 1 chunk"
+    expect run_command("over").stdout.lines()[0] == "recording: 65,537 bytes in 2 chunks"
+  })
+}
+
+test "by default, a liar corrupts parts from the first chunk, and its seed is 0" with scenarios {
+  with_tool(() => {
+    command = "book --chunk-size 2 --liar 2"
+    expect run_command(command) == run_command("{command} --lie corrupt --from-chunk 0")
+    expect run_command("{command} --lie random") == run_command("{command} --lie random --seed 0")
+  })
+}
+
+test "the report gives the grounds for each kind of expulsion" with scenarios {
+  with_tool(() => {
+    for (lie, grounds) in [
+      ("corrupt", "for disputing more peers than could be lying"),
+      ("silent", "for giving no valid transcript"),
+      ("false-alarm", "for an alarm that its own transcript doesn't bear out"),
+      // No named lie hides a mismatch, but this seed does.
+      ("random --seed 14", "for keeping quiet about a mismatch in its own transcript"),
+    ] {
+      result = run_command("book --chunk-size 6 --liar 2 --lie {lie}")
+      expect result.stdout.contains("\nexpelled: branch 2, {grounds}\n")
+    }
   })
 }
 
