@@ -12,6 +12,32 @@ pub type Transcript = dealt(List<u8>) | held(Hand)
 // What one branch is agreed to have said.
 pub data Testimony { raised_alarm: Bool, transcript: Transcript? }
 
+pub spec fn Testimony.shows(
+  self,
+  violation: Violation,
+  trust: Trust,
+  branch: BranchId,
+  chunk_size: Size,
+  part_count: Int,
+) -> Bool {
+  is_valid = match @transcript {
+    none => false
+    some(:dealt(chunk)) => branch == source and chunk.size == chunk_size
+    some(:held(hand)) => branch != source
+      and hand.size == part_count
+      and exchange.is_screened(trust, branch, hand, chunk_size)
+  }
+
+  has_mismatch = is_valid
+    and @transcript is some(:held(hand))
+    and exchange.read(trust, branch, hand, chunk_size) is none
+  match violation {
+    :no_transcript => not is_valid
+    :false_alarm => is_valid and @raised_alarm and not has_mismatch
+    :hidden_mismatch => has_mismatch and not @raised_alarm
+  }
+}
+
 // A testimony by itself either shows a violation, or gives the parts that the branch stands by.
 type Account = violates(Violation) | stands_by(Hand)
 
@@ -22,6 +48,17 @@ pub fn judge(trust: Trust, testimonies: [Testimony], chunk_size: Size) -> Findin
   // Whatever it finds is new.
   claim every link in result.disputes { trust.is_open(link.low, link.high) }
   claim every (branch, _) in result.violations { not trust.is_expelled(branch) }
+
+  // A violation is provable: the branch's own testimony shows the very one that it's charged with.
+  claim every (branch, violation) in result.violations {
+    branch < testimonies.size
+      and testimonies[branch].shows(violation, trust, branch, chunk_size, testimonies.size - 1)
+  }
+
+  // A source that's still in gives a chunk of the right size, or is found in violation.
+  claim trust.is_expelled(source)
+    or result.violations.any(((branch, _)) => branch == source)
+    or (testimonies[source].transcript is some(:dealt(chunk)) and chunk.size == chunk_size)
 
   accounts = examine_all(trust, testimonies, chunk_size)
   Findings { disputes: disputes_in(trust, accounts), violations: violations_in(trust, accounts) }
@@ -67,8 +104,10 @@ fn violations_in(trust: Trust, accounts: [Account]) -> List<(BranchId, Violation
       and not trust.is_expelled(branch)
   }
 
-  claim if result.is_empty() {
-    every branch, account in accounts { trust.is_expelled(branch) or account is :stands_by(_) }
+  claim every branch, account in accounts {
+    if account is :violates(violation) and not trust.is_expelled(branch) {
+      result.has((branch, violation))
+    }
   }
 
   var violations = List<(BranchId, Violation)>()

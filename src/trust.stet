@@ -92,6 +92,18 @@ pub fn Trust.record(edit self, findings: Findings) {
         or disputes_too_many(@disputes, branch))
   }
 
+  // The grounds that it gives are true, and never change.
+  claim every branch, grounds in @expelled {
+    if (old @expelled).get(branch) is some(earlier) {
+      grounds == earlier
+    } else {
+      match grounds {
+        :violation(violation) => findings.violations.has((branch, violation))
+        :too_many_disputes => disputes_too_many(@disputes, branch)
+      }
+    }
+  }
+
   // If every finding involves the liar, no honest branch is expelled or disputes another.
   claim every liar: Int {
     if (old self).blames_only(liar) and findings.blame_only(liar) { @blames_only(liar) }
