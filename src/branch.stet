@@ -26,6 +26,13 @@ type Stage =
   | transcript(Transcript, alarms: List<Bool>)
   | transcript_echo(Echoes<Transcript>, alarms: List<Bool>)
 
+spec fn Stage.sighting(self) -> Sighting? {
+  match self {
+    :alarm(sighting) | :alarm_echo(sighting, _) => sighting
+    else => none
+  }
+}
+
 pub type Branch {
   pub readonly id: BranchId,
   pub readonly plan: Plan,
@@ -35,6 +42,26 @@ pub type Branch {
   master: Frozen<List<u8>>?,  // only the source has this
   stage: Stage = :deal,
 }
+  claim @id < @plan.branch_count
+  claim if @id == source { @master?.size == @plan.recording_size } else { @master is none }
+
+  // It keeps whole chunks, and no more of them than the recording has.
+  claim @contents.size <= @plan.recording_size
+  claim @contents.size == @plan.recording_size or @contents.size % @plan.chunk_size == 0
+  claim if @stage.sighting()?.chunk is some(chunk) {
+    chunk.size == min(@plan.chunk_size, @plan.recording_size - @contents.size)
+  }
+
+  claim if @stage is :transcript(_, alarms) | :transcript_echo(_, alarms) {
+    alarms.size == @plan.branch_count
+  }
+
+  // Whatever arrives, and however many lie, nothing that was agreed or found is ever taken back.
+  claim every pub method {
+    (old @contents).is_prefix_of(@contents)
+      and (old @inquiries).is_prefix_of(@inquiries)
+      and @trust.remembers(old @trust)
+  }
 
 pub fn Branch.new_source(plan: Plan, master: Frozen<List<u8>>) -> Branch {
   require master.size == plan.recording_size
@@ -139,7 +166,32 @@ pub fn Branch.receive(edit self, take inbox: List<Message?>) {
   }
 }
 
+// What arrives on a closed link makes no difference at all.
+pub proof fn ignores_closed_links(branch: Branch, one: List<Message?>, other: List<Message?>) {
+  require one.size == other.size == branch.plan.branch_count, one.size <= Size.max_items()
+  require every sender in 0..one.size {
+    if branch.trust.is_open(sender, branch.id) { one[sender] == other[sender] }
+  }
+
+  claim if branch.after(one) returns first and branch.after(other) returns second {
+    identical(first, second)
+  }
+
+  prove identical(branch.without_closed_links(one), branch.without_closed_links(other))
+}
+
+// A claim can't call `receive`, which edits its branch.
+fn Branch.after(take self, take inbox: List<Message?>) -> Branch {
+  @receive(inbox)
+  self
+}
+
 fn Branch.without_closed_links(self, take inbox: List<Message?>) -> List<Message?> {
+  claim result.size == inbox.size
+  claim every sender, message in inbox {
+    result[sender] == if @trust.is_open(sender, @id) { message } else { none }
+  }
+
   for sender in 0..inbox.size {
     if not @trust.is_open(sender, @id) { inbox[sender] = none }
   }
@@ -179,6 +231,9 @@ fn agreed_testimonies(heard: [Message?], alarms: [Bool]) -> List<Testimony> {
 }
 
 fn Branch.keep_or_inquire(edit self, take sighting: Sighting, take alarms: List<Bool>) -> Stage {
+  proved require @stage is :deal
+  proved require if sighting.chunk is some(chunk) { chunk.size == @chunk_size() }
+
   if alarms.has(true) { return :transcript(sighting.transcript, alarms) }
 
   @contents.extend(sighting.chunk else panic("one liar can't suppress an honest alarm"))
@@ -187,6 +242,8 @@ fn Branch.keep_or_inquire(edit self, take sighting: Sighting, take alarms: List<
 
 // The source's transcript is the chunk itself, agreed byte for byte, so it needn't be dealt again.
 fn Branch.hold_inquiry(edit self, testimonies: [Testimony]) {
+  proved require @stage is :deal
+
   findings = inquiry.judge(@trust, testimonies, @chunk_size())
   @trust.record(findings)
   everyone = List<BranchId>.filled_by(testimonies.size, id => id)

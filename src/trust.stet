@@ -46,6 +46,12 @@ pub spec fn Trust.blames_only(self, liar: Int) -> Bool {
     and every branch, _ in @expelled { branch == liar }
 }
 
+// Every dispute and expulsion of the earlier record is still here, on the same grounds.
+pub spec fn Trust.remembers(self, earlier: Trust) -> Bool {
+  (every dispute in earlier.disputes { @disputes.has(dispute) })
+    and every branch, grounds in earlier.expelled { @expelled.get(branch) == grounds }
+}
+
 pub fn Trust.is_expelled(self, branch: BranchId) -> Bool { @expelled.has(branch) }
 
 pub fn Trust.is_disputed(self, a: BranchId, b: BranchId) -> Bool {
