@@ -107,6 +107,17 @@ pub fn Branch.posts(self) -> List<Post> {
     every recipient in post.recipients { @trust.is_open(@id, recipient) }
   }
 
+  // Each branch is sent the message that it's due, and no other.
+  claim every post in result {
+    every to in post.recipients { to < @plan.branch_count and @message_for(to) == post.message }
+  }
+
+  claim every to in 0..@plan.branch_count {
+    @message_for(to) is none or any post in result { post.recipients.has(to) }
+  }
+
+  claim @can_deal()
+
   if @round() is none { return [] }
   var posts = @drafts()
   for edit post in posts {
@@ -116,8 +127,42 @@ pub fn Branch.posts(self) -> List<Post> {
   posts
 }
 
+pub spec fn Branch.message_for(self, to: BranchId) -> Message? {
+  if @round() is none or not @trust.is_open(@id, to) { none } else { @draft_for(to) }
+}
+
+spec fn Branch.draft_for(self, to: BranchId) -> Message? {
+  is_witness = agreement.witnesses(@id, @plan.branch_count).has(to)
+  match @stage {
+    :deal => :part(try parity.encode(try @master_chunk(), @plan.branch_count - 1).get(to - 1))
+    :relay(some(part)) if to != source => :part(part)
+    :alarm(sighting) if is_witness => :alarm(sighting.chunk is none)
+    :alarm_echo(_, echoes) => :alarm_echoes(echoes)
+    :transcript(transcript, _) if is_witness => :transcript(transcript)
+    :transcript_echo(echoes, _) => :transcript_echoes(echoes)
+    else => none
+  }
+}
+
+// If this branch has a chunk to deal now, its parts fit in memory.
+pub spec fn Branch.can_deal(self) -> Bool {
+  if @round() == :deal and @master_chunk() is some(chunk) {
+    parity.encode(chunk, @plan.branch_count - 1) returns _
+  }
+}
+
 // What this branch would send if every link were open.
 fn Branch.drafts(self) -> List<Post> {
+  claim every post in result {
+    every to in post.recipients { to < @plan.branch_count and @draft_for(to) == post.message }
+  }
+
+  claim every to in 0..@plan.branch_count {
+    @draft_for(to) is none or any post in result { post.recipients.has(to) }
+  }
+
+  claim @can_deal()
+
   everyone = List<BranchId>.filled_by(@plan.branch_count, id => id)
   peers = everyone.filter(id => id != source)
   witnesses = agreement.witnesses(@id, @plan.branch_count)
