@@ -25,8 +25,23 @@ pub type Message =
 
 Message is Bytes
 
-pub fn Message.encode(self) -> List<u8> { bytes.encode(self) }
+pub spec fn Message.is_spelled_by(self, wire: [u8]) -> Bool {
+  opaque
+  bytes.spells(wire, self)
+}
 
-pub fn Message.decode(wire: [u8]) -> Message? { bytes.try_decode<Message>(wire) }
+pub fn Message.encode(self) -> List<u8> {
+  claim @is_spelled_by(result)
+
+  bytes.encode(self)
+}
+
+pub fn Message.decode(wire: [u8]) -> Message? {
+  claim every message: Message {
+    if message.is_spelled_by(wire) { result == message }
+  }
+
+  bytes.try_decode<Message>(wire)
+}
 
 pub proof fn reads_back(message: Message) { claim Message.decode(message.encode()) == message }

@@ -45,18 +45,13 @@ pub fn run(setup: Setup, lie: fn(Turn) -> List<u8>?) -> Outcome {
   timekeeper = if liar == source { source + 1 } else { source }
   var network = Network(branch_count), rounds = 0
   while branches[timekeeper].round() is some(round) {
+    invariant are_in_place(branches), network.branch_count() == branches.size, network.is_idle()
+
     if rounds == plan.max_rounds() { panic("the broadcast ran past its last round") }
     rounds += 1
 
-    for branch in branches {
-      if branch.id == liar {
-        send_lies(edit network, branch, round, lie)
-      } else {
-        send_honestly(edit network, branch, round)
-      }
-    }
-
-    for edit branch in branches { branch.receive(network.collect(branch.id)) }
+    send_all(edit network, branches, setup, round, lie)
+    deliver_all(edit network, edit branches)
   }
 
   branches.retain(branch => branch.id != liar)
@@ -65,20 +60,133 @@ pub fn run(setup: Setup, lie: fn(Turn) -> List<u8>?) -> Outcome {
   outcome
 }
 
+spec fn are_in_place(branches: [Branch]) -> Bool {
+  every id, branch in branches {
+    branch.id == id and branch.plan.branch_count == branches.size
+  }
+}
+
+// The network has what this branch's rules tell it to send, apart from the liar's messages to
+// others.
+spec fn has_sent(network: Network, branch: Branch, setup: Setup) -> Bool {
+  branch.can_deal() and every to in 0..network.branch_count() {
+    if branch.id != setup.liar or to == branch.id {
+      network.carries(branch.id, to, branch.message_for(to))
+    }
+  }
+}
+
+fn send_all(
+  edit network: Network,
+  branches: [Branch],
+  setup: Setup,
+  round: Round,
+  lie: fn(Turn) -> List<u8>?,
+) {
+  proved require are_in_place(branches), network.branch_count() == branches.size, network.is_idle()
+  claim network.branch_count() == branches.size
+  claim every branch in branches { has_sent(network, branch, setup) }
+
+  for id, branch in branches {
+    invariant network.branch_count() == branches.size
+    invariant every from in 0..id { has_sent(network, branches[from], setup) }
+    invariant every from in id..branches.size { awaits(network, branches[from]) }
+
+    if id == setup.liar {
+      send_lies(edit network, branch, round, lie)
+    } else {
+      send_honestly(edit network, branch, round)
+    }
+  }
+}
+
+fn deliver_all(edit network: Network, edit branches: [Branch]) {
+  proved require are_in_place(branches), network.branch_count() == branches.size
+  claim are_in_place(branches), network.branch_count() == branches.size, network.is_idle()
+
+  for id in 0..branches.size {
+    invariant are_in_place(branches), network.branch_count() == branches.size
+    invariant every from in 0..branches.size {
+      every to in 0..branches.size {
+        network.packet(from, to) == if to < id { none } else { (old network).packet(from, to) }
+      }
+    }
+
+    branches[id].receive(network.collect(id))
+  }
+}
+
 fn send_honestly(edit network: Network, branch: Branch, round: Round) {
-  for post in branch.posts() {
+  proved require awaits(network, branch)
+  claim differ_only_from(branch.id, old network, network)
+  claim every to in 0..network.branch_count() {
+    network.carries(branch.id, to, branch.message_for(to))
+  }
+
+  claim branch.can_deal()
+
+  posts = branch.posts()
+  for done, post in posts {
+    invariant differ_only_from(branch.id, old network, network), is_true_so_far(network, branch)
+    invariant every sent in posts[..done] {
+      every to in sent.recipients { network.packet(branch.id, to) is not none }
+    }
+
     packet = Frozen.of(post.message.encode())
-    for recipient in post.recipients { network.send(branch.id, recipient, packet, round.purpose) }
+    for at, recipient in post.recipients {
+      invariant differ_only_from(branch.id, old network, network), is_true_so_far(network, branch)
+      invariant every sent in posts[..done] {
+        every to in sent.recipients { network.packet(branch.id, to) is not none }
+      }
+
+      invariant every to in post.recipients[..at] { network.packet(branch.id, to) is not none }
+
+      network.send(branch.id, recipient, packet, round.purpose)
+    }
   }
 }
 
 // The liar tells itself the truth, which keeps it in step with the others.
 fn send_lies(edit network: Network, liar: Branch, round: Round, lie: fn(Turn) -> List<u8>?) {
+  proved require awaits(network, liar)
+
+  // It can't forge or stop another branch's messages.
+  claim differ_only_from(liar.id, old network, network)
+  claim network.carries(liar.id, liar.id, liar.message_for(liar.id))
+  claim liar.can_deal()
+
   posts = liar.posts()
   for to in 0..liar.plan.branch_count {
+    invariant differ_only_from(liar.id, old network, network)
+    invariant network.carries(
+      liar.id,
+      liar.id,
+      if to > liar.id { liar.message_for(liar.id) } else { none },
+    )
+
     truth = posts.first_where(post => post.recipients.has(to))?.message
     wire = if to == liar.id { truth?.encode() } else { lie(Turn { liar, round, to, truth }) }
     if wire is some(bytes) { network.send(liar.id, to, Frozen.of(bytes), round.purpose) }
+  }
+}
+
+// The branch is on this network, and has sent nothing yet in this round.
+spec fn awaits(network: Network, branch: Branch) -> Bool {
+  network.branch_count() == branch.plan.branch_count
+    and every to in 0..network.branch_count() { network.packet(branch.id, to) is none }
+}
+
+spec fn is_true_so_far(network: Network, branch: Branch) -> Bool {
+  every to in 0..network.branch_count() {
+    network.packet(branch.id, to) is none or network.carries(branch.id, to, branch.message_for(to))
+  }
+}
+
+spec fn differ_only_from(sender: BranchId, before: Network, after: Network) -> Bool {
+  after.branch_count() == before.branch_count() and every from in 0..before.branch_count() {
+    every to in 0..before.branch_count() {
+      from == sender or after.packet(from, to) == before.packet(from, to)
+    }
   }
 }
 
