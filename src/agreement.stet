@@ -3,6 +3,7 @@
 // majority stands. If the speaker is the liar, its witnesses are all honest, so everyone gets the
 // same three echoes. If it isn't, at least two of the echoes are true.
 import ./plan { BranchCount, BranchId }
+import ./trust { Trust }
 
 // What one witness heard from each of the three branches before it, nearest first.
 pub type Echoes<T> = [T?; 3]
@@ -65,4 +66,80 @@ pub proof fn honest_branches_agree<T: Copy + Equal>(
 
   // The liar can't change or suppress what an honest branch said.
   claim if speaker != liar { decide(speaker, mine) == said }
+}
+
+// The rest allows for closed links, and covers the liar's own view too, as long as it's still in.
+
+// The witness in one of the speaker's three seats.
+pub spec fn witness_of(speaker: BranchId, seat: Int, count: BranchCount) -> BranchId {
+  require speaker < count, 0 <= seat < 3
+  claim result < count and result == witnesses(speaker, count)[seat]
+
+  next = speaker + seat + 1
+  if next < count { next } else { next - count }
+}
+
+// Each witness has echoes of what honest speakers `said`, and of nothing from a closed link.
+pub spec fn are_echoes_of<T: Copy + Equal>(
+  said: [T?],
+  echoes: [Echoes<T>],
+  trust: Trust,
+  liar: Int,
+) -> Bool {
+  said.size == echoes.size
+    and 4 <= said.size <= Size.max_items()
+    and every speaker in 0..said.size {
+      every seat in 0..3 {
+        witness = witness_of(speaker, seat, said.size)
+        if trust.is_open(speaker, witness) {
+          speaker == liar or echoes[witness][seat] == said[speaker]
+        } else {
+          echoes[witness][seat] is none
+        }
+      }
+    }
+}
+
+// What can reach a listener when those echoes are sent. The liar tells only itself the truth.
+pub spec fn is_view_of<T: Copy + Equal>(
+  echoes: [Echoes<T>],
+  view: [Echoes<T>],
+  listener: BranchId,
+  trust: Trust,
+  liar: Int,
+) -> Bool {
+  view.size == echoes.size and view.size <= Size.max_items() and every witness in 0..view.size {
+    every seat in 0..3 {
+      if trust.is_open(witness, listener) {
+        (witness == liar and listener != liar) or view[witness][seat] == echoes[witness][seat]
+      } else {
+        view[witness][seat] is none
+      }
+    }
+  }
+}
+
+// Every branch that's still in decides as if it had seen every witness's true echoes.
+pub proof fn every_view_agrees<T: Copy + Equal>(
+  said: [T?],
+  echoes: [Echoes<T>],
+  view: [Echoes<T>],
+  listener: BranchId,
+  speaker: BranchId,
+  trust: Trust,
+  liar: Int,
+) {
+  require trust.blames_only(liar), not trust.is_expelled(listener), speaker < said.size
+  require are_echoes_of(said, echoes, trust, liar), is_view_of(echoes, view, listener, trust, liar)
+
+  claim decide(speaker, view) == decide(speaker, echoes)
+  claim if speaker != liar { decide(speaker, view) == said[speaker] }
+  claim if trust.is_expelled(speaker) { decide(speaker, view) is none }
+
+  first = witness_of(speaker, 0, said.size)
+  second = witness_of(speaker, 1, said.size)
+  third = witness_of(speaker, 2, said.size)
+  prove decide(speaker, view) == majority(view[first][0], view[second][1], view[third][2])
+  prove decide(speaker, echoes) == majority(echoes[first][0], echoes[second][1], echoes[third][2])
+  trust.closes_one_link(liar)
 }

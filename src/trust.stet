@@ -73,6 +73,23 @@ pub fn Trust.is_open(self, a: BranchId, b: BranchId) -> Bool {
   not (@is_expelled(a) or @is_expelled(b) or @is_disputed(a, b))
 }
 
+// Until the liar is expelled, only one link can be closed.
+pub proof fn Trust.closes_one_link(self, liar: Int) {
+  require @blames_only(liar)
+
+  claim every a: BranchId {
+    every b: BranchId { @is_open(a, b) == @is_open(b, a) }
+  }
+
+  claim every a: BranchId {
+    every b: BranchId {
+      every c: BranchId {
+        if not @expelled.has(liar) and not @is_open(a, b) and not @is_open(a, c) { b == c }
+      }
+    }
+  }
+}
+
 // An honest branch only ever disputes liars, so one with more disputes than that is a liar itself.
 fn disputes_too_many(disputes: Set<Dispute>, branch: BranchId) -> Bool {
   claim result == any one in disputes {
