@@ -1,7 +1,7 @@
 // What the branches conclude after an alarm, once they've agreed on each other's transcripts. They
 // all judge the same testimony by the same rules, so they all find the same.
 import ./exchange { Hand, slot_of }
-import ./parity { PartCount }
+import ./parity { Part, PartCount }
 import ./plan { BranchId, source }
 import ./trust { Dispute, Findings, Trust, Violation }
 
@@ -255,5 +255,91 @@ pub proof fn no_alarm_is_in_vain(
 
       exchange.true_parts_read_back(trust, alarmed, hand, chunk, liar)
     }
+  }
+}
+
+// The honest branches followed the rules in an exchange, and these are their true reports of it.
+pub spec fn are_truthful(
+  testimonies: [Testimony],
+  trust: Trust,
+  chunk_size: Size,
+  liar: Int,
+) -> Bool {
+  count = testimonies.size
+  4 <= count <= Size.max_items()
+    and (liar == source or testimonies[source].is_true_of_source(chunk_size, count - 1))
+    and (every peer in 1..count {
+      peer == liar or testimonies[peer].is_true_of_peer(trust, peer, chunk_size, count - 1)
+    })
+    and every peer in 1..count {
+      every other in 0..count {
+        peer == liar
+          or other == liar
+          or testimonies[other].part_of(peer, count - 1)
+            == testimonies[peer].part_of(peer, count - 1)
+      }
+    }
+}
+
+pub spec fn Testimony.is_true_of_source(self, chunk_size: Size, part_count: PartCount) -> Bool {
+  not @raised_alarm
+    and @transcript is some(:dealt(chunk))
+    and chunk.size == chunk_size
+    and parity.encode(chunk, part_count) returns _
+}
+
+pub spec fn Testimony.is_true_of_peer(
+  self,
+  trust: Trust,
+  peer: BranchId,
+  chunk_size: Size,
+  part_count: PartCount,
+) -> Bool {
+  @transcript is some(:held(hand))
+    and hand.size == part_count
+    and exchange.is_screened(trust, peer, hand, chunk_size)
+    and exchange.read(trust, peer, hand, chunk_size) returns _
+    and @raised_alarm == (exchange.read(trust, peer, hand, chunk_size) is none)
+}
+
+// This peer's part, according to the testimony.
+pub spec fn Testimony.part_of(self, peer: Int, part_count: PartCount) -> Part? {
+  match try @transcript {
+    :dealt(chunk) => parity.encode(chunk, part_count).get(peer - 1)
+    :held(hand) => try hand.get(peer - 1)
+  }
+}
+
+// The two lemmas above, as a whole broadcast needs them.
+pub proof fn finds_news_of_the_liar(
+  trust: Trust,
+  testimonies: [Testimony],
+  chunk_size: Size,
+  liar: Int,
+) {
+  require trust.blames_only(liar), trust.expelled.is_empty(), chunk_size <= Size.max_items()
+  require are_truthful(testimonies, trust, chunk_size, liar)
+  require testimonies.any(testimony => testimony.raised_alarm)
+
+  claim judge(trust, testimonies, chunk_size).blame_only(liar)
+  claim judge(trust, testimonies, chunk_size).are_news_to(trust)
+
+  no_hand = Hand.filled(testimonies.size - 1, none)
+  hands = testimonies.map(testimony => {
+    if testimony.transcript is some(:held(hand)) and hand.size == no_hand.size {
+      hand
+    } else {
+      no_hand
+    }
+  })
+
+  if liar != source and testimonies[source].transcript is some(:dealt(chunk)) {
+    spares_the_honest(trust, testimonies, chunk, hands, liar)
+  } else {
+    spares_the_honest(trust, testimonies, repeated_byte(0, chunk_size), hands, liar)
+  }
+
+  if testimonies.find_where(testimony => testimony.raised_alarm) is some(alarmed) {
+    no_alarm_is_in_vain(trust, testimonies, chunk_size, alarmed, liar)
   }
 }

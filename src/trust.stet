@@ -26,6 +26,13 @@ pub spec fn Findings.blame_only(self, liar: Int) -> Bool {
     and every (branch, _) in @violations { branch == liar }
 }
 
+// There's at least one finding, and none of them is known already.
+pub spec fn Findings.are_news_to(self, trust: Trust) -> Bool {
+  @disputes.size + @violations.size > 0
+    and (every link in @disputes { trust.is_open(link.low, link.high) })
+    and every (branch, _) in @violations { not trust.is_expelled(branch) }
+}
+
 pub type Trust {
   pub readonly disputes: Set<Dispute> = Set(),
   pub readonly expelled: Map<BranchId, Grounds> = Map(),
@@ -50,6 +57,11 @@ pub spec fn Trust.blames_only(self, liar: Int) -> Bool {
 pub spec fn Trust.remembers(self, earlier: Trust) -> Bool {
   (every dispute in earlier.disputes { @disputes.has(dispute) })
     and every branch, grounds in earlier.expelled { @expelled.get(branch) == grounds }
+}
+
+// The most inquiries that it can have taken to learn this much.
+pub spec fn Trust.strikes(self) -> Int {
+  if not @expelled.is_empty() { 2 } else if not @disputes.is_empty() { 1 } else { 0 }
 }
 
 pub fn Trust.is_expelled(self, branch: BranchId) -> Bool { @expelled.has(branch) }
@@ -130,6 +142,15 @@ pub fn Trust.record(edit self, findings: Findings) {
   // If every finding involves the liar, no honest branch is expelled or disputes another.
   claim every liar: Int {
     if (old self).blames_only(liar) and findings.blame_only(liar) { @blames_only(liar) }
+  }
+
+  // So news of one liar can come only twice.
+  claim every liar: Int {
+    if (old self).blames_only(liar)
+        and findings.blame_only(liar)
+        and findings.are_news_to(old self) {
+      @strikes() > (old self).strikes()
+    }
   }
 
   @disputes.extend(findings.disputes)
