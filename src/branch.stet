@@ -1,5 +1,7 @@
 // The rules that each branch follows. In each round a branch first says what it sends, and then
 // takes in what arrived. It knows nothing but the plan and its own messages.
+part proofs/step
+
 import ./agreement { Echoes }
 import ./exchange
 import ./inquiry { Testimony, Transcript }
@@ -25,6 +27,17 @@ type Stage =
   | alarm_echo(Sighting, Echoes<Bool>)
   | transcript(Transcript, alarms: List<Bool>)
   | transcript_echo(Echoes<Transcript>, alarms: List<Bool>)
+
+fn Stage.round(self) -> Round {
+  match self {
+    :deal => :deal
+    :relay(_) => :relay
+    :alarm(_) => :alarm
+    :alarm_echo(_, _) => :alarm_echo
+    :transcript(_, _) => :transcript
+    :transcript_echo(_, _) => :transcript_echo
+  }
+}
 
 spec fn Stage.sighting(self) -> Sighting? {
   match self {
@@ -79,15 +92,13 @@ pub fn Branch.new_peer(plan: Plan, id: BranchId) -> Branch {
 pub fn Branch.round(self) -> Round? {
   is_complete = @contents.size == @plan.recording_size
   if is_complete or @trust.is_expelled(source) or @trust.is_expelled(@id) { return none }
+  @stage.round()
+}
 
-  match @stage {
-    :deal => :deal
-    :relay(_) => :relay
-    :alarm(_) => :alarm
-    :alarm_echo(_, _) => :alarm_echo
-    :transcript(_, _) => :transcript
-    :transcript_echo(_, _) => :transcript_echo
-  }
+// A branch doesn't count its rounds, but they follow from how far it has got.
+pub spec fn Branch.rounds_played(self) -> Int {
+  chunks_tried = @contents.size.ceil_div(@plan.chunk_size) + Int(@trust.is_expelled(source))
+  4 * chunks_tried + 2 * @inquiries.size + Int(@stage.round())
 }
 
 // The number of the chunk that's under way.
@@ -188,6 +199,8 @@ fn post(take message: Message, recipients: [BranchId]) -> Post { Post { message,
 // round counts as silence.
 pub fn Branch.receive(edit self, take inbox: List<Message?>) {
   require inbox.size == @plan.branch_count
+  claim (old self).leads_to(self, inbox)
+  claim if (old self).round() is not none { @rounds_played() == (old self).rounds_played() + 1 }
 
   if @round() is none { return }
   heard = @without_closed_links(inbox)
@@ -195,15 +208,10 @@ pub fn Branch.receive(edit self, take inbox: List<Message?>) {
   @stage = match replace(edit @stage, :deal) {
     :deal => :relay(part_in(heard[source]))
     :relay(_) => :alarm(@sight(heard))
-    :alarm(sighting) => {
-      alarms = heard.map(message => if message is some(:alarm(raised)) { raised } else { none })
-      :alarm_echo(sighting, agreement.echo(@id, alarms))
-    }
+    :alarm(sighting) => :alarm_echo(sighting, agreement.echo(@id, heard.map(alarm_in)))
     :alarm_echo(sighting, _) => @keep_or_inquire(sighting, agreed_alarms(heard))
-    :transcript(_, alarms) => {
-      told = heard.map(message => if message is some(:transcript(it)) { it } else { none })
-      :transcript_echo(agreement.echo(@id, told), alarms)
-    }
+    :transcript(_, alarms) =>
+      :transcript_echo(agreement.echo(@id, heard.map(transcript_in)), alarms)
     :transcript_echo(_, alarms) => {
       @hold_inquiry(agreed_testimonies(heard, alarms))
       :deal
@@ -248,7 +256,26 @@ fn part_in(message: Message?) -> Part? {
   if message is some(:part(part)) { part } else { none }
 }
 
+fn alarm_in(message: Message?) -> Bool? {
+  if message is some(:alarm(raised)) { raised } else { none }
+}
+
+fn alarm_echoes_in(message: Message?) -> Echoes<Bool> {
+  if message is some(:alarm_echoes(echoes)) { echoes } else { agreement.silence() }
+}
+
+fn transcript_in(message: Message?) -> Transcript? {
+  if message is some(:transcript(transcript)) { transcript } else { none }
+}
+
+fn transcript_echoes_in(message: Message?) -> Echoes<Transcript> {
+  if message is some(:transcript_echoes(echoes)) { echoes } else { agreement.silence() }
+}
+
 fn Branch.sight(self, heard: [Message?]) -> Sighting {
+  proved require heard.size == @plan.branch_count
+  claim @sees(result, heard)
+
   if @master_chunk() is some(chunk) { return Sighting { transcript: :dealt(chunk), chunk } }
 
   arrived = heard[source + 1..].map(part_in)
@@ -258,18 +285,12 @@ fn Branch.sight(self, heard: [Message?]) -> Sighting {
 
 // Whether each branch is agreed to have raised an alarm. One that said nothing hasn't.
 fn agreed_alarms(heard: [Message?]) -> List<Bool> {
-  echoes = heard.map(message => {
-    if message is some(:alarm_echoes(echoed)) { copy echoed } else { agreement.silence() }
-  })
-
+  echoes = heard.map(alarm_echoes_in)
   List.filled_by(heard.size, speaker => agreement.decide(speaker, echoes) == true)
 }
 
 fn agreed_testimonies(heard: [Message?], alarms: [Bool]) -> List<Testimony> {
-  echoes = heard.map(message => {
-    if message is some(:transcript_echoes(echoed)) { copy echoed } else { agreement.silence() }
-  })
-
+  echoes = heard.map(transcript_echoes_in)
   List.filled_by(heard.size, speaker => {
     Testimony { raised_alarm: alarms[speaker], transcript: agreement.decide(speaker, echoes) }
   })
@@ -289,14 +310,21 @@ fn Branch.keep_or_inquire(edit self, take sighting: Sighting, take alarms: List<
 fn Branch.hold_inquiry(edit self, testimonies: [Testimony]) {
   proved require @stage is :deal
 
-  findings = inquiry.judge(@trust, testimonies, @chunk_size())
-  @trust.record(findings)
-  everyone = List<BranchId>.filled_by(testimonies.size, id => id)
-  alarmed = everyone.filter(id => testimonies[id].raised_alarm)
-  @inquiries.push(Inquiry { chunk: @chunk_number(), alarmed, findings })
+  held = @inquiry_into(testimonies)
+  @trust.record(held.findings)
+  @inquiries.push(held)
 
   if @trust.is_expelled(source) { return }
   some(:dealt(chunk)) =
     testimonies[source].transcript else panic("a source that gives no chunk is expelled")
   @contents.extend(chunk)
+}
+
+fn Branch.inquiry_into(self, testimonies: [Testimony]) -> Inquiry {
+  everyone = List<BranchId>.filled_by(testimonies.size, id => id)
+  Inquiry {
+    chunk: @chunk_number(),
+    alarmed: everyone.filter(id => testimonies[id].raised_alarm),
+    findings: inquiry.judge(@trust, testimonies, @chunk_size()),
+  }
 }

@@ -178,3 +178,9 @@ pub fn Trust.record(edit self, findings: Findings) {
     }
   }
 }
+
+// A claim can't call `record`, which edits the record.
+pub fn Trust.after(take self, findings: Findings) -> Trust {
+  @record(findings)
+  self
+}
