@@ -1,6 +1,6 @@
 // The rules that each branch follows. In each round a branch first says what it sends, and then
 // takes in what arrived. It knows nothing but the plan and its own messages.
-part proofs/step
+part proofs/step, proofs/world, proofs/rounds
 
 import ./agreement { Echoes }
 import ./exchange

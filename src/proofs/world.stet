@@ -1,0 +1,119 @@
+// All the branches together, and what's true of them between any two rounds.
+part of branch
+
+// `liar` is -1 if nobody lies. The liar's own Branch is what it would know if it
+// were honest. That follows the rules too, so it stays in step until it's expelled.
+pub spec data World { branches: List<Branch>, liar: Int }
+  where 4 <= branches.size <= Size.max_items() and -1 <= liar < branches.size
+
+// An honest branch, to compare the others with. It's the source if that's honest.
+pub spec fn World.lead(self) -> Branch {
+  @branches[if @liar == source { source + 1 } else { source }]
+}
+
+spec fn World.trust(self) -> Trust { @lead().trust }
+spec fn World.is_in(self, id: BranchId) -> Bool { not @trust().is_expelled(id) }
+
+pub spec fn World.is_in_step(self) -> Bool {
+  @is_aligned() and match @lead().round() {
+    none | some(:deal) => true
+    some(:relay) => @is_dealt()
+    some(:alarm) => @is_sighted()
+    else => true
+  }
+}
+
+// The branches are at the same point, and know the same true things.
+pub spec fn World.is_aligned(self) -> Bool {
+  lead = @lead()
+  lead.plan.branch_count == @branches.size
+    and lead.trust.blames_only(@liar)
+    and lead.inquiries.size <= lead.trust.strikes()
+    and (if lead.master is some(master) { lead.contents.is_prefix_of(master.value) })
+    and every id, branch in @branches { branch.id == id and branch.keeps_up_with(lead, @liar) }
+}
+
+spec fn Branch.keeps_up_with(self, lead: Branch, liar: Int) -> Bool {
+  @plan == lead.plan
+    and identical(@trust, lead.trust)
+    and @inquiries == lead.inquiries
+    and (@id == liar or @contents == lead.contents)
+    and if @trust.is_expelled(@id) {
+      @stage is :deal
+    } else {
+      @contents.size == lead.contents.size and @stage.round() == lead.stage.round()
+    }
+}
+
+// An honest source's parts have reached their peers.
+spec fn World.is_dealt(self) -> Bool {
+  opaque
+  if @lead().master_chunk() is some(chunk) { exchange.is_true_deal(@trust(), @dealt(), chunk) }
+}
+
+spec fn World.dealt(self) -> [Part?] {
+  @branches[source + 1..].map(peer => if peer.stage is :relay(part) { part } else { none })
+}
+
+// The exchange is over. Honest branches that saw no mismatch have the same chunk, and only an
+// honest branch can have seen one, while the liar is still in.
+spec fn World.is_sighted(self) -> Bool {
+  opaque
+  @are_truthful(@testimonies())
+    and (every id, branch in @branches {
+      if @is_in(id) and branch.sighted_chunk() is none {
+        id != @liar and @trust().expelled.is_empty()
+      }
+    })
+    and (if @lead().master_chunk() is some(chunk) { @lead().sighted_chunk() == chunk })
+    and every id, one in @branches {
+      every other_id, other in @branches {
+        if id != @liar
+            and other_id != @liar
+            and one.sighted_chunk() is some(a)
+            and other.sighted_chunk() is some(b) {
+          a == b
+        }
+      }
+    }
+}
+
+spec fn Branch.sighted_chunk(self) -> List<u8>? { @stage.sighting()?.chunk }
+
+// What each branch would truly testify, from the end of the exchange until it has done so.
+spec fn World.testimonies(self) -> [Testimony] { @branches.map(branch => branch.testimony()) }
+
+spec fn Branch.testimony(self) -> Testimony {
+  match @stage {
+    :alarm(sighting) | :alarm_echo(sighting, _) => Testimony {
+      raised_alarm: sighting.chunk is none,
+      transcript: sighting.transcript,
+    }
+    :transcript(transcript, alarms) => Testimony { raised_alarm: alarms[@id], transcript }
+    else => Testimony { raised_alarm: false, transcript: none }
+  }
+}
+
+spec fn World.are_truthful(self, testimonies: [Testimony]) -> Bool {
+  inquiry.are_truthful(testimonies, @trust(), @lead().chunk_size(), @liar)
+    and if @lead().master_chunk() is some(chunk) {
+      testimonies[source].transcript is some(:dealt(told)) and told == chunk
+    }
+}
+
+// The inbox has what each honest branch sent to this one. The liar's message may be anything,
+// unless it's to itself.
+pub spec fn World.may_deliver(self, inbox: [Message?], to: BranchId) -> Bool {
+  inbox.size == @branches.size and every from, sender in @branches {
+    sender.can_deal() and if from != @liar or to == @liar { inbox[from] == sender.message_for(to) }
+  }
+}
+
+// One round takes this world to the next, as each branch receives its inbox.
+pub spec fn World.leads_to(self, next: World, inboxes: [List<Message?>]) -> Bool {
+  next.liar == @liar
+    and next.branches.size == @branches.size == inboxes.size
+    and every id, branch in @branches {
+      @may_deliver(inboxes[id], id) and branch.leads_to(next.branches[id], inboxes[id])
+    }
+}
