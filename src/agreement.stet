@@ -79,6 +79,11 @@ pub spec fn witness_of(speaker: BranchId, seat: Int, count: BranchCount) -> Bran
   if next < count { next } else { next - count }
 }
 
+pub proof fn echo_is_of_the_speaker<T: Copy + Equal>(speaker: BranchId, seat: Int, heard: [T?]) {
+  require speaker < heard.size, 4 <= heard.size <= Size.max_items(), 0 <= seat < 3
+  claim echo(witness_of(speaker, seat, heard.size), heard)[seat] == heard[speaker]
+}
+
 // Each witness has echoes of what honest speakers `said`, and of nothing from a closed link.
 pub spec fn are_echoes_of<T: Copy + Equal>(
   said: [T?],

@@ -285,6 +285,8 @@ fn Branch.sight(self, heard: [Message?]) -> Sighting {
 
 // Whether each branch is agreed to have raised an alarm. One that said nothing hasn't.
 fn agreed_alarms(heard: [Message?]) -> List<Bool> {
+  require heard.size >= 4
+
   echoes = heard.map(alarm_echoes_in)
   List.filled_by(heard.size, speaker => agreement.decide(speaker, echoes) == true)
 }

@@ -138,3 +138,183 @@ proof fn peers_read_well(peer: Branch, other: Branch, dealt: [Part?], chunk: [u8
     }
   }
 }
+
+pub proof fn after_alarm(world: World, next: World, inboxes: [List<Message?>]) {
+  require world.plays(:alarm, next, inboxes)
+  claim next.is_in_step()
+
+  prove world.moves_on_to(:alarm_echo, next)
+  prove next.is_aligned()
+  prove every id, branch in world.branches {
+    next.branches[id].stage.sighting() == branch.stage.sighting()
+  }
+
+  sightings_last(world, next)
+
+  count = world.branches.size
+  prove every speaker in 0..count {
+    every seat in 0..3 {
+      witness = agreement.witness_of(speaker, seat, count)
+      world.is_heard(
+        world.stated_alarms()[speaker],
+        next.alarm_echoes()[witness][seat],
+        speaker,
+        witness,
+      )
+    }
+  } by {
+    witness = agreement.witness_of(speaker, seat, count)
+    witness_hears_alarm(world, speaker, seat, witness, next.branches[witness], inboxes[witness])
+  }
+
+  prove next.are_alarms_witnessed()
+}
+
+proof fn sightings_last(world: World, next: World) {
+  require world.is_aligned(), world.is_sighted(), world.lead().round() == :alarm
+  require next.liar == world.liar, world.moves_on_to(:alarm_echo, next)
+  require every id, branch in world.branches {
+    next.branches[id].stage.sighting() == branch.stage.sighting()
+  }
+
+  claim next.is_sighted() and next.stated_alarms() == world.stated_alarms()
+
+  prove next.testimonies() == world.testimonies()
+}
+
+// A witness hears what an honest speaker said, unless their link is closed.
+spec fn World.is_heard<T: Copy + Equal>(
+  self,
+  said: T?,
+  heard: T?,
+  speaker: BranchId,
+  witness: BranchId,
+) -> Bool {
+  if @trust().is_open(speaker, witness) { speaker == @liar or heard == said } else { heard is none }
+}
+
+proof fn witness_hears_alarm(
+  world: World,
+  speaker: BranchId,
+  seat: Int,
+  witness: BranchId,
+  later: Branch,
+  inbox: List<Message?>,
+) {
+  require world.is_aligned(), world.lead().round() == :alarm
+  require speaker < world.branches.size, 0 <= seat < 3
+  require witness == agreement.witness_of(speaker, seat, world.branches.size)
+  require world.may_deliver(inbox, witness), world.branches[witness].leads_to(later, inbox)
+  claim if later.stage is :alarm_echo(_, echoes) {
+    world.is_heard(world.stated_alarms()[speaker], echoes[seat], speaker, witness)
+  }
+
+  unfold world.branches[witness].leads_to(later, inbox)
+  heard = world.branches[witness].without_closed_links(inbox)
+  agreement.echo_is_of_the_speaker(speaker, seat, heard.map(alarm_in))
+}
+
+// Every branch that's still in decides the same about each alarm, and rightly about an honest one.
+proof fn alarms_are_agreed(world: World, id: BranchId, inbox: List<Message?>) {
+  require world.is_aligned(), world.lead().round() == :alarm_echo, world.are_alarms_witnessed()
+  require id < world.branches.size, world.is_in(id), world.may_deliver(inbox, id)
+  claim world.are_agreed_alarms(agreed_alarms(world.branches[id].without_closed_links(inbox)))
+
+  view = world.branches[id].without_closed_links(inbox).map(alarm_echoes_in)
+  echoes = world.alarm_echoes()
+  prove agreement.is_view_of(echoes, view, id, world.trust(), world.liar)
+  prove every speaker in 0..world.branches.size {
+    world.is_agreed_alarm(speaker, agreement.decide(speaker, view) == true)
+  } by {
+    agreement.every_view_agrees(
+      world.stated_alarms(),
+      echoes,
+      view,
+      id,
+      speaker,
+      world.trust(),
+      world.liar,
+    )
+  }
+}
+
+spec fn World.are_agreed_alarms(self, alarms: [Bool]) -> Bool {
+  alarms.size == @branches.size
+    and every speaker, is_raised in alarms { @is_agreed_alarm(speaker, is_raised) }
+}
+
+spec fn World.is_agreed_alarm(self, speaker: BranchId, is_raised: Bool) -> Bool {
+  require speaker < @branches.size
+
+  is_raised == (agreement.decide(speaker, @alarm_echoes()) == true)
+    and (speaker == @liar or is_raised == @branches[speaker].testimony().raised_alarm)
+    and (@is_in(speaker) or not is_raised)
+}
+
+pub proof fn after_alarm_echo(world: World, next: World, inboxes: [List<Message?>]) {
+  require world.plays(:alarm_echo, next, inboxes)
+  claim next.is_in_step()
+
+  lead = world.lead()
+  alarms = agreed_alarms(lead.without_closed_links(inboxes[lead.id]))
+  alarms_are_agreed(world, lead.id, inboxes[lead.id])
+  prove every id, branch in world.branches {
+    if world.is_in(id) {
+      branch.stage is :alarm_echo(sighting, _)
+        and branch.keeps_or_inquires(next.branches[id], sighting, alarms)
+    }
+  } by {
+    alarms_are_agreed(world, id, inboxes[id])
+    prove agreed_alarms(branch.without_closed_links(inboxes[id])) == alarms
+    unfold branch.leads_to(next.branches[id], inboxes[id])
+  }
+
+  prove world.leaves_the_expelled(next)
+  all_keep_or_all_inquire(world, next, alarms)
+}
+
+spec fn World.leaves_the_expelled(self, next: World) -> Bool {
+  next.liar == @liar and next.branches.size == @branches.size and every id, branch in @branches {
+    later = next.branches[id]
+    (later.id, later.plan) == (id, branch.plan)
+      and later.master == branch.master
+      and (@is_in(id) or identical(later, branch))
+  }
+}
+
+proof fn all_keep_or_all_inquire(world: World, next: World, alarms: [Bool]) {
+  require world.is_aligned(), world.lead().round() == :alarm_echo, world.is_sighted()
+  require world.are_agreed_alarms(alarms), world.leaves_the_expelled(next)
+  require every id, branch in world.branches {
+    if world.is_in(id) {
+      branch.stage is :alarm_echo(sighting, _)
+        and branch.keeps_or_inquires(next.branches[id], sighting, alarms)
+    }
+  }
+
+  claim next.is_in_step()
+
+  unfold world.is_sighted()
+  if alarms.has(true) {
+    prove world.moves_on_to(:transcript, next)
+    prove next.is_aligned()
+    prove next.is_alarmed()
+    prove every id, testimony in world.testimonies() {
+      id == world.liar or next.testimonies()[id] == testimony
+    }
+
+    truth_lasts(world, world.testimonies(), next, next.testimonies())
+  } else {
+    prove next.is_aligned()
+  }
+}
+
+// Only the honest branches' testimonies have to stay the same.
+proof fn truth_lasts(world: World, before: [Testimony], next: World, after: [Testimony]) {
+  require world.are_truthful(before), after.size == before.size, next.liar == world.liar
+  require world.lead().knows_as_much_as(next.lead())
+  require next.lead().plan == world.lead().plan, next.lead().master == world.lead().master
+  require world.liar != source or world.lead().master is none
+  require every id, testimony in before { id == world.liar or after[id] == testimony }
+  claim next.are_truthful(after)
+}

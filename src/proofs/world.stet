@@ -19,6 +19,8 @@ pub spec fn World.is_in_step(self) -> Bool {
     none | some(:deal) => true
     some(:relay) => @is_dealt()
     some(:alarm) => @is_sighted()
+    some(:alarm_echo) => @is_sighted() and @are_alarms_witnessed()
+    some(:transcript) => @is_alarmed() and @are_truthful(@testimonies())
     else => true
   }
 }
@@ -99,6 +101,34 @@ spec fn World.are_truthful(self, testimonies: [Testimony]) -> Bool {
     and if @lead().master_chunk() is some(chunk) {
       testimonies[source].transcript is some(:dealt(told)) and told == chunk
     }
+}
+
+spec fn World.are_alarms_witnessed(self) -> Bool {
+  opaque
+  agreement.are_echoes_of(@stated_alarms(), @alarm_echoes(), @trust(), @liar)
+}
+
+spec fn World.stated_alarms(self) -> [Bool?] {
+  @branches.map(branch => some(branch.testimony().raised_alarm))
+}
+
+spec fn World.alarm_echoes(self) -> [Echoes<Bool>] {
+  @branches.map(branch => if branch.stage is :alarm_echo(_, echoes) {
+    echoes
+  } else {
+    agreement.silence()
+  })
+}
+
+// All agree on who raised an alarm, and someone did. That never happens once the liar is out.
+spec fn World.is_alarmed(self) -> Bool {
+  @trust().expelled.is_empty()
+    and @lead().alarms().has(true)
+    and every branch in @branches { branch.alarms() == @lead().alarms() }
+}
+
+spec fn Branch.alarms(self) -> [Bool] {
+  if @stage is :transcript(_, alarms) | :transcript_echo(_, alarms) { alarms } else { [] }
 }
 
 // The inbox has what each honest branch sent to this one. The liar's message may be anything,
