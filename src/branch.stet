@@ -292,6 +292,8 @@ fn agreed_alarms(heard: [Message?]) -> List<Bool> {
 }
 
 fn agreed_testimonies(heard: [Message?], alarms: [Bool]) -> List<Testimony> {
+  require heard.size == alarms.size >= 4
+
   echoes = heard.map(transcript_echoes_in)
   List.filled_by(heard.size, speaker => {
     Testimony { raised_alarm: alarms[speaker], transcript: agreement.decide(speaker, echoes) }

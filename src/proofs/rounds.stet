@@ -318,3 +318,155 @@ proof fn truth_lasts(world: World, before: [Testimony], next: World, after: [Tes
   require every id, testimony in before { id == world.liar or after[id] == testimony }
   claim next.are_truthful(after)
 }
+
+pub proof fn after_transcript(world: World, next: World, inboxes: [List<Message?>]) {
+  require world.plays(:transcript, next, inboxes)
+  claim next.is_in_step()
+
+  prove world.moves_on_to(:transcript_echo, next)
+  prove next.is_aligned()
+  prove every id, branch in world.branches { next.branches[id].alarms() == branch.alarms() }
+  prove next.is_alarmed()
+
+  count = world.branches.size
+  told = world.testimonies().map(testimony => testimony.transcript)
+  prove every speaker in 0..count {
+    every seat in 0..3 {
+      witness = agreement.witness_of(speaker, seat, count)
+      world.is_heard(told[speaker], next.transcript_echoes()[witness][seat], speaker, witness)
+    }
+  } by {
+    witness = agreement.witness_of(speaker, seat, count)
+    witness_hears_transcript(
+      world,
+      speaker,
+      seat,
+      witness,
+      next.branches[witness],
+      inboxes[witness],
+    )
+  }
+
+  transcripts_are_settled(world, next)
+}
+
+proof fn witness_hears_transcript(
+  world: World,
+  speaker: BranchId,
+  seat: Int,
+  witness: BranchId,
+  later: Branch,
+  inbox: List<Message?>,
+) {
+  require world.is_aligned(), world.lead().round() == :transcript
+  require speaker < world.branches.size, 0 <= seat < 3
+  require witness == agreement.witness_of(speaker, seat, world.branches.size)
+  require world.may_deliver(inbox, witness), world.branches[witness].leads_to(later, inbox)
+  claim if later.stage is :transcript_echo(echoes, _) {
+    world.is_heard(world.branches[speaker].testimony().transcript, echoes[seat], speaker, witness)
+  }
+
+  unfold world.branches[witness].leads_to(later, inbox)
+  heard = world.branches[witness].without_closed_links(inbox)
+  agreement.echo_is_of_the_speaker(speaker, seat, heard.map(transcript_in))
+}
+
+proof fn transcripts_are_settled(world: World, next: World) {
+  spec told = world.testimonies().map(testimony => testimony.transcript)
+
+  require world.is_aligned(), world.lead().round() == :transcript, world.is_alarmed()
+  require world.are_truthful(world.testimonies())
+  require next.liar == world.liar, world.moves_on_to(:transcript_echo, next)
+  require next.lead().alarms() == world.lead().alarms()
+  require agreement.are_echoes_of(told, next.transcript_echoes(), world.trust(), world.liar)
+
+  claim next.are_transcripts_witnessed()
+
+  prove every id, testimony in world.testimonies() {
+    if id != world.liar { next.settled_testimonies()[id] == testimony }
+  } by {
+    agreement.true_echoes_decide(told, next.transcript_echoes(), id, world.trust(), world.liar)
+  }
+
+  truth_lasts(world, world.testimonies(), next, next.settled_testimonies())
+}
+
+pub proof fn after_transcript_echo(world: World, next: World, inboxes: [List<Message?>]) {
+  require world.plays(:transcript_echo, next, inboxes)
+  claim next.is_in_step()
+
+  prove every id, branch in world.branches {
+    branch.concludes(next.branches[id], world.settled_testimonies())
+  } by {
+    testimonies_are_agreed(world, id, next.branches[id], inboxes[id])
+  }
+
+  prove world.leaves_the_expelled(next)
+
+  all_conclude_alike(world, next, world.settled_testimonies())
+}
+
+proof fn testimonies_are_agreed(world: World, id: BranchId, later: Branch, inbox: List<Message?>) {
+  require world.is_aligned(), world.lead().round() == :transcript_echo
+  require world.is_alarmed(), world.are_transcripts_witnessed(), id < world.branches.size
+  require world.may_deliver(inbox, id), world.branches[id].leads_to(later, inbox)
+  claim world.branches[id].concludes(later, world.settled_testimonies())
+
+  unfold world.branches[id].leads_to(later, inbox)
+  heard = world.branches[id].without_closed_links(inbox)
+  view = heard.map(transcript_echoes_in)
+  echoes = world.transcript_echoes()
+  told = world.settled_testimonies().map(testimony => testimony.transcript)
+  prove agreement.is_view_of(echoes, view, id, world.trust(), world.liar)
+  prove every speaker in 0..world.branches.size {
+    agreement.decide(speaker, view) == agreement.decide(speaker, echoes)
+  } by {
+    agreement.every_view_agrees(told, echoes, view, id, speaker, world.trust(), world.liar)
+  }
+
+  prove identical(
+    agreed_testimonies(heard, world.branches[id].alarms()),
+    world.settled_testimonies(),
+  )
+}
+
+proof fn all_conclude_alike(world: World, next: World, testimonies: [Testimony]) {
+  require world.is_aligned(),
+    world.lead().round() == :transcript_echo,
+    world.trust().expelled.is_empty()
+  require world.are_truthful(testimonies), testimonies.any(testimony => testimony.raised_alarm)
+  require world.leaves_the_expelled(next)
+  require every id, branch in world.branches { branch.concludes(next.branches[id], testimonies) }
+  claim next.is_in_step()
+
+  inquiry.finds_news_of_the_liar(world.trust(), testimonies, world.lead().chunk_size(), world.liar)
+  prove next.trust().blames_only(world.liar) and next.trust().strikes() > world.trust().strikes()
+  prove every id, branch in world.branches {
+    next.branches[id].keeps_up_with(next.lead(), world.liar)
+  } by {
+    two_conclude_alike(
+      branch,
+      next.branches[id],
+      world.lead(),
+      next.lead(),
+      testimonies,
+      world.liar,
+    )
+  }
+
+  prove next.is_aligned()
+}
+
+proof fn two_conclude_alike(
+  branch: Branch,
+  later: Branch,
+  lead: Branch,
+  later_lead: Branch,
+  testimonies: [Testimony],
+  liar: Int,
+) {
+  require branch.keeps_up_with(lead, liar), lead.trust.expelled.is_empty()
+  require later.id == branch.id, later.plan == later_lead.plan
+  require branch.concludes(later, testimonies), lead.concludes(later_lead, testimonies)
+  claim later.keeps_up_with(later_lead, liar)
+}

@@ -21,7 +21,7 @@ pub spec fn World.is_in_step(self) -> Bool {
     some(:alarm) => @is_sighted()
     some(:alarm_echo) => @is_sighted() and @are_alarms_witnessed()
     some(:transcript) => @is_alarmed() and @are_truthful(@testimonies())
-    else => true
+    some(:transcript_echo) => @is_alarmed() and @are_transcripts_witnessed()
   }
 }
 
@@ -129,6 +129,38 @@ spec fn World.is_alarmed(self) -> Bool {
 
 spec fn Branch.alarms(self) -> [Bool] {
   if @stage is :transcript(_, alarms) | :transcript_echo(_, alarms) { alarms } else { [] }
+}
+
+// The witnesses' echoes already settle each testimony, and the honest ones are true.
+spec fn World.are_transcripts_witnessed(self) -> Bool {
+  opaque
+  transcripts = @settled_testimonies().map(testimony => testimony.transcript)
+  agreement.are_echoes_of(transcripts, @transcript_echoes(), @trust(), @liar)
+    and @are_truthful(@settled_testimonies())
+}
+
+spec fn World.transcript_echoes(self) -> [Echoes<Transcript>] {
+  @branches.map(branch => {
+    if branch.stage is :transcript_echo(echoes, _) { echoes } else { agreement.silence() }
+  })
+}
+
+spec fn World.settled_testimonies(self) -> [Testimony] {
+  claim result.size == @branches.size
+  claim every id, testimony in result { testimony == @settled_testimony(id) }
+
+  range_list(0, @branches.size).map(id => @settled_testimony(id))
+}
+
+spec fn World.settled_testimony(self, id: Int) -> Testimony {
+  Testimony {
+    raised_alarm: @lead().alarms().get(id) == true,
+    transcript: if 0 <= id < @branches.size {
+      agreement.decide(id, @transcript_echoes())
+    } else {
+      none
+    },
+  }
 }
 
 // The inbox has what each honest branch sent to this one. The liar's message may be anything,
