@@ -88,6 +88,10 @@ pub fn Branch.new_peer(plan: Plan, id: BranchId) -> Branch {
   Branch { id, plan, master: none }
 }
 
+pub spec fn Branch.has_master(self, recording: [u8]) -> Bool {
+  @master is some(master) and master.value == recording
+}
+
 // The round that this branch takes part in next, or none if it has finished.
 pub fn Branch.round(self) -> Round? {
   is_complete = @contents.size == @plan.recording_size

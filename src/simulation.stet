@@ -1,5 +1,5 @@
 // Runs a broadcast: every branch in step, round by round, over the simulated network.
-import ./branch { Branch, Inquiry }
+import ./branch { Branch, Inquiry, World }
 import ./message { Message, Purpose, Round }
 import ./network { Network }
 import ./plan { BranchCount, BranchId, ChunkSize, Plan, source }
@@ -36,6 +36,49 @@ pub fn Outcome.is_complete(self) -> Bool { @contents().size == @setup.master.siz
 
 // `lie` chooses the bytes that the liar sends on each of its turns, or none for silence.
 pub fn run(setup: Setup, lie: fn(Turn) -> List<u8>?) -> Outcome {
+  outcome = play(setup, lie)
+  if broken_rule(outcome) is some(rule) { panic("a rule was broken: {rule}") }
+  outcome
+}
+
+// These claims hold whatever `lie` returns. They're here and not on `run`, whose check of its own
+// answer would make them true of any rules at all.
+fn play(setup: Setup, lie: fn(Turn) -> List<u8>?) -> Outcome {
+  claim result.setup == setup
+  claim every branch in result.honest { branch.id != setup.liar and branch.round() is none }
+  claim every id in 0..setup.branch_count {
+    id == setup.liar or any branch in result.honest { branch.id == id }
+  }
+
+  // Honest branches end with identical bytes, and the same record of what happened.
+  claim every one in result.honest {
+    every other in result.honest {
+      one.contents == other.contents
+        and identical(one.trust, other.trust)
+        and one.inquiries == other.inquiries
+    }
+  }
+
+  // Those are an honest source's whole recording. They fall short only if the source is expelled.
+  claim every branch in result.honest {
+    (setup.liar == source or branch.contents == setup.master.value)
+      and (branch.trust.expelled.has(source) or branch.contents.size == setup.master.size)
+  }
+
+  // Two honest branches are never placed in dispute, and none is expelled.
+  claim every branch in result.honest {
+    (every dispute in branch.trust.disputes {
+      dispute.low == setup.liar or dispute.high == setup.liar
+    }) and every expelled, _ in branch.trust.expelled { expelled == setup.liar }
+  }
+
+  // A liar can force two inquiries at most, which cost two rounds each.
+  claim every branch in result.honest {
+    branch.inquiries.size <= if setup.liar is none { 0 } else { 2 }
+  }
+
+  claim result.rounds <= 4 * setup.master.size.ceil_div(setup.chunk_size) + 4
+
   Setup { master, branch_count, chunk_size, liar } = setup
   plan = Plan { branch_count, recording_size: master.size, chunk_size }
   var branches = List.filled_by(branch_count, id => {
@@ -45,25 +88,40 @@ pub fn run(setup: Setup, lie: fn(Turn) -> List<u8>?) -> Outcome {
   timekeeper = if liar == source { source + 1 } else { source }
   var network = Network(branch_count), rounds = 0
   while branches[timekeeper].round() is some(round) {
-    invariant are_in_place(branches), network.branch_count() == branches.size, network.is_idle()
+    invariant are_in_place(branches, setup),
+      network.branch_count() == branches.size,
+      network.is_idle()
+    invariant world_of(branches, setup).is_in_step()
+    invariant rounds == branches[timekeeper].rounds_played(), rounds <= plan.max_rounds()
 
     if rounds == plan.max_rounds() { panic("the broadcast ran past its last round") }
     rounds += 1
 
     send_all(edit network, branches, setup, round, lie)
-    deliver_all(edit network, edit branches)
+    deliver_all(edit network, edit branches, proof_only(setup))
   }
 
   branches.retain(branch => branch.id != liar)
-  outcome = Outcome { setup, rounds, bytes_sent: network.bytes_sent, honest: branches }
-  if broken_rule(outcome) is some(rule) { panic("a rule was broken: {rule}") }
-  outcome
+  Outcome { setup, rounds, bytes_sent: network.bytes_sent, honest: branches }
 }
 
-spec fn are_in_place(branches: [Branch]) -> Bool {
-  every id, branch in branches {
-    branch.id == id and branch.plan.branch_count == branches.size
+spec fn are_in_place(branches: [Branch], setup: Setup) -> Bool {
+  plan = Plan {
+    branch_count: setup.branch_count,
+    recording_size: setup.master.size,
+    chunk_size: setup.chunk_size,
   }
+
+  branches.size == setup.branch_count
+    and branches.size <= Size.max_items()
+    and branches[source].has_master(setup.master.value)
+    and every id, branch in branches { branch.id == id and branch.plan == plan }
+}
+
+spec fn world_of(branches: [Branch], setup: Setup) -> World {
+  require are_in_place(branches, setup)
+
+  World { branches, liar: if setup.liar is some(id) { id } else { -1 } }
 }
 
 // The network has what this branch's rules tell it to send, apart from the liar's messages to
@@ -83,7 +141,9 @@ fn send_all(
   round: Round,
   lie: fn(Turn) -> List<u8>?,
 ) {
-  proved require are_in_place(branches), network.branch_count() == branches.size, network.is_idle()
+  proved require are_in_place(branches, setup),
+    network.branch_count() == branches.size,
+    network.is_idle()
   claim network.branch_count() == branches.size
   claim every branch in branches { has_sent(network, branch, setup) }
 
@@ -100,20 +160,43 @@ fn send_all(
   }
 }
 
-fn deliver_all(edit network: Network, edit branches: [Branch]) {
-  proved require are_in_place(branches), network.branch_count() == branches.size
-  claim are_in_place(branches), network.branch_count() == branches.size, network.is_idle()
+fn deliver_all(edit network: Network, edit branches: [Branch], setup: ProofOnly<Setup>) {
+  spec start = world_of(old branches, setup)
+  proved require are_in_place(branches, setup), network.branch_count() == branches.size
+  proved require start.is_in_step(), start.lead().round() is not none
+  proved require every branch in branches { has_sent(network, branch, setup) }
+  claim are_in_place(branches, setup), network.branch_count() == branches.size, network.is_idle()
+  claim world_of(branches, setup).is_in_step()
+  claim world_of(branches, setup).lead().rounds_played() == start.lead().rounds_played() + 1
 
+  spec var inboxes = List<List<Message?>>()
   for id in 0..branches.size {
-    invariant are_in_place(branches), network.branch_count() == branches.size
+    invariant are_in_place(branches, setup), network.branch_count() == branches.size
+    invariant inboxes.size == id and every done, inbox in inboxes {
+      start.may_deliver(inbox, done) and start.branches[done].leads_to(branches[done], inbox)
+    }
+
+    invariant every waiting in id..branches.size {
+      identical(branches[waiting], start.branches[waiting])
+    }
+
+    invariant if start.lead().id < id {
+      branches[start.lead().id].rounds_played() == start.lead().rounds_played() + 1
+    }
+
     invariant every from in 0..branches.size {
       every to in 0..branches.size {
         network.packet(from, to) == if to < id { none } else { (old network).packet(from, to) }
       }
     }
 
-    branches[id].receive(network.collect(id))
+    inbox = network.collect(id)
+    prove start.may_deliver(inbox, id)
+    spec inboxes = inboxes + [inbox]
+    branches[id].receive(inbox)
   }
+
+  proof start.stays_in_step(world_of(branches, setup), inboxes)
 }
 
 fn send_honestly(edit network: Network, branch: Branch, round: Round) {

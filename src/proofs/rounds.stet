@@ -1,6 +1,24 @@
 // Each of the six rounds keeps the branches in step, whatever the liar sends.
 part of branch
 
+pub proof fn World.stays_in_step(self, next: World, inboxes: [List<Message?>]) {
+  require @is_in_step(), @lead().round() is not none, @leads_to(next, inboxes)
+  claim next.is_in_step()
+
+  round = @lead().round()
+  if round == :deal { after_deal(self, next, inboxes) }
+  if round == :relay { after_relay(self, next, inboxes) }
+  if round == :alarm { after_alarm(self, next, inboxes) }
+  if round == :alarm_echo { after_alarm_echo(self, next, inboxes) }
+  if round == :transcript { after_transcript(self, next, inboxes) }
+  if round == :transcript_echo { after_transcript_echo(self, next, inboxes) }
+}
+
+pub proof fn World.has_rounds_left(self) {
+  require @is_in_step(), @lead().round() is not none
+  claim @lead().rounds_played() < @lead().plan.max_rounds()
+}
+
 spec fn World.plays(self, round: Round, next: World, inboxes: [List<Message?>]) -> Bool {
   @is_in_step() and @lead().round() == round and @leads_to(next, inboxes)
 }
@@ -17,7 +35,7 @@ spec fn World.moves_on_to(self, round: Round, next: World) -> Bool {
   }
 }
 
-pub proof fn after_deal(world: World, next: World, inboxes: [List<Message?>]) {
+proof fn after_deal(world: World, next: World, inboxes: [List<Message?>]) {
   require world.plays(:deal, next, inboxes)
   claim next.is_in_step()
 
@@ -36,7 +54,7 @@ pub proof fn after_deal(world: World, next: World, inboxes: [List<Message?>]) {
   prove next.is_dealt()
 }
 
-pub proof fn after_relay(world: World, next: World, inboxes: [List<Message?>]) {
+proof fn after_relay(world: World, next: World, inboxes: [List<Message?>]) {
   require world.plays(:relay, next, inboxes)
   claim next.is_in_step()
 
@@ -139,7 +157,7 @@ proof fn peers_read_well(peer: Branch, other: Branch, dealt: [Part?], chunk: [u8
   }
 }
 
-pub proof fn after_alarm(world: World, next: World, inboxes: [List<Message?>]) {
+proof fn after_alarm(world: World, next: World, inboxes: [List<Message?>]) {
   require world.plays(:alarm, next, inboxes)
   claim next.is_in_step()
 
@@ -251,7 +269,7 @@ spec fn World.is_agreed_alarm(self, speaker: BranchId, is_raised: Bool) -> Bool 
     and (@is_in(speaker) or not is_raised)
 }
 
-pub proof fn after_alarm_echo(world: World, next: World, inboxes: [List<Message?>]) {
+proof fn after_alarm_echo(world: World, next: World, inboxes: [List<Message?>]) {
   require world.plays(:alarm_echo, next, inboxes)
   claim next.is_in_step()
 
@@ -319,7 +337,7 @@ proof fn truth_lasts(world: World, before: [Testimony], next: World, after: [Tes
   claim next.are_truthful(after)
 }
 
-pub proof fn after_transcript(world: World, next: World, inboxes: [List<Message?>]) {
+proof fn after_transcript(world: World, next: World, inboxes: [List<Message?>]) {
   require world.plays(:transcript, next, inboxes)
   claim next.is_in_step()
 
@@ -391,7 +409,7 @@ proof fn transcripts_are_settled(world: World, next: World) {
   truth_lasts(world, world.testimonies(), next, next.settled_testimonies())
 }
 
-pub proof fn after_transcript_echo(world: World, next: World, inboxes: [List<Message?>]) {
+proof fn after_transcript_echo(world: World, next: World, inboxes: [List<Message?>]) {
   require world.plays(:transcript_echo, next, inboxes)
   claim next.is_in_step()
 
