@@ -7,7 +7,7 @@ import ./exchange
 import ./inquiry { Testimony, Transcript }
 import ./message { Message, Round }
 import ./parity { Part }
-import ./plan { BranchId, Plan, source }
+import ./plan { BranchId, Plan, impossible, source }
 import ./trust { Findings, Trust }
 
 // One message, and everyone that it goes to. That may include the sender.
@@ -203,6 +203,7 @@ fn post(take message: Message, recipients: [BranchId]) -> Post { Post { message,
 // round counts as silence.
 pub fn Branch.receive(edit self, take inbox: List<Message?>) {
   require inbox.size == @plan.branch_count
+  proved require @hears_own_alarm(inbox)
   claim (old self).leads_to(self, inbox)
   claim if (old self).round() is not none { @rounds_played() == (old self).rounds_played() + 1 }
 
@@ -223,9 +224,20 @@ pub fn Branch.receive(edit self, take inbox: List<Message?>) {
   }
 }
 
+// If this branch raised an alarm, two of its witnesses say so. It would take two liars to break
+// that.
+pub spec fn Branch.hears_own_alarm(self, inbox: List<Message?>) -> Bool {
+  if @round() == :alarm_echo and @sighted_chunk() is none {
+    inbox.size == @plan.branch_count
+      and inbox.size <= Size.max_items()
+      and agreed_alarms(@without_closed_links(inbox))[@id]
+  }
+}
+
 // What arrives on a closed link makes no difference at all.
 pub proof fn ignores_closed_links(branch: Branch, one: List<Message?>, other: List<Message?>) {
   require one.size == other.size == branch.plan.branch_count, one.size <= Size.max_items()
+  require branch.hears_own_alarm(one), branch.hears_own_alarm(other)
   require every sender in 0..one.size {
     if branch.trust.is_open(sender, branch.id) { one[sender] == other[sender] }
   }
@@ -239,6 +251,8 @@ pub proof fn ignores_closed_links(branch: Branch, one: List<Message?>, other: Li
 
 // A claim can't call `receive`, which edits its branch.
 fn Branch.after(take self, take inbox: List<Message?>) -> Branch {
+  proved require @hears_own_alarm(inbox)
+
   @receive(inbox)
   self
 }
@@ -306,11 +320,15 @@ fn agreed_testimonies(heard: [Message?], alarms: [Bool]) -> List<Testimony> {
 
 fn Branch.keep_or_inquire(edit self, take sighting: Sighting, take alarms: List<Bool>) -> Stage {
   proved require @stage is :deal
-  proved require if sighting.chunk is some(chunk) { chunk.size == @chunk_size() }
+  proved require if sighting.chunk is some(chunk) {
+    chunk.size == @chunk_size()
+  } else {
+    alarms.has(true)
+  }
 
   if alarms.has(true) { return :transcript(sighting.transcript, alarms) }
 
-  @contents.extend(sighting.chunk else panic("one liar can't suppress an honest alarm"))
+  @contents.extend(sighting.chunk else impossible("one liar can't suppress an honest alarm"))
   :deal
 }
 
@@ -324,7 +342,7 @@ fn Branch.hold_inquiry(edit self, testimonies: [Testimony]) {
 
   if @trust.is_expelled(source) { return }
   some(:dealt(chunk)) =
-    testimonies[source].transcript else panic("a source that gives no chunk is expelled")
+    testimonies[source].transcript else impossible("a source that gives no chunk is expelled")
   @contents.extend(chunk)
 }
 

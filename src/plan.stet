@@ -21,3 +21,10 @@ pub const max_inquiries = max_liars + 1
 
 // Each chunk takes four rounds, and each inquiry two more.
 pub fn Plan.max_rounds(self) -> Int { 4 * @chunk_count() + 2 * max_inquiries }
+
+// Marks a line that no run can reach, which each caller has to prove.
+pub fn impossible(why: Str) -> never {
+  proved require false
+
+  panic("{why}")
+}

@@ -2,7 +2,7 @@
 import ./branch { Branch, Inquiry, World }
 import ./message { Message, Purpose, Round }
 import ./network { Network }
-import ./plan { BranchCount, BranchId, ChunkSize, Plan, source }
+import ./plan { BranchCount, BranchId, ChunkSize, Plan, impossible, source }
 import ./trust { Trust }
 
 pub data Setup {
@@ -37,7 +37,7 @@ pub fn Outcome.is_complete(self) -> Bool { @contents().size == @setup.master.siz
 // `lie` chooses the bytes that the liar sends on each of its turns, or none for silence.
 pub fn run(setup: Setup, lie: fn(Turn) -> List<u8>?) -> Outcome {
   outcome = play(setup, lie)
-  if broken_rule(outcome) is some(rule) { panic("a rule was broken: {rule}") }
+  if broken_rule(outcome) is some(rule) { impossible("a rule was broken: {rule}") }
   outcome
 }
 
@@ -94,7 +94,8 @@ fn play(setup: Setup, lie: fn(Turn) -> List<u8>?) -> Outcome {
     invariant world_of(branches, setup).is_in_step()
     invariant rounds == branches[timekeeper].rounds_played(), rounds <= plan.max_rounds()
 
-    if rounds == plan.max_rounds() { panic("the broadcast ran past its last round") }
+    proof world_of(branches, setup).has_rounds_left()
+    if rounds == plan.max_rounds() { impossible("the broadcast ran past its last round") }
     rounds += 1
 
     send_all(edit network, branches, setup, round, lie)
@@ -192,6 +193,7 @@ fn deliver_all(edit network: Network, edit branches: [Branch], setup: ProofOnly<
 
     inbox = network.collect(id)
     prove start.may_deliver(inbox, id)
+    proof start.lets_alarms_through(id, inbox)
     spec inboxes = inboxes + [inbox]
     branches[id].receive(inbox)
   }

@@ -19,6 +19,13 @@ pub proof fn World.has_rounds_left(self) {
   claim @lead().rounds_played() < @lead().plan.max_rounds()
 }
 
+pub proof fn World.lets_alarms_through(self, id: BranchId, inbox: List<Message?>) {
+  require @is_in_step(), id < @branches.size, @may_deliver(inbox, id)
+  claim @branches[id].hears_own_alarm(inbox)
+
+  if @branches[id].round() == :alarm_echo { alarms_are_agreed(self, id, inbox) }
+}
+
 spec fn World.plays(self, round: Round, next: World, inboxes: [List<Message?>]) -> Bool {
   @is_in_step() and @lead().round() == round and @leads_to(next, inboxes)
 }
