@@ -60,6 +60,12 @@ pub fn Network.send(edit self, from: BranchId, to: BranchId, packet: Packet, pur
     }
   }
 
+  // Its bytes are counted once, under their own purpose.
+  claim every kind: Purpose {
+    cost = if kind == purpose and from != to { packet.size } else { 0 }
+    (@bytes_sent.get(kind) else 0) == ((old @bytes_sent).get(kind) else 0) + cost
+  }
+
   if from != to { @bytes_sent[purpose] += packet.size }
   @in_flight[to][from] = packet
 }

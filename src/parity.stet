@@ -8,7 +8,7 @@ pub type Part = List<u8>
 pub type PartCount = Int where it >= 2
 
 pub fn part_size(chunk_size: Size, part_count: PartCount) -> Size {
-  claim result * (part_count - 1) >= chunk_size
+  claim result * (part_count - 1) >= chunk_size > (result - 1) * (part_count - 1)
 
   chunk_size.ceil_div(part_count - 1)
 }

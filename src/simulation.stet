@@ -34,6 +34,57 @@ pub fn Outcome.inquiries(self) -> [Inquiry] { @honest[0].inquiries }
 
 pub fn Outcome.is_complete(self) -> Bool { @contents().size == @setup.master.size }
 
+// What's proved of every run.
+pub spec fn Outcome.keeps_promises(self) -> Bool {
+  @has_every_honest_branch()
+    and @is_unanimous()
+    and @is_true_to_the_source()
+    and @blames_only_the_liar()
+    and @is_within_bounds()
+}
+
+spec fn Outcome.has_every_honest_branch(self) -> Bool {
+  (every branch in @honest { branch.id != @setup.liar and branch.round() is none })
+    and every id in 0..@setup.branch_count {
+      id == @setup.liar or any branch in @honest { branch.id == id }
+    }
+}
+
+// Honest branches end with identical bytes, and the same record of what happened.
+spec fn Outcome.is_unanimous(self) -> Bool {
+  every one in @honest {
+    every other in @honest {
+      one.contents == other.contents
+        and identical(one.trust, other.trust)
+        and one.inquiries == other.inquiries
+    }
+  }
+}
+
+// The bytes are an honest source's whole recording. They fall short only if the source is expelled.
+spec fn Outcome.is_true_to_the_source(self) -> Bool {
+  every branch in @honest {
+    (@setup.liar == source or branch.contents == @setup.master.value)
+      and (branch.trust.expelled.has(source) or branch.contents.size == @setup.master.size)
+  }
+}
+
+// Two honest branches are never placed in dispute, and none is expelled.
+spec fn Outcome.blames_only_the_liar(self) -> Bool {
+  liar = @setup.liar
+  every branch in @honest {
+    (every dispute in branch.trust.disputes { dispute.low == liar or dispute.high == liar })
+      and every expelled, _ in branch.trust.expelled { expelled == liar }
+  }
+}
+
+// A chunk takes four rounds. A liar can force two inquiries at most, which take two rounds each.
+spec fn Outcome.is_within_bounds(self) -> Bool {
+  most_inquiries = if @setup.liar is none { 0 } else { 2 }
+  (every branch in @honest { branch.inquiries.size <= most_inquiries })
+    and @rounds <= 4 * @setup.master.size.ceil_div(@setup.chunk_size) + 2 * most_inquiries
+}
+
 // `lie` chooses the bytes that the liar sends on each of its turns, or none for silence.
 pub fn run(setup: Setup, lie: fn(Turn) -> List<u8>?) -> Outcome {
   outcome = play(setup, lie)
@@ -41,43 +92,10 @@ pub fn run(setup: Setup, lie: fn(Turn) -> List<u8>?) -> Outcome {
   outcome
 }
 
-// These claims hold whatever `lie` returns. They're here and not on `run`, whose check of its own
-// answer would make them true of any rules at all.
+// The claim is here and not on `run`, whose check of its own answer would make most of it true of
+// any rules at all.
 fn play(setup: Setup, lie: fn(Turn) -> List<u8>?) -> Outcome {
-  claim result.setup == setup
-  claim every branch in result.honest { branch.id != setup.liar and branch.round() is none }
-  claim every id in 0..setup.branch_count {
-    id == setup.liar or any branch in result.honest { branch.id == id }
-  }
-
-  // Honest branches end with identical bytes, and the same record of what happened.
-  claim every one in result.honest {
-    every other in result.honest {
-      one.contents == other.contents
-        and identical(one.trust, other.trust)
-        and one.inquiries == other.inquiries
-    }
-  }
-
-  // Those are an honest source's whole recording. They fall short only if the source is expelled.
-  claim every branch in result.honest {
-    (setup.liar == source or branch.contents == setup.master.value)
-      and (branch.trust.expelled.has(source) or branch.contents.size == setup.master.size)
-  }
-
-  // Two honest branches are never placed in dispute, and none is expelled.
-  claim every branch in result.honest {
-    (every dispute in branch.trust.disputes {
-      dispute.low == setup.liar or dispute.high == setup.liar
-    }) and every expelled, _ in branch.trust.expelled { expelled == setup.liar }
-  }
-
-  // A liar can force two inquiries at most, which cost two rounds each.
-  claim every branch in result.honest {
-    branch.inquiries.size <= if setup.liar is none { 0 } else { 2 }
-  }
-
-  claim result.rounds <= 4 * setup.master.size.ceil_div(setup.chunk_size) + 4
+  claim result.setup == setup and result.keeps_promises()
 
   Setup { master, branch_count, chunk_size, liar } = setup
   plan = Plan { branch_count, recording_size: master.size, chunk_size }
@@ -104,6 +122,14 @@ fn play(setup: Setup, lie: fn(Turn) -> List<u8>?) -> Outcome {
 
   branches.retain(branch => branch.id != liar)
   Outcome { setup, rounds, bytes_sent: network.bytes_sent, honest: branches }
+}
+
+// The prover checks `play` for the liars that the program has. This one stands for every liar that
+// there could be: `script` has any bytes at all, or silence, for each of its turns.
+pub fn play_script(setup: Setup, take script: Deque<List<u8>?>) -> Outcome {
+  claim result.setup == setup and result.keeps_promises()
+
+  play(setup, _ => try script.pop_front())
 }
 
 spec fn are_in_place(branches: [Branch], setup: Setup) -> Bool {
@@ -192,6 +218,14 @@ fn deliver_all(edit network: Network, edit branches: [Branch], setup: ProofOnly<
     }
 
     inbox = network.collect(id)
+
+    // Collecting the earlier inboxes has left this one as it was sent.
+    prove every from, sender in start.branches {
+      if (old network).carries(from, id, sender.message_for(id)) {
+        inbox[from] == sender.message_for(id)
+      }
+    }
+
     prove start.may_deliver(inbox, id)
     proof start.lets_alarms_through(id, inbox)
     spec inboxes = inboxes + [inbox]

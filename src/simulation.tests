@@ -29,6 +29,17 @@ test "a quiet broadcast costs little more than sending each peer a copy" {
   expect outcome.bytes_sent[:alarms] < payload / 100
 }
 
+test "a liar that sends any messages at all breaks no promise" (
+  recording: ShortRecording,
+  chunk_size: SmallChunk,
+  messages: List<Message?>,
+) {
+  setup = Setup { master: Frozen.of(copy recording), branch_count: 4, chunk_size, liar: each(0..4) }
+  var script = Deque<List<u8>?>()
+  for message in messages { script.push_back(message?.encode()) }
+  expect_promises_kept(play_script(setup, script))
+}
+
 // A small world: four branches, three chunks, and a liar that does the same in each chunk.
 type PartLie = intact | altered | withheld
 type Story = truthful | refused | other_chunk | first_altered | last_altered

@@ -16,7 +16,7 @@ spec fn World.is_in(self, id: BranchId) -> Bool { not @trust().is_expelled(id) }
 
 pub spec fn World.is_in_step(self) -> Bool {
   @is_aligned() and match @lead().round() {
-    none | some(:deal) => true
+    none | some(:deal) => @lead().stage is :deal
     some(:relay) => @is_dealt()
     some(:alarm) => @is_sighted()
     some(:alarm_echo) => @is_sighted() and @are_alarms_witnessed()
