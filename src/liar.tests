@@ -61,6 +61,25 @@ test "a two-faced branch is outvoted, and costs no inquiry" {
   expect outcome.contents() == recording.bytes
 }
 
+test "a two-faced branch alarms one witness, and echoes differently to different branches" {
+  var alarms = List<(BranchId, Message?)>()
+  setup = Setup { master: Frozen.of([1]), branch_count: 4, chunk_size: 1, liar: 2 }
+  _ = simulation.run(setup, turn => {
+    wire = Liar { lie: :two_faced }.act(turn)
+    if turn.round.purpose == :alarms { alarms.push((turn.to, Message.decode(try wire))) }
+    wire
+  })
+
+  expect alarms == [
+    (0, :alarm(false)),
+    (1, :alarm(false)),
+    (3, :alarm(true)),
+    (0, :alarm_echoes([false, false, false])),
+    (1, :alarm_echoes([true, true, true])),
+    (3, :alarm_echoes([true, true, true])),
+  ]
+}
+
 test "a source that falls silent is expelled, and the chunks before that are kept" {
   outcome = play(source, :silent, from_chunk: 2)
   expect outcome.grounds() == :violation(:no_transcript)

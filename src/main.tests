@@ -85,6 +85,15 @@ test "the report gives the grounds for each kind of expulsion" with scenarios {
   })
 }
 
+test "a long run among more branches lists them all, and counts its rounds" with scenarios {
+  with_tool(() => {
+    write_file("long", "x".repeat(250))
+    lines = run_command("long --branches 6 --chunk-size 1 --liar 2").stdout.lines()
+    expect lines.has("honest branches: 0, 1, 3, 4, 5")
+    expect lines.has("rounds: 1,004 of at most 1,004")
+  })
+}
+
 test "an empty recording takes no rounds" with scenarios {
   with_tool(() => {
     result = run_command("empty --liar 0 -o copy")
@@ -112,6 +121,8 @@ test "what's saved is what was agreed, even if the source changed it" with scena
 
     // After the first chunk, peer 2's part begins one too high, so the rebuilt part is one too low.
     expect read_file("copy") == "It was the bdst of!times-"
+    digest = "9b3f43713c7fd5f49e89f122389aea53afd3b8c2c276bcd256c28c27fd1ccb66"
+    expect result.stdout.ends_with("  sha256: {digest}\n")
   })
 }
 
@@ -136,6 +147,7 @@ test "options that make no sense are refused" with scenarios {
       ("--lie silent", "--lie and --from-chunk need --liar"),
       ("--from-chunk 1", "--lie and --from-chunk need --liar"),
       ("--liar 1 --seed 1", "--seed needs --lie random"),
+      ("--liar 1 --lie silent --seed 1", "--seed needs --lie random"),
       ("--liar 0 --lie slander", "the source gets no parts to slander"),
       ("--liar 0 --out ./book", "--out is the recording itself"),
     ] {
