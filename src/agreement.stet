@@ -115,12 +115,6 @@ pub proof fn true_echoes_decide<T: Copy + Equal>(
   require trust.blames_only(liar), are_echoes_of(said, echoes, trust, liar)
   require speaker < said.size, speaker != liar
   claim decide(speaker, echoes) == said[speaker]
-
-  first = witness_of(speaker, 0, said.size)
-  second = witness_of(speaker, 1, said.size)
-  third = witness_of(speaker, 2, said.size)
-  prove decide(speaker, echoes) == majority(echoes[first][0], echoes[second][1], echoes[third][2])
-  trust.closes_one_link(liar)
 }
 
 // What can reach a listener when those echoes are sent. The liar tells only itself the truth.

@@ -207,13 +207,6 @@ pub proof fn spares_the_honest(
     }
   }
 
-  parts = parity.encode(chunk, arrived.size - 1)
-  prove if liar != source {
-    accounts[source] is :stands_by(hand)
-      and hand.size == parts.size
-      and every slot, part in parts { hand[slot] == part }
-  }
-
   prove every link in disputes_in(trust, accounts) { link.involves(liar) }
 }
 
@@ -336,6 +329,7 @@ pub proof fn finds_news_of_the_liar(
   if liar != source and testimonies[source].transcript is some(:dealt(chunk)) {
     spares_the_honest(trust, testimonies, chunk, hands, liar)
   } else {
+    // With a lying source, any chunk of the right size will do.
     spares_the_honest(trust, testimonies, repeated_byte(0, chunk_size), hands, liar)
   }
 

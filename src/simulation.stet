@@ -175,7 +175,6 @@ fn send_all(
   claim every branch in branches { has_sent(network, branch, setup) }
 
   for id, branch in branches {
-    invariant network.branch_count() == branches.size
     invariant every from in 0..id { has_sent(network, branches[from], setup) }
     invariant every from in id..branches.size { awaits(network, branches[from]) }
 
@@ -246,11 +245,6 @@ fn send_honestly(edit network: Network, branch: Branch, round: Round) {
 
   posts = branch.posts()
   for done, post in posts {
-    invariant differ_only_from(branch.id, old network, network), is_true_so_far(network, branch)
-    invariant every sent in posts[..done] {
-      every to in sent.recipients { network.packet(branch.id, to) is not none }
-    }
-
     packet = Frozen.of(post.message.encode())
     for at, recipient in post.recipients {
       invariant differ_only_from(branch.id, old network, network), is_true_so_far(network, branch)
@@ -276,7 +270,6 @@ fn send_lies(edit network: Network, liar: Branch, round: Round, lie: fn(Turn) ->
 
   posts = liar.posts()
   for to in 0..liar.plan.branch_count {
-    invariant differ_only_from(liar.id, old network, network)
     invariant network.carries(
       liar.id,
       liar.id,

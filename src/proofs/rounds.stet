@@ -54,11 +54,8 @@ proof fn after_deal(world: World, next: World, inboxes: [List<Message?>]) {
       if world.trust().is_open(source, slot + 1) { next.dealt()[slot] == part }
     } by {
       prove inboxes[slot + 1][source] == world.lead().message_for(slot + 1)
-      unfold world.branches[slot + 1].leads_to(next.branches[slot + 1], inboxes[slot + 1])
     }
   }
-
-  prove next.is_dealt()
 }
 
 proof fn after_relay(world: World, next: World, inboxes: [List<Message?>]) {
@@ -169,10 +166,6 @@ proof fn after_alarm(world: World, next: World, inboxes: [List<Message?>]) {
   claim next.is_in_step()
 
   prove world.moves_on_to(:alarm_echo, next)
-  prove next.is_aligned()
-  prove every id, branch in world.branches {
-    next.branches[id].stage.sighting() == branch.stage.sighting()
-  }
 
   sightings_last(world, next)
 
@@ -191,8 +184,6 @@ proof fn after_alarm(world: World, next: World, inboxes: [List<Message?>]) {
     witness = agreement.witness_of(speaker, seat, count)
     witness_hears_alarm(world, speaker, seat, witness, next.branches[witness], inboxes[witness])
   }
-
-  prove next.are_alarms_witnessed()
 }
 
 proof fn sightings_last(world: World, next: World) {
@@ -234,7 +225,6 @@ proof fn witness_hears_alarm(
     world.is_heard(world.stated_alarms()[speaker], echoes[seat], speaker, witness)
   }
 
-  unfold world.branches[witness].leads_to(later, inbox)
   heard = world.branches[witness].without_closed_links(inbox)
   agreement.echo_is_of_the_speaker(speaker, seat, heard.map(alarm_in))
 }
@@ -391,7 +381,6 @@ proof fn witness_hears_transcript(
     world.is_heard(world.branches[speaker].testimony().transcript, echoes[seat], speaker, witness)
   }
 
-  unfold world.branches[witness].leads_to(later, inbox)
   heard = world.branches[witness].without_closed_links(inbox)
   agreement.echo_is_of_the_speaker(speaker, seat, heard.map(transcript_in))
 }
@@ -437,7 +426,6 @@ proof fn testimonies_are_agreed(world: World, id: BranchId, later: Branch, inbox
   require world.may_deliver(inbox, id), world.branches[id].leads_to(later, inbox)
   claim world.branches[id].concludes(later, world.settled_testimonies())
 
-  unfold world.branches[id].leads_to(later, inbox)
   heard = world.branches[id].without_closed_links(inbox)
   view = heard.map(transcript_echoes_in)
   echoes = world.transcript_echoes()
@@ -465,6 +453,8 @@ proof fn all_conclude_alike(world: World, next: World, testimonies: [Testimony])
   claim next.is_in_step()
 
   inquiry.finds_news_of_the_liar(world.trust(), testimonies, world.lead().chunk_size(), world.liar)
+
+  // This is what limits the number of inquiries.
   prove next.trust().blames_only(world.liar) and next.trust().strikes() > world.trust().strikes()
   prove every id, branch in world.branches {
     next.branches[id].keeps_up_with(next.lead(), world.liar)
@@ -478,8 +468,6 @@ proof fn all_conclude_alike(world: World, next: World, testimonies: [Testimony])
       world.liar,
     )
   }
-
-  prove next.is_aligned()
 }
 
 proof fn two_conclude_alike(
