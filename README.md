@@ -54,27 +54,53 @@ seconds. Memory also grows with the square of the number of branches: 1,000 take
    source is expelled, the chunk in its transcript is kept.
 
 src/branch.stet puts these together as the rules of one branch, which know nothing of the simulator.
+src/proofs/ says what's true of all the branches between rounds, and proves that each round keeps it.
 
 ## What's proved
-These are about single steps, for any number of branches, any chunk and any one liar.
+**Of a whole run,** for any recording, chunk size and number of branches, and one liar that sends
+any bytes or none on each of its links in each round:
+- Honest branches end with identical bytes, and the same disputes, expulsions and inquiries.
+- If the source is honest, those bytes are its whole recording. If it lies, they still have the full
+  length, unless it's expelled.
+- No two honest branches are in dispute, and no honest branch is expelled.
+- There are at most two inquiries, and none if nobody lies. The run takes at most four rounds for
+  each chunk, and four more if there's a liar.
+- No run reaches a branch's two panics, or fails the simulator's own checks.
+
+These are about the loop that the command runs, with its encoded messages and its network. They're
+stated in `Outcome.keeps_promises` in src/simulation.stet, and don't rest on any check at run time.
+
+**Of one branch,** whatever arrives:
+- It sends nothing on a disputed link or to an expelled branch, and what arrives there makes no
+  difference to it.
+- It never takes back agreed bytes, a dispute, an expulsion or its grounds.
+
+**Of single steps,** with one liar at most:
 - Whatever happens to one part, the parts never decode to a wrong chunk. If it's only missing, they
   decode to the right one.
-- If the honest witnesses' echoes arrive, honest branches decide alike on what each branch said, and
-  the liar can't change what an honest one said.
-- If the honest branches followed the rules in an exchange and reported it truly, every dispute that
-  the inquiry finds involves the liar, and every violation is the liar's. Recording such findings
-  never expels an honest branch, or closes a link between two of them.
-- A branch is expelled exactly when an inquiry finds it in violation or it has a second dispute.
+- Honest peers that see no mismatch read the same chunk, even if the source dealt whatever it liked,
+  and even with a closed link.
+- Honest branches decide alike on what each branch said, even with a closed link, and the liar can't
+  change what an honest one said.
+- A branch is expelled exactly when an inquiry finds it in violation or it has a second dispute, and
+  the grounds on record are the true ones. A violation is one that its own agreed alarm and
+  transcript show.
 - While the source is still in, an alarm from any branch that's still in leads to a new dispute or
   a new violation.
-- An honest branch sends nothing on a disputed link, or to an expelled branch.
+- The network delivers each message once, unchanged and under its sender's name. It counts each
+  packet's bytes once, unless a branch sends it to itself.
+
+**Where the proofs stop.** They're about calls that return. They don't rule out running out of
+memory, a failed guard such as an index or an overflow, or a named lie that panics or hangs. The
+prover lists one assumption, that four functions in the claim on `Branch.receive` return.
+`receive` runs those same steps itself.
 
 ## What's tested or checked
-That a branch joins those steps up correctly isn't proved, so neither are the promises about a whole
-run: that honest branches end with identical bytes, which are an honest source's, that no two are in
-dispute and none is expelled, and that the rounds stay within their bound. The simulator checks
-those on every run, and panics if one is broken. The tests expect them of each lie above, of 4,000
-seeded liars, and of every combination from a small menu of lies among four branches.
+The simulator still checks every run against the spec's promises, and panics if one is broken. The
+tests expect those promises, and so that the run returns, of each lie above, of 4,000 seeded liars,
+of generated messages, and of every combination from a small menu of lies among four branches.
 
-Ignoring what arrives on a closed link, the grounds given for an expulsion, the byte counts, the
-report and the command line are only tested.
+These are only tested: what each named lie does; that a message of the wrong kind, or one that can't
+be read, counts as silence; that a missing part is a mismatch; the totals of bytes sent; the report,
+including its words for each of the grounds; and the command line, with its defaults, exit codes and
+`--out`.
