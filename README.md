@@ -54,7 +54,7 @@ seconds. Memory also grows with the square of the number of branches: 1,000 take
    source is expelled, the chunk in its transcript is kept.
 
 src/branch.stet puts these together as the rules of one branch, which know nothing of the simulator.
-src/proofs/ says what's true of all the branches between rounds, and proves that each round keeps it.
+src/proofs/ says what's true of all the branches between rounds, and why each round keeps it true.
 
 ## What's proved
 **Of a whole run,** for any recording, chunk size and number of branches, and one liar that sends

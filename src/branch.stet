@@ -203,7 +203,7 @@ fn post(take message: Message, recipients: [BranchId]) -> Post { Post { message,
 // round counts as silence.
 pub fn Branch.receive(edit self, take inbox: List<Message?>) {
   require inbox.size == @plan.branch_count
-  proved require @hears_own_alarm(inbox)
+  proved require @is_not_silenced(inbox)
   claim (old self).leads_to(self, inbox)
   claim if (old self).round() is not none { @rounds_played() == (old self).rounds_played() + 1 }
 
@@ -224,20 +224,20 @@ pub fn Branch.receive(edit self, take inbox: List<Message?>) {
   }
 }
 
-// If this branch raised an alarm, two of its witnesses say so. It would take two liars to break
-// that.
-pub spec fn Branch.hears_own_alarm(self, inbox: List<Message?>) -> Bool {
+// If this branch saw a mismatch, it hears that an alarm was raised. Otherwise it would panic, with
+// no chunk to keep, but it takes two liars to cause that.
+pub spec fn Branch.is_not_silenced(self, inbox: List<Message?>) -> Bool {
   if @round() == :alarm_echo and @sighted_chunk() is none {
     inbox.size == @plan.branch_count
       and inbox.size <= Size.max_items()
-      and agreed_alarms(@without_closed_links(inbox))[@id]
+      and agreed_alarms(@without_closed_links(inbox)).has(true)
   }
 }
 
 // What arrives on a closed link makes no difference at all.
 pub proof fn ignores_closed_links(branch: Branch, one: List<Message?>, other: List<Message?>) {
   require one.size == other.size == branch.plan.branch_count, one.size <= Size.max_items()
-  require branch.hears_own_alarm(one), branch.hears_own_alarm(other)
+  require branch.is_not_silenced(one), branch.is_not_silenced(other)
   require every sender in 0..one.size {
     if branch.trust.is_open(sender, branch.id) { one[sender] == other[sender] }
   }
@@ -251,7 +251,7 @@ pub proof fn ignores_closed_links(branch: Branch, one: List<Message?>, other: Li
 
 // A claim can't call `receive`, which edits its branch.
 fn Branch.after(take self, take inbox: List<Message?>) -> Branch {
-  proved require @hears_own_alarm(inbox)
+  proved require @is_not_silenced(inbox)
 
   @receive(inbox)
   self

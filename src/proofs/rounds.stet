@@ -21,7 +21,7 @@ pub proof fn World.has_rounds_left(self) {
 
 pub proof fn World.lets_alarms_through(self, id: BranchId, inbox: List<Message?>) {
   require @is_in_step(), id < @branches.size, @may_deliver(inbox, id)
-  claim @branches[id].hears_own_alarm(inbox)
+  claim @branches[id].is_not_silenced(inbox)
 
   if @branches[id].round() == :alarm_echo { alarms_are_agreed(self, id, inbox) }
 }

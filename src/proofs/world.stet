@@ -1,8 +1,8 @@
 // All the branches together, and what's true of them between any two rounds.
 part of branch
 
-// `liar` is -1 if nobody lies. The liar's own Branch is what it would know if it
-// were honest. That follows the rules too, so it stays in step until it's expelled.
+// `liar` is -1 if nobody lies. The liar's own Branch is what it would know if it were honest.
+// That follows the rules too, so it stays in step until it's expelled.
 pub spec data World { branches: List<Branch>, liar: Int }
   where 4 <= branches.size <= Size.max_items() and -1 <= liar < branches.size
 
