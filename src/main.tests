@@ -1,4 +1,5 @@
 // These tests run the real main on a simulated machine.
+import sim
 import server/scenarios { CommandResult, read_file, run_command, write_file }
 
 const recording = "It was the best of times."
@@ -162,5 +163,22 @@ test "a file that can't be read or saved is reported" with scenarios {
   with_tool(() => {
     expect_refusal("missing", `"missing": no such file or folder`)
     expect_refusal("book -o nowhere/copy", `"nowhere/copy": no such file or folder`)
+  })
+}
+
+test "a recording that's overwritten while it's read isn't saved as a mix of the two"
+    with scenarios {
+  with_tool(() => {
+    earlier = "a".repeat(20_000)
+    later = "b".repeat(20_000)
+    write_file("long", earlier)
+    _ = sim.pause_at_file_operation(
+      each(1..=12),
+      1m,
+      () => run_command("long -o copy"),
+      _ => write_file("long", later),
+    )
+
+    if read_file("copy") is some(saved) { expect saved.count("a") is 0 | 20_000 }
   })
 }
