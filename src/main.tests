@@ -166,19 +166,29 @@ test "a file that can't be read or saved is reported" with scenarios {
   })
 }
 
-test "a recording that's overwritten while it's read isn't saved as a mix of the two"
-    with scenarios {
+test "however a recording changes during a run, it's sent whole or refused" with scenarios {
+  last_operation = 40
   with_tool(() => {
+    // It takes several reads, so that a change can come between two of them.
     earlier = "a".repeat(20_000)
-    later = "b".repeat(20_000)
+    later = each("a", "b").repeat(each(0, 10_000, 20_000, 30_000))
     write_file("long", earlier)
-    _ = sim.pause_at_file_operation(
-      each(1..=12),
+
+    operation = each(1..=last_operation)
+    (result, change) = sim.pause_at_file_operation(
+      operation,
       1m,
       () => run_command("long -o copy"),
       _ => write_file("long", later),
     )
 
-    if read_file("copy") is some(saved) { expect saved.count("a") is 0 | 20_000 }
+    if operation == last_operation { expect change is none }  // So no operation was left out.
+
+    if result.exit_code == 0 {
+      expect read_file("copy") == earlier or read_file("copy") == later
+    } else {
+      expect change is not none and result.exit_code == 2 and result.stdout == ""
+      expect read_file("copy") is none
+    }
   })
 }
