@@ -30,3 +30,5 @@ With at most one liar, whatever it sends or keeps back:
 - "Bytes sent" counts each encoded message once for each link that it crosses, the liar's included.
 - `--out` may not name the recording itself. `--lie` and `--from-chunk` are refused without
   `--liar`, and `--seed` without `--lie random`.
+- A recording whose size or time changes while it's being read is refused, with exit code 2. One
+  that comes through a pipe ends when the pipe does, even if its writer died.

@@ -40,13 +40,23 @@ fn Options.overwrites_recording(self) -> Bool {
   @out is some(out) and io.is_same_file(@recording.path(), out.path())
 }
 
+// A file that changes meanwhile is refused, since what was read may be half of each version. A pipe
+// changes whenever it's written to, and can only be read as it comes.
+fn read_recording(path: Path) -> List<u8> {
+  file = io.open(path)
+  before = file.stat()
+  recording = file.read_all()
+  if before.kind == :file and file.stat() != before { fail file.error(:changed) }
+  recording
+}
+
 fn run(options: Options) -> u8 {
   if options.conflict() is some(problem) { return cli.report(cli.invalid(program, problem)) }
   if options.overwrites_recording() {
     return cli.report(cli.invalid(program, "--out is the recording itself"))
   }
 
-  master = Frozen.of(io.reader(options.recording.path()).read_all())
+  master = Frozen.of(read_recording(options.recording.path()))
   setup = Setup {
     master,
     branch_count: options.branches,

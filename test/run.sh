@@ -20,3 +20,10 @@ cat chapter | "$PROGRAM" /dev/stdin --branches 40 --liar 0 --lie grudge --out co
 cmp chapter copy
 expect_text 'disputes: 0-1'
 expect_text 'expelled: none'
+
+# A named pipe's time changes as it's written to, which is no reason to refuse it.
+mkfifo pipe
+{ head -c 1000 chapter; sleep 0.2; tail -c +1001 chapter; } > pipe &
+"$PROGRAM" pipe --out piped > report
+wait
+cmp chapter piped
