@@ -27,3 +27,6 @@ mkfifo pipe
 "$PROGRAM" pipe --out piped > report
 wait
 cmp chapter piped
+
+# A copy that's saved without complaint is the recording, and has none of the report in it.
+if "$PROGRAM" chapter --out /dev/stdout > mixed; then cmp chapter mixed; fi
