@@ -28,5 +28,26 @@ mkfifo pipe
 wait
 cmp chapter piped
 
-# A copy that's saved without complaint is the recording, and has none of the report in it.
-if "$PROGRAM" chapter --out /dev/stdout > mixed; then cmp chapter mixed; fi
+# The copy and the report can't share a file or a pipe, by any name, since one would spoil the other.
+expect_refusal() {
+  [ "$(cat code)" = 2 ] && [ ! -s shared ] && grep -qF 'where the report goes' errors ||
+    { echo "--out $1 wasn't refused: it exited with $(cat code)"; exit 1; }
+}
+
+send_to() { "$PROGRAM" chapter --out "$1" 2> errors && echo 0 > code || echo $? > code; }
+
+: > shared
+ln shared hard-link
+ln -s shared soft-link
+for out in /dev/stdout /dev/fd/1 shared hard-link soft-link; do
+  send_to "$out" > shared
+  expect_refusal "$out"
+done
+
+for out in /dev/stdout /dev/fd/1; do
+  send_to "$out" | cat > shared
+  expect_refusal "$out"
+done
+
+# Both may be thrown away.
+"$PROGRAM" chapter --out /dev/null > /dev/null
