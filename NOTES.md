@@ -28,7 +28,7 @@ With at most one liar, whatever it sends or keeps back:
   the agreement on alarms counts as no alarm, and isn't a violation.
 - A branch that's found in violation gains no disputes in that inquiry.
 - "Bytes sent" counts each encoded message once for each link that it crosses, the liar's included.
-- `--out` may not name the recording itself. `--lie` and `--from-chunk` are refused without
-  `--liar`, and `--seed` without `--lie random`.
+- `--out` may not name the recording itself, or the file or pipe that the report goes to.
+- `--lie` and `--from-chunk` are refused without `--liar`, and `--seed` without `--lie random`.
 - A recording whose size or time changes while it's being read is refused, with exit code 2. One
   that comes through a pipe ends when the pipe does, even if its writer died.

@@ -40,6 +40,13 @@ fn Options.overwrites_recording(self) -> Bool {
   @out is some(out) and io.is_same_file(@recording.path(), out.path())
 }
 
+// The report would end up in the copy, or be replaced by it. A terminal or /dev/null keeps neither.
+fn Options.collides_with_report(self) -> Bool {
+  @out is some(out)
+    and io.is_same_file("/dev/stdout", out.path())
+    and io.stat(out.path())?.kind != :char_device
+}
+
 // A file that changes meanwhile is refused, since what was read may be half of each version. A pipe
 // changes whenever it's written to, and can only be read as it comes.
 fn read_recording(path: Path) -> List<u8> {
@@ -54,6 +61,10 @@ fn run(options: Options) -> u8 {
   if options.conflict() is some(problem) { return cli.report(cli.invalid(program, problem)) }
   if options.overwrites_recording() {
     return cli.report(cli.invalid(program, "--out is the recording itself"))
+  }
+
+  if options.collides_with_report() {
+    return cli.report(cli.invalid(program, "--out is standard output, where the report goes"))
   }
 
   master = Frozen.of(read_recording(options.recording.path()))
