@@ -192,3 +192,12 @@ test "however a recording changes during a run, it's sent whole or refused" with
     }
   })
 }
+
+test "neither the help nor a refusal says that 0 branches will do" with scenarios {
+  with_tool(() => {
+    expect not run_command("book --branches -1").stderr.contains("at least 0")
+    expect not run_command("--help").stdout
+      .lines()
+      .any(line => { line.contains("--branches") and line.contains("at least 0") })
+  })
+}
