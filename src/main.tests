@@ -193,11 +193,18 @@ test "however a recording changes during a run, it's sent whole or refused" with
   })
 }
 
-test "neither the help nor a refusal says that 0 branches will do" with scenarios {
+test "the help gives the least number that each option takes" with scenarios {
   with_tool(() => {
-    expect not run_command("book --branches -1").stderr.contains("at least 0")
-    expect not run_command("--help").stdout
-      .lines()
-      .any(line => { line.contains("--branches") and line.contains("at least 0") })
+    option = each("--branches", "--chunk-size", "--liar", "--from-chunk")
+    help = run_command("--help").stdout.lines().first_where(line => line.contains("  {option} "))
+    (_, some(rest)) = (help else "").cut_text("(at least ") else panic("no minimum in the help")
+    least = rest.cut(')').0.to_int() else panic("no number in the help")
+
+    command = "book --liar 1 {option}"
+    expect run_command("{command} {least}").exit_code == 0
+    for too_few in [least - 1, -1] {
+      result = run_command("{command} {too_few}")
+      expect result.exit_code == 2 and result.stderr.contains("at least {least}")
+    }
   })
 }
