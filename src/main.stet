@@ -9,7 +9,7 @@ import ./simulation { Setup }
 // Simulates the broadcast of a recording from branch 0 to the others, of which one may lie.
 data Options {
   recording: cli.File,
-  branches: BranchCount = 4,      // how many branches there are, counting the source
+  branches: BranchCount = 4,      // how many branches there are, counting the source (at least 4)
   chunk_size: ChunkSize = 65536,  // how many bytes they agree on at a time
   liar: BranchId?,                // the branch that lies, counting from 0
   lie: Lie?,                      // how it lies, corrupt by default

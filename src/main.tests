@@ -143,6 +143,7 @@ test "options that make no sense are refused" with scenarios {
   with_tool(() => {
     for (options, message) in [
       ("--branches 3", "--branches: has to be at least 4, to outvote a liar"),
+      ("--branches 9223372036854775807", "--branches: is too large"),
       ("--chunk-size 0", "--chunk-size must be at least 1"),
       ("--liar 4", "--liar has to be less than the number of branches"),
       ("--lie silent", "--lie and --from-chunk need --liar"),
