@@ -40,6 +40,51 @@ test "a liar that sends any messages at all breaks no promise" (
   expect_promises_kept(play_script(setup, script))
 }
 
+// The proofs don't rule out a failed guard. This liar mostly tells the truth, so it stays in long
+// enough for its nonsense to reach every round.
+test "a liar that now and then damages a message, or misshapes its transcript, breaks no promise" {
+  for seed in 0..5000 {
+    var rng = random.new(seed)
+    branch_count = rng.between(4, 7)
+    setup = Setup {
+      master: Frozen.of(rng.bytes(rng.between(1, 14))),
+      branch_count,
+      chunk_size: rng.between(1, 5),
+      liar: rng.below(branch_count),
+    }
+
+    // Its witnesses have to hear the same transcript, or it's agreed to have given none.
+    story = misshapen_transcript(edit rng, branch_count)
+    tells_story = rng.chance(0.5)
+    expect_promises_kept(run(setup, turn => {
+      if tells_story and turn.round == :transcript { return Message.transcript(story).encode() }
+      wire = (try turn.truth).encode()
+      if rng.chance(0.1) { damaged(edit rng, wire) } else { wire }
+    }))
+  }
+}
+
+fn damaged(edit rng: random.Rng, take wire: List<u8>) -> List<u8> {
+  at = rng.below(wire.size)
+  match rng.below(3) {
+    0 => wire.truncate(at)
+    1 => wire.insert(at, 255)
+    else => wire[at] = u8(rng.below(256))
+  }
+
+  wire
+}
+
+// It may be of the wrong kind, have too few parts or too many, or have parts of any small size.
+fn misshapen_transcript(edit rng: random.Rng, branch_count: Int) -> Transcript {
+  if rng.chance(0.3) { return :dealt(rng.bytes(rng.below(6))) }
+
+  part_count = if rng.chance(0.5) { branch_count - 1 } else { rng.below(branch_count + 2) }
+  :held(List.filled_by(part_count, _ => {
+    if rng.chance(0.2) { none } else { some(rng.bytes(rng.below(4))) }
+  }))
+}
+
 // A small world: four branches, three chunks, and a liar that does the same in each chunk.
 type PartLie = intact | altered | withheld
 type Story = truthful | refused | other_chunk | first_altered | last_altered
