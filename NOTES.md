@@ -8,6 +8,16 @@
   agreed on and stop, and the report calls the recording incomplete. They don't make up the rest.
 - **Is "one liar" a limit of the rules, or only of the simulator?** Here it's both. The branches
   assume at most one liar, so there have to be at least four of them, and a second dispute expels.
+- **Should a run succeed when a lying source changed the recording?** The spec allows such a source
+  to get its own choice of bytes agreed, without being expelled. Here the report says that they
+  differ from its recording, but the exit code is 0 and `--out` saves them, as with `--liar 0`. A
+  script that trusts the exit code keeps a spoiled copy. The alternative is an exit code of its own.
+- **How many branches does it have to handle?** The spec gives no limit, so here there's none. With
+  a liar, 1,000 take minutes even for a tiny recording, and some tens of thousands won't fit in
+  memory. The alternatives are to refuse more than some number, or a cheaper kind of inquiry.
+- **Should a branch pass on a message that's too big to be true?** Here it does. Honest branches
+  relay a part and echo a transcript before anyone checks its size, so among 10 branches, a liar's
+  transcript of 1 MB costs 30 MB. No named lie does that. The alternative is to count it as silence.
 
 ## Rules that must always hold
 With at most one liar, whatever it sends or keeps back:
@@ -17,18 +27,18 @@ With at most one liar, whatever it sends or keeps back:
 4. A branch is expelled only for a provable violation, or for disputing more peers than could be
    lying. So an honest branch is never expelled.
 5. An honest branch neither sends nor listens on a disputed link, or on a link to an expelled branch.
-6. Every alarm teaches the branches something lasting: a new dispute or an expulsion. So a liar can
-   force at most two inquiries, and the broadcast ends in a bounded number of rounds.
+6. Every agreed alarm teaches the branches something lasting: a new dispute or an expulsion. So a
+   liar can force at most two inquiries, and the broadcast ends in a bounded number of rounds.
 
 ## Other rules
-- A lying source can get its own choice of bytes agreed, without being expelled. The report says
-  that they differ from its recording, but the exit code is 0 and `--out` saves them.
 - A part that's due and doesn't come is a mismatch, even where it could be rebuilt.
 - A message that can't be read, or is of the wrong kind for its round, counts as silence. Silence in
   the agreement on alarms counts as no alarm, and isn't a violation.
 - A branch that's found in violation gains no disputes in that inquiry.
 - "Bytes sent" counts each encoded message once for each link that it crosses, the liar's included.
-- `--out` may not name the recording itself, or the file or pipe that the report goes to.
-- `--lie` and `--from-chunk` are refused without `--liar`, and `--seed` without `--lie random`.
+- `--out` may not name the recording itself, or the file or pipe that the report goes to. It
+  can't be any other pipe either, which is found only after the run.
+- `--lie` and `--from-chunk` are refused without `--liar`, and `--seed` without `--lie random`. If
+  `--from-chunk` is past the last chunk, the liar never lies.
 - A recording whose size or time changes while it's being read is refused, with exit code 2. One
   that comes through a pipe ends when the pipe does, even if its writer died.

@@ -40,7 +40,13 @@ It exits with 0 if every chunk was agreed, with 1 if the source was expelled fir
 wrong option or a file that can't be read or saved. `--out` is saved only if every chunk was agreed.
 
 Each simulated branch keeps its own copy in memory, so 1 GB among 4 branches takes about 5 GB and 6
-seconds. Memory also grows with the square of the number of branches: 1,000 take about 1 GB.
+seconds. The links take about 50 MB among 1,000 branches, and grow with the square of that number.
+If memory runs out, the program exits with 102 or the system kills it.
+
+An inquiry is costly, because every branch hears and judges every transcript. Its time grows with
+the square of the number of branches, and with the cube once there are hundreds. With a liar, 1 MB
+takes 3 seconds among 100 branches, 40 among 300, and over ten minutes among 1,000. An inquiry also
+needs about 80 times the chunk's size in memory among 4 branches, and more among more.
 
 ## How it works
 1. **Exchange** (src/exchange.stet, two rounds). The source codes the chunk as one part for each
@@ -85,22 +91,23 @@ stated in `Outcome.keeps_promises` in src/simulation.stet, and don't rest on any
 - A branch is expelled exactly when an inquiry finds it in violation or it has a second dispute, and
   the grounds on record are the true ones. A violation is one that its own agreed alarm and
   transcript show.
-- While the source is still in, an alarm from any branch that's still in leads to a new dispute or
-  a new violation.
+- Once the branches agree that one of them raised an alarm, the inquiry finds a new dispute or a new
+  violation. A liar's alarm may be outvoted first, and then nothing comes of it.
 - The network delivers each message once, unchanged and under its sender's name. It counts each
   packet's bytes once, unless a branch sends it to itself.
 
 **Where the proofs stop.** They're about calls that return. They don't rule out running out of
 memory, a failed guard such as an index or an overflow, or a named lie that panics or hangs. The
 prover lists one assumption, that four functions in the claim on `Branch.receive` return.
-`receive` runs those same steps itself.
+`receive` runs those same steps itself. No claim limits the bytes that are sent.
 
 ## What's tested or checked
 The simulator still checks every run against the spec's promises, and panics if one is broken. The
 tests expect those promises, and so that the run returns, of each lie above, of 4,000 seeded liars,
-of generated messages, and of every combination from a small menu of lies among four branches.
+of generated and damaged messages, and of every combination from a small menu of lies among four
+branches.
 
 These are only tested: what each named lie does; that a message of the wrong kind, or one that can't
 be read, counts as silence; that a missing part is a mismatch; the totals of bytes sent; the report,
-including its words for each of the grounds; and the command line, with its defaults, exit codes and
-`--out`.
+including its words for each of the grounds; reading the recording; and the command line, with its
+defaults, exit codes and `--out`.

@@ -28,7 +28,7 @@ mkfifo pipe
 wait
 cmp chapter piped
 
-# The copy and the report can't share a file or a pipe, by any name, since one would spoil the other.
+# The copy and the report can't share a file or a pipe, by any name. One would spoil the other.
 expect_refusal() {
   [ "$(cat code)" = 2 ] && [ ! -s shared ] && grep -qF 'where the report goes' errors ||
     { echo "--out $1 wasn't refused: it exited with $(cat code)"; exit 1; }
