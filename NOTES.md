@@ -1,13 +1,6 @@
 # Notes
 
 ## Open questions about the spec
-- **How do the branches learn the recording's size?** The spec doesn't say. Here they all know it
-  beforehand, as from a catalogue, along with the chunk size and the number of branches. That's what
-  bounds the rounds even when the source lies.
-- **What do the branches hold if the source is expelled?** Here they keep the chunks that they had
-  agreed on and stop, and the report calls the recording incomplete. They don't make up the rest.
-- **Is "one liar" a limit of the rules, or only of the simulator?** Here it's both. The branches
-  assume at most one liar, so there have to be at least four of them, and a second dispute expels.
 - **Should a run succeed when a lying source changed the recording?** The spec allows such a source
   to get its own choice of bytes agreed, without being expelled. Here the report says that they
   differ from its recording, but the exit code is 0 and `--out` saves them, as with `--liar 0`. A
@@ -31,6 +24,12 @@ With at most one liar, whatever it sends or keeps back:
    liar can force at most two inquiries, and the broadcast ends in a bounded number of rounds.
 
 ## Other rules
+- The branches know the recording's size beforehand, as from a catalogue, along with the chunk size
+  and the number of branches. That's what bounds the rounds even when the source lies.
+- If the source is expelled, the branches keep the chunks that they had agreed on, and stop. They
+  don't make up the rest.
+- One liar is a limit of the rules, and not only of the simulator. That's why there have to be at
+  least four branches, and why a second dispute expels.
 - A part that's due and doesn't come is a mismatch, even where it could be rebuilt.
 - A message that can't be read, or is of the wrong kind for its round, counts as silence. Silence in
   the agreement on alarms counts as no alarm, and isn't a violation.
