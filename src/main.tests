@@ -127,6 +127,56 @@ test "what's saved is what was agreed, even if the source changed it" with scena
   })
 }
 
+test "a recording that the source changed exits with 3, and leaves the older copy" with scenarios {
+  expected = """
+    recording: 25 bytes in 5 chunks
+    rounds: 22 of at most 24
+    inquiry in chunk 0: alarm from 1, 2, 3; dispute 0-1
+    disputes: 0-1
+    expelled: none
+    bytes sent: 1,571
+      parts: 219
+      alarms: 572
+      transcripts: 780
+    honest branches: 1, 2, 3
+    agreed contents: 25 bytes, not the same as the lying source's recording
+      sha256: 676ac41cd1d81b98dde854085baa024149df11565ffc54fe8f7aaea48f1b5df8
+
+    """
+
+  with_tool(() => {
+    write_file("copy", "an older copy")
+    expect run_command("book --chunk-size 6 --liar 0 --out copy")
+      == CommandResult { exit_code: 3, stdout: expected }
+    expect read_file("copy") == "an older copy"
+  })
+}
+
+test "a lying source that leaves the recording as it is exits with 0, and saves it" with scenarios {
+  expected = """
+    recording: 25 bytes in 5 chunks
+    rounds: 22 of at most 24
+    inquiry in chunk 0: alarm from 1, 2, 3; dispute 0-1
+    disputes: 0-1
+    expelled: none
+    bytes sent: 1,571
+      parts: 219
+      alarms: 572
+      transcripts: 780
+    honest branches: 1, 2, 3
+    agreed contents: 25 bytes, the same as the source's recording
+      sha256: 4bd90e39fc50b9ac0ba0ced173d7b4a4f1eb42dc67d71f30377d2e6081ed384c
+
+    """
+
+  with_tool(() => {
+    write_file("copy", "an older copy")
+    expect run_command("book --chunk-size 6 --liar 0 --lie grudge --out copy")
+      == CommandResult { stdout: expected }
+    expect read_file("copy") == recording
+  })
+}
+
 test "a seed repeats its run, and another seed gives another" with scenarios {
   with_tool(() => {
     command = "book --branches 5 --chunk-size 2 --liar 3 --lie random --seed"
