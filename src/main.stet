@@ -22,6 +22,13 @@ Options is cli.Cli { recording as "FILE", lie as "--lie", out as "-o --out" }
 
 const program = "broadcast"
 
+// Nothing is ever saved but the recording that was read, byte for byte.
+claim before io.save(_, saved, _) {
+  last read_recording(_) returned recording and saved == recording
+}
+
+claim never uses files except [files.read, io.save]
+
 // Says what's wrong if the options don't go together.
 fn Options.conflict(self) -> LogLine? {
   if @seed is not none and @lie != :random { return "--seed needs --lie random" }
@@ -58,6 +65,13 @@ fn read_recording(path: Path) -> List<u8> {
 }
 
 fn run(options: Options) -> u8 {
+  // Exit code 0 means that every honest branch holds the recording, byte for byte.
+  claim if succeeds and result == 0 {
+    last read_recording(_) returned recording and any simulation.run(_, _) returned outcome {
+      every branch in outcome.honest { branch.contents == recording }
+    }
+  }
+
   if options.conflict() is some(problem) { return cli.report(cli.invalid(program, problem)) }
   if options.overwrites_recording() {
     return cli.report(cli.invalid(program, "--out is the recording itself"))

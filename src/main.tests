@@ -1,4 +1,6 @@
 // These tests run the real main on a simulated machine.
+import codec
+import sha256
 import sim
 import server/scenarios { CommandResult, read_file, run_command, write_file }
 
@@ -175,6 +177,38 @@ test "a lying source that leaves the recording as it is exits with 0, and saves 
       == CommandResult { stdout: expected }
     expect read_file("copy") == recording
   })
+}
+
+// The report's digest says what was agreed, so this doesn't rely on the command's own comparison.
+test "whatever the lie, only the recording itself is saved, or exits with 0" with scenarios {
+  digest = codec.hex(sha256.sha256(recording))
+  named = ["corrupt", "grudge", "false-alarm", "two-faced", "silent"].map(lie => "--lie {lie}")
+  seeded = List.filled_by(20, seed => "--lie random --seed {seed}")
+  older: Text? = each(none, "an older copy")
+  var exit_codes = Set<Int>()
+  with_tool(() => {
+    for (liar, chunk_size) in [(0, 6), (0, 24), (0, 25), (2, 6)] {
+      for index, lie in named + seeded {
+        out = "copy-{liar}-{chunk_size}-{index}"
+        if older is some(text) { write_file(out, text) }
+
+        command = "book --liar {liar} --chunk-size {chunk_size} {lie}"
+        result = run_command("{command} --out {out}")
+        expect result == run_command(command)
+        if result.stdout.ends_with("  sha256: {digest}\n") {
+          expect result.exit_code == 0 and read_file(out) == recording
+        } else {
+          is_whole = result.stdout.contains("\nagreed contents: 25 bytes")
+          expect result.exit_code == if is_whole { 3 } else { 1 }
+          expect read_file(out) == older
+        }
+
+        exit_codes.add(result.exit_code)
+      }
+    }
+  })
+
+  expect exit_codes == Set.of([0, 1, 3])
 }
 
 test "a seed repeats its run, and another seed gives another" with scenarios {
