@@ -1,10 +1,6 @@
 # Notes
 
 ## Open questions about the spec
-- **Should a run succeed when a lying source changed the recording?** The spec allows such a source
-  to get its own choice of bytes agreed, without being expelled. Here the report says that they
-  differ from its recording, but the exit code is 0 and `--out` saves them, as with `--liar 0`. A
-  script that trusts the exit code keeps a spoiled copy. The alternative is an exit code of its own.
 - **How many branches does it have to handle?** The spec gives no limit, so here there's none. With
   a liar, 1,000 take minutes even for a tiny recording, and some tens of thousands won't fit in
   memory. The alternatives are to refuse more than some number, or a cheaper kind of inquiry.
@@ -22,6 +18,8 @@ With at most one liar, whatever it sends or keeps back:
 5. An honest branch neither sends nor listens on a disputed link, or on a link to an expelled branch.
 6. Every agreed alarm teaches the branches something lasting: a new dispute or an expulsion. So a
    liar can force at most two inquiries, and the broadcast ends in a bounded number of rounds.
+7. Exit code 0 means that the agreed contents are the recording, byte for byte, and `--out` never
+   saves anything else.
 
 ## Other rules
 - The branches know the recording's size beforehand, as from a catalogue, along with the chunk size

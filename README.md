@@ -36,8 +36,14 @@ chunks count from 0. `--lie` chooses what the `--liar` does:
 | `silent` | sends nothing |
 | `random` | does whatever `--seed` says, even on closed links |
 
-It exits with 0 if every chunk was agreed, with 1 if the source was expelled first, and with 2 for a
-wrong option or a file that can't be read or saved. `--out` is saved only if every chunk was agreed.
+| Exit code | What it means |
+|-|-|
+| 0 | the agreed contents are the recording, byte for byte |
+| 1 | the source was expelled before every chunk was agreed |
+| 2 | an option is wrong, or a file can't be read or saved |
+| 3 | every chunk was agreed, but a lying source made the contents differ from the recording |
+
+With 1 or 3, nothing is saved, and a file that's already at `--out` stays as it was.
 
 Each simulated branch keeps its own copy in memory, so 1 GB among 4 branches takes about 5 GB and 6
 seconds. The links take about 50 MB among 1,000 branches, and grow with the square of that number.
@@ -76,6 +82,11 @@ any bytes or none on each of its links in each round:
 These are about the loop that the command runs, with its encoded messages and its network. They're
 stated in `Outcome.keeps_promises` in src/simulation.stet, and don't rest on any check at run time.
 
+**Of the command,** which compares the agreed contents with the recording on every run:
+- Apart from `--help`, it exits with 0 only if every honest branch holds the bytes that were read
+  from the recording.
+- It saves nothing but those bytes, and writes to a file in no other way.
+
 **Of one branch,** whatever arrives:
 - It sends nothing on a disputed link or to an expelled branch, and what arrives there makes no
   difference to it.
@@ -110,4 +121,4 @@ branches.
 These are only tested: what each named lie does; that a message of the wrong kind, or one that can't
 be read, counts as silence; that a missing part is a mismatch; the totals of bytes sent; the report,
 including its words for each of the grounds; reading the recording; and the command line, with its
-defaults, exit codes and `--out`.
+defaults and the rest of its exit codes, and that a good run does exit with 0 and save to `--out`.

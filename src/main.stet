@@ -15,7 +15,7 @@ data Options {
   lie: Lie?,                      // how it lies, corrupt by default
   from_chunk: Size?,              // the chunk where it starts to lie, 0 by default
   seed: Int?,                     // the seed for --lie random, 0 by default
-  out: cli.File?,                 // where to save the agreed contents, if they're complete
+  out: cli.File?,                 // where to save the agreed contents, if they're the recording
 }
 
 Options is cli.Cli { recording as "FILE", lie as "--lie", out as "-o --out" }
@@ -42,7 +42,7 @@ fn Options.conflict(self) -> LogLine? {
   none
 }
 
-// Saving over the recording would lose it, if the source lied.
+// A copy has to be a file of its own.
 fn Options.overwrites_recording(self) -> Bool {
   @out is some(out) and io.is_same_file(@recording.path(), out.path())
 }
@@ -65,13 +65,6 @@ fn read_recording(path: Path) -> List<u8> {
 }
 
 fn run(options: Options) -> u8 {
-  // Exit code 0 means that every honest branch holds the recording, byte for byte.
-  claim if succeeds and result == 0 {
-    last read_recording(_) returned recording and any simulation.run(_, _) returned outcome {
-      every branch in outcome.honest { branch.contents == recording }
-    }
-  }
-
   if options.conflict() is some(problem) { return cli.report(cli.invalid(program, problem)) }
   if options.overwrites_recording() {
     return cli.report(cli.invalid(program, "--out is the recording itself"))
@@ -96,12 +89,19 @@ fn run(options: Options) -> u8 {
   }
 
   outcome = simulation.run(setup, turn => liar.act(turn))
-  if outcome.is_complete() and options.out is some(out) { io.save(out.path(), outcome.contents()) }
+  if outcome.is_intact() and options.out is some(out) { io.save(out.path(), outcome.contents()) }
   io.with_stdout(print => print(report.describe(outcome)))
-  if outcome.is_complete() { 0 } else { 1 }
+  if outcome.is_intact() { 0 } else if outcome.is_complete() { 3 } else { 1 }
 }
 
 fn main() -> u8 {
+  // Apart from --help, exit code 0 means that every honest branch holds the recording.
+  claim if result == 0 {
+    last read_recording(_) returned recording and any simulation.run(_, _) returned outcome {
+      every branch in outcome.honest { branch.contents == recording }
+    }
+  }
+
   options = cli.read<Options>(program) catch e { return cli.report(e) }
   run(options) catch e { io.report(2, "broadcast: {e}") }
 }

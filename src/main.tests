@@ -116,15 +116,14 @@ test "an incomplete recording exits with 1, and isn't saved" with scenarios {
   })
 }
 
-test "what's saved is what was agreed, even if the source changed it" with scenarios {
+test "what's reported is what was agreed, even if the source changed it" with scenarios {
   with_tool(() => {
     result = run_command("book --chunk-size 12 --liar 0 -o copy")
-    expect result.exit_code == 0
+    expect result.exit_code == 3 and read_file("copy") is none
     expect result.stdout.contains("25 bytes, not the same as the lying source's recording\n")
 
     // After the first chunk, peer 2's part begins one too high, so the rebuilt part is one too low.
-    expect read_file("copy") == "It was the bdst of!times-"
-    digest = "9b3f43713c7fd5f49e89f122389aea53afd3b8c2c276bcd256c28c27fd1ccb66"
+    digest = codec.hex(sha256.sha256("It was the bdst of!times-"))
     expect result.stdout.ends_with("  sha256: {digest}\n")
   })
 }

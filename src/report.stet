@@ -47,7 +47,7 @@ table reason(grounds: Grounds) -> Str {
 fn verdict(outcome: Outcome) -> Str {
   if not outcome.is_complete() {
     "incomplete because the source was expelled"
-  } else if outcome.contents() == outcome.setup.master.value {
+  } else if outcome.is_intact() {
     "the same as the source's recording"
   } else {
     "not the same as the lying source's recording"

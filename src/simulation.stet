@@ -34,6 +34,9 @@ pub fn Outcome.inquiries(self) -> [Inquiry] { @honest[0].inquiries }
 
 pub fn Outcome.is_complete(self) -> Bool { @contents().size == @setup.master.size }
 
+// A lying source can get other bytes agreed, and only the simulator can tell.
+pub fn Outcome.is_intact(self) -> Bool { @contents() == @setup.master.value }
+
 // What's proved of every run.
 pub spec fn Outcome.keeps_promises(self) -> Bool {
   @has_every_honest_branch()
