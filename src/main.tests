@@ -243,6 +243,28 @@ test "options that make no sense are refused" with scenarios {
   })
 }
 
+test "200 branches agree, and 201 are refused" with scenarios {
+  expected = """
+    recording: 25 bytes in 1 chunk
+    rounds: 4 of at most 8
+    disputes: none
+    expelled: none
+    bytes sent: 479,005
+      parts: 198,005
+      alarms: 281,000
+      transcripts: 0
+    honest branches: {List.filled_by(200, id => "{id}").join(", ")}
+    agreed contents: 25 bytes, the same as the source's recording
+      sha256: 4bd90e39fc50b9ac0ba0ced173d7b4a4f1eb42dc67d71f30377d2e6081ed384c
+
+    """
+
+  with_tool(() => {
+    expect run_command("book --branches 200") == CommandResult { stdout: expected }
+    expect_refusal("book --branches 201", "--branches: has to be at most 200 (see --help)")
+  })
+}
+
 test "a file that can't be read or saved is reported" with scenarios {
   with_tool(() => {
     expect_refusal("missing", `"missing": no such file or folder`)
