@@ -265,6 +265,26 @@ test "200 branches agree, and 201 are refused" with scenarios {
   })
 }
 
+// The recording is missing, so a number that's accepted gets as far as that, and no further.
+test "any number of branches over 200 is refused before the recording is read" (drawn: i128)
+    with scenarios {
+  with_tool(() => {
+    for count in [drawn, drawn % 400, 4, 200, 201, 100_000, Int.max_value(), i128.max_value()] {
+      result = run_command("missing --branches {count}")
+      expect result.exit_code == 2 and result.stdout == ""
+      expect result.stderr.contains("no such file") == (4 <= count <= 200)
+      if count > 200 { expect result.stderr.contains(" 200 ") }
+    }
+  })
+}
+
+test "the help gives both ends of the range of branches" with scenarios {
+  with_tool(() => {
+    help = run_command("--help").stdout.lines()
+    expect help.any(line => line.starts_with("  --branches ") and line.contains("(4 to 200)"))
+  })
+}
+
 test "a file that can't be read or saved is reported" with scenarios {
   with_tool(() => {
     expect_refusal("missing", `"missing": no such file or folder`)
