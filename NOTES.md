@@ -1,9 +1,6 @@
 # Notes
 
 ## Open questions about the spec
-- **How many branches does it have to handle?** The spec gives no limit, so here there's none. With
-  a liar, 1,000 take minutes even for a tiny recording, and some tens of thousands won't fit in
-  memory. The alternatives are to refuse more than some number, or a cheaper kind of inquiry.
 - **Should a branch pass on a message that's too big to be true?** Here it does. Honest branches
   relay a part and echo a transcript before anyone checks its size, so among 10 branches, a liar's
   transcript of 1 MB costs 30 MB. No named lie does that. The alternative is to count it as silence.

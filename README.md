@@ -23,8 +23,8 @@ prints
     agreed contents: 25 bytes, the same as the source's recording
       sha256: 4bd90e39fc50b9ac0ba0ced173d7b4a4f1eb42dc67d71f30377d2e6081ed384c
 
-By default there are 4 branches (`--branches`), chunks of 65,536 bytes and no liar. Branches and
-chunks count from 0. `--lie` chooses what the `--liar` does:
+There can be 4 to 200 branches (`--branches`). By default there are 4, with chunks of 65,536 bytes
+and no liar. Branches and chunks count from 0. `--lie` chooses what the `--liar` does:
 
 | Lie | What the liar does |
 |-|-|
@@ -46,13 +46,12 @@ chunks count from 0. `--lie` chooses what the `--liar` does:
 With 1 or 3, nothing is saved, and a file that's already at `--out` stays as it was.
 
 Each simulated branch keeps its own copy in memory, so 1 GB among 4 branches takes about 5 GB and 6
-seconds. The links take about 50 MB among 1,000 branches, and grow with the square of that number.
-If memory runs out, the program exits with 102 or the system kills it.
+seconds. If memory runs out, the program exits with 102 or the system kills it.
 
 An inquiry is costly, because every branch hears and judges every transcript. Its time grows with
-the square of the number of branches, and with the cube once there are hundreds. With a liar, 1 MB
-takes 3 seconds among 100 branches, 40 among 300, and over ten minutes among 1,000. An inquiry also
-needs about 80 times the chunk's size in memory among 4 branches, and more among more.
+the square of the number of branches, and with the cube once there are hundreds. With a liar among
+200 branches, 25 bytes take 2 seconds and 1 MB takes 30. An inquiry also needs about 80 times the
+chunk's size in memory among 4 branches, and more among more.
 
 ## How it works
 1. **Exchange** (src/exchange.stet, two rounds). The source codes the chunk as one part for each

@@ -2,14 +2,14 @@
 import cli
 import io
 import ./liar { Liar, Lie }
-import ./plan { BranchCount, BranchId, ChunkSize }
+import ./plan { BranchId, ChunkSize, max_liars }
 import ./report
 import ./simulation { Setup }
 
 // Simulates the broadcast of a recording from branch 0 to the others, of which one may lie.
 data Options {
   recording: cli.File,
-  branches: BranchCount = 4,      // how many branches there are, counting the source (at least 4)
+  branches: Branches = 4,         // how many branches there are, counting the source
   chunk_size: ChunkSize = 65536,  // how many bytes they agree on at a time
   liar: BranchId?,                // the branch that lies, counting from 0
   lie: Lie?,                      // how it lies, corrupt by default
@@ -19,6 +19,11 @@ data Options {
 }
 
 Options is cli.Cli { recording as "FILE", lie as "--lie", out as "-o --out" }
+
+// The rules work for any number, but an inquiry's cost grows with its cube.
+type Branches = Int
+  where it > 3 * max_liars, "has to be at least 4, to outvote a liar",
+    it <= 200, "has to be at most 200"
 
 const program = "broadcast"
 
@@ -94,6 +99,12 @@ fn run(options: Options) -> u8 {
   if outcome.is_intact() { 0 } else if outcome.is_complete() { 3 } else { 1 }
 }
 
+// A number that's too long for an Int never reaches its type's rule, so cli gives no limit for it.
+fn with_branch_limit(take problem: cli.Error) -> cli.Error {
+  if not "{problem}".contains("--branches is out of range") { return problem }
+  cli.invalid(program, "--branches: has to be at least 4 and at most 200")
+}
+
 fn main() -> u8 {
   // Apart from --help, exit code 0 means that every honest branch holds the recording.
   claim if result == 0 {
@@ -102,6 +113,6 @@ fn main() -> u8 {
     }
   }
 
-  options = cli.read<Options>(program) catch e { return cli.report(e) }
+  options = cli.read<Options>(program) catch e { return cli.report(with_branch_limit(e)) }
   run(options) catch e { io.report(2, "broadcast: {e}") }
 }

@@ -226,7 +226,7 @@ test "options that make no sense are refused" with scenarios {
   with_tool(() => {
     for (options, message) in [
       ("--branches 3", "--branches: has to be at least 4, to outvote a liar"),
-      ("--branches 9223372036854775807", "--branches: is too large"),
+      ("--branches 9223372036854775807", "--branches: has to be at most 200"),
       ("--chunk-size 0", "--chunk-size must be at least 1"),
       ("--liar 4", "--liar has to be less than the number of branches"),
       ("--lie silent", "--lie and --from-chunk need --liar"),
@@ -323,8 +323,11 @@ test "the help gives the least number that each option takes" with scenarios {
   with_tool(() => {
     option = each("--branches", "--chunk-size", "--liar", "--from-chunk")
     help = run_command("--help").stdout.lines().first_where(line => line.contains("  {option} "))
-    (_, some(rest)) = (help else "").cut_text("(at least ") else panic("no minimum in the help")
-    least = rest.cut(')').0.to_int() else panic("no number in the help")
+    (_, some(rest)) = (help else "").cut('(') else panic("no range in the help")
+
+    // The range is "at least N" or "N to M".
+    range = rest.cut(')').0.trim_prefix("at least ")
+    least = range.cut(' ').0.to_int() else panic("no number in the help")
 
     command = "book --liar 1 {option}"
     expect run_command("{command} {least}").exit_code == 0

@@ -8,10 +8,7 @@ pub const source: BranchId = 0
 pub const max_liars = 1
 
 // Without signatures, no agreement is possible unless fewer than a third of the branches lie.
-// It isn't declared as a Size, which the command line would describe as "at least 0".
-pub type BranchCount = Int
-  where it > 3 * max_liars, "has to be at least 4, to outvote a liar",
-    it <= Size.largest(), "is too large"
+pub type BranchCount = Size where it > 3 * max_liars
 
 pub type ChunkSize = Int where it >= 1
 

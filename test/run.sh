@@ -21,6 +21,13 @@ cmp chapter copy
 expect_text 'disputes: 0-1'
 expect_text 'expelled: none'
 
+# The most branches that are allowed, with a source that spoils the recording.
+printf 'It was the best of times.' > line
+code=0
+"$PROGRAM" line --branches 200 --chunk-size 6 --liar 0 --out copy > report || code=$?
+[ "$code" = 3 ] || { echo "a spoiled recording exited with $code"; exit 1; }
+cmp chapter copy
+
 # A named pipe's time changes as it's written to, which is no reason to refuse it.
 mkfifo pipe
 { head -c 1000 chapter; sleep 0.2; tail -c +1001 chapter; } > pipe &
