@@ -1,9 +1,7 @@
 # Notes
 
 ## Open questions about the spec
-- **Should a branch pass on a message that's too big to be true?** Here it does. Honest branches
-  relay a part and echo a transcript before anyone checks its size, so among 10 branches, a liar's
-  transcript of 1 MB costs 30 MB. No named lie does that. The alternative is to count it as silence.
+None.
 
 ## Rules that must always hold
 With at most one liar, whatever it sends or keeps back:
@@ -15,7 +13,8 @@ With at most one liar, whatever it sends or keeps back:
 5. An honest branch neither sends nor listens on a disputed link, or on a link to an expelled branch.
 6. Every agreed alarm teaches the branches something lasting: a new dispute or an expulsion. So a
    liar can force at most two inquiries, and the broadcast ends in a bounded number of rounds.
-7. Exit code 0 means that the agreed contents are the recording, byte for byte, and `--out` never
+7. An honest branch passes on nothing larger than a true part or a true transcript of that chunk.
+8. Exit code 0 means that the agreed contents are the recording, byte for byte, and `--out` never
    saves anything else.
 
 ## Other rules
@@ -28,6 +27,9 @@ With at most one liar, whatever it sends or keeps back:
 - A part that's due and doesn't come is a mismatch, even where it could be rebuilt.
 - A message that can't be read, or is of the wrong kind for its round, counts as silence. Silence in
   the agreement on alarms counts as no alarm, and isn't a violation.
+- A dealt part of the wrong size, or a transcript that an inquiry would find not valid, counts as
+  silence where it first arrives. The peer relays nothing, and the witness echoes that it heard
+  nothing.
 - A branch that's found in violation gains no disputes in that inquiry.
 - "Bytes sent" counts each encoded message once for each link that it crosses, the liar's included.
 - `--out` may not name the recording itself, or the file or pipe that the report goes to. It
