@@ -218,6 +218,52 @@ test "a seed repeats its run, and another seed gives another" with scenarios {
   })
 }
 
+test "a dealt part that's a byte too long isn't relayed" with scenarios {
+  expected = """
+    recording: 25 bytes in 1 chunk
+    rounds: 6 of at most 8
+    inquiry in chunk 0: alarm from 1, 2, 3; dispute 0-1
+    disputes: 0-1
+    expelled: none
+    bytes sent: 1,884
+      parts: 120
+      alarms: 132
+      transcripts: 1,632
+    honest branches: 1, 2, 3
+    agreed contents: 25 bytes, the same as the source's recording
+      sha256: 4bd90e39fc50b9ac0ba0ced173d7b4a4f1eb42dc67d71f30377d2e6081ed384c
+
+    """
+
+  with_tool(() => {
+    expect run_command("book --liar 0 --lie random --seed 972")
+      == CommandResult { stdout: expected }
+  })
+}
+
+test "a transcript that's a byte too long isn't echoed" with scenarios {
+  expected = """
+    recording: 25 bytes in 1 chunk
+    rounds: 6 of at most 8
+    inquiry in chunk 0: alarm from 1, 2, 3; violation by 0
+    disputes: none
+    expelled: branch 0, for giving no valid transcript
+    bytes sent: 1,608
+      parts: 102
+      alarms: 132
+      transcripts: 1,374
+    honest branches: 1, 2, 3
+    agreed contents: 0 bytes, incomplete because the source was expelled
+      sha256: e3b0c44298fc1c149afbf4c8996fb92427ae41e4649b934ca495991b7852b855
+
+    """
+
+  with_tool(() => {
+    expect run_command("book --liar 0 --lie random --seed 518")
+      == CommandResult { exit_code: 1, stdout: expected }
+  })
+}
+
 fn expect_refusal(arguments: Str, message: Str) {
   expect run_command(arguments) == CommandResult { exit_code: 2, stderr: "broadcast: {message}\n" }
 }
