@@ -6,7 +6,7 @@ import ./agreement { Echoes }
 import ./exchange
 import ./inquiry { Testimony, Transcript }
 import ./message { Message, Round }
-import ./parity { Part }
+import ./parity { Part, PartCount }
 import ./plan { BranchId, Plan, impossible, source }
 import ./trust { Findings, Trust }
 
@@ -46,6 +46,17 @@ spec fn Stage.sighting(self) -> Sighting? {
   }
 }
 
+// What's kept here to be sent in a later round isn't oversized.
+spec fn Stage.fits(self, chunk_size: Size, part_count: PartCount) -> Bool {
+  match self {
+    :deal | :relay(none) => true
+    :relay(some(part)) => Message.part(part).fits(chunk_size, part_count)
+    :alarm(sighting) | :alarm_echo(sighting, _) => sighting.transcript.fits(chunk_size, part_count)
+    :transcript(transcript, _) => transcript.fits(chunk_size, part_count)
+    :transcript_echo(echoes, _) => Message.transcript_echoes(echoes).fits(chunk_size, part_count)
+  }
+}
+
 pub type Branch {
   pub readonly id: BranchId,
   pub readonly plan: Plan,
@@ -68,6 +79,11 @@ pub type Branch {
   claim if @stage is :transcript(_, alarms) | :transcript_echo(_, alarms) {
     alarms.size == @plan.branch_count
   }
+
+  claim @stage.fits(
+    min(@plan.chunk_size, @plan.recording_size - @contents.size),
+    @plan.branch_count - 1,
+  )
 
   // Whatever arrives, and however many lie, nothing that was agreed or found is ever taken back.
   claim every pub method {
@@ -121,6 +137,9 @@ pub fn Branch.posts(self) -> List<Post> {
   claim every post in result {
     every recipient in post.recipients { @trust.is_open(@id, recipient) }
   }
+
+  // Whatever has arrived, nothing that's sent is larger than a true part or a true transcript.
+  claim every post in result { post.message.fits(@chunk_size(), @plan.branch_count - 1) }
 
   // Each branch is sent the message that it's due, and no other.
   claim every post in result {

@@ -9,6 +9,16 @@ import ./trust { Dispute, Findings, Trust, Violation }
 // sent follows from that by the rules, so it has no separate story to tell about that.
 pub type Transcript = dealt(List<u8>) | held(Hand)
 
+// It's no larger than the whole chunk, or than a hand with every part of it.
+pub spec fn Transcript.fits(self, chunk_size: Size, part_count: PartCount) -> Bool {
+  match self {
+    :dealt(chunk) => chunk.size <= chunk_size
+    :held(hand) => hand.size <= part_count and every part in hand {
+      if part is some(bytes) { bytes.size <= parity.part_size(chunk_size, part_count) }
+    }
+  }
+}
+
 // What one branch is agreed to have said.
 pub data Testimony { raised_alarm: Bool, transcript: Transcript? }
 

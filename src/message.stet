@@ -2,7 +2,7 @@
 import bytes { Bytes }
 import ./agreement { Echoes }
 import ./inquiry { Transcript }
-import ./parity { Part }
+import ./parity { Part, PartCount }
 
 pub type Purpose = parts | alarms | transcripts
 
@@ -24,6 +24,18 @@ pub type Message =
   | transcript_echoes(Echoes<Transcript>)
 
 Message is Bytes
+
+// It carries nothing larger than a true part or a true transcript of a chunk of this size.
+pub spec fn Message.fits(self, chunk_size: Size, part_count: PartCount) -> Bool {
+  match self {
+    :part(part) => part.size <= parity.part_size(chunk_size, part_count)
+    :alarm(_) | :alarm_echoes(_) => true
+    :transcript(transcript) => transcript.fits(chunk_size, part_count)
+    :transcript_echoes(echoes) => every echo in echoes {
+      if echo is some(transcript) { transcript.fits(chunk_size, part_count) }
+    }
+  }
+}
 
 pub spec fn Message.is_spelled_by(self, wire: [u8]) -> Bool {
   opaque

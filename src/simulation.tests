@@ -1,5 +1,8 @@
 import random
+import ./exchange
 import ./inquiry { Transcript }
+import ./mischief
+import ./parity
 import ./promises { expect_promises_kept }
 
 type FewBranches = Int where 4 <= it <= 7
@@ -83,6 +86,79 @@ fn misshapen_transcript(edit rng: random.Rng, branch_count: Int) -> Transcript {
   :held(List.filled_by(part_count, _ => {
     if rng.chance(0.2) { none } else { some(rng.bytes(rng.below(4))) }
   }))
+}
+
+// Two liars act alike, except that where one gives something misshapen, the other is silent.
+test "a misshapen part or transcript is the same as silence, but for the liar's own bytes" {
+  for seed in 0..3000 {
+    var rng = random.new(seed)
+    branch_count = rng.between(4, 7)
+    setup = Setup {
+      master: Frozen.of(rng.bytes(rng.between(1, 30))),
+      branch_count,
+      chunk_size: rng.between(1, 9),
+      liar: rng.below(branch_count),
+    }
+
+    var wasted = 0
+    noisy = run(setup, turn => {
+      wire = misshapen(seed, turn)?.encode() else return mischief.act(seed, turn)
+      wasted += wire.size
+      wire
+    })
+
+    muted = run(setup, turn => {
+      if misshapen(seed, turn) is none { mischief.act(seed, turn) } else { none }
+    })
+
+    expect_promises_kept(noisy)
+    expect noisy.honest == muted.honest and noisy.rounds == muted.rounds
+    expect noisy.bytes_sent.values().sum() == muted.bytes_sent.values().sum() + wasted
+  }
+}
+
+// On some turns, this is the true dealt part or transcript, changed so that it can't be true.
+fn misshapen(seed: Int, turn: Turn) -> Message? {
+  step = turn.liar.chunk_number() * Round.all.size + Int(turn.round)
+  var rng = random.stream(seed, step * turn.liar.plan.branch_count + turn.to)
+  match try turn.truth {
+    :part(part) if turn.round == :deal and rng.chance(0.1) => :part(resized(edit rng, part))
+    :transcript(truth) if rng.chance(0.4) => :transcript(invalid(edit rng, truth, turn.liar))
+    else => none
+  }
+}
+
+fn invalid(edit rng: random.Rng, truth: Transcript, liar: Branch) -> Transcript {
+  part_count = liar.plan.branch_count - 1
+  is_wrong_kind = rng.chance(0.2)
+  match truth {
+    :dealt(chunk) if is_wrong_kind =>
+      :held(parity.encode(chunk, part_count).map(part => some(part)))
+    :dealt(chunk) => :dealt(resized(edit rng, chunk))
+    :held(_) if is_wrong_kind => :dealt(rng.bytes(liar.chunk_size()))
+    :held(hand) => {
+      var forged = copy hand
+      slot = rng.below(part_count)
+      part = rng.bytes(parity.part_size(liar.chunk_size(), part_count))
+      if not exchange.is_due(liar.trust, slot, liar.id) {
+        forged[slot] = part
+      } else if rng.chance(0.5) {
+        forged[slot] = resized(edit rng, part)
+      } else if rng.chance(0.5) {
+        forged.push(none)
+      } else {
+        forged.truncate(slot)
+      }
+
+      :held(forged)
+    }
+  }
+}
+
+// A byte too short, a byte too long or far too long.
+fn resized(edit rng: random.Rng, truth: [u8]) -> List<u8> {
+  change = [-1, 1, 1000][rng.below(3)]
+  rng.bytes(truth.size + change)
 }
 
 // A small world: four branches, three chunks, and a liar that does the same in each chunk.
