@@ -64,6 +64,9 @@ chunk's size in memory among 4 branches, and more among more.
    transcript, or for an alarm or a lack of one that its own transcript contradicts. Unless the
    source is expelled, the chunk in its transcript is kept.
 
+A dealt part of the wrong size isn't relayed, and a transcript that isn't valid isn't echoed. Each
+counts as silence, so it costs only the bytes that the liar itself sent.
+
 src/branch.stet puts these together as the rules of one branch, which know nothing of the simulator.
 src/proofs/ says what's true of all the branches between rounds, and why each round keeps it true.
 
@@ -89,6 +92,7 @@ stated in `Outcome.keeps_promises` in src/simulation.stet, and don't rest on any
 **Of one branch,** whatever arrives:
 - It sends nothing on a disputed link or to an expelled branch, and what arrives there makes no
   difference to it.
+- It sends no part or transcript that holds more bytes or parts than a true one of that chunk can.
 - It never takes back agreed bytes, a dispute, an expulsion or its grounds.
 
 **Of single steps,** with one liar at most:
@@ -98,6 +102,7 @@ stated in `Outcome.keeps_promises` in src/simulation.stet, and don't rest on any
   and even with a closed link.
 - Honest branches decide alike on what each branch said, even with a closed link, and the liar can't
   change what an honest one said.
+- A witness drops a transcript exactly when its speaker couldn't have given it by the rules.
 - A branch is expelled exactly when an inquiry finds it in violation or it has a second dispute, and
   the grounds on record are the true ones. A violation is one that its own agreed alarm and
   transcript show.
@@ -109,7 +114,8 @@ stated in `Outcome.keeps_promises` in src/simulation.stet, and don't rest on any
 **Where the proofs stop.** They're about calls that return. They don't rule out running out of
 memory, a failed guard such as an index or an overflow, or a named lie that panics or hangs. The
 prover lists one assumption, that four functions in the claim on `Branch.receive` return.
-`receive` runs those same steps itself. No claim limits the bytes that are sent.
+`receive` runs those same steps itself. The claim on sizes is about what a message holds, and not
+its encoding or the total that's sent.
 
 ## What's tested or checked
 The simulator still checks every run against the spec's promises, and panics if one is broken. The
@@ -118,6 +124,7 @@ of generated and damaged messages, and of every combination from a small menu of
 branches.
 
 These are only tested: what each named lie does; that a message of the wrong kind, or one that can't
-be read, counts as silence; that a missing part is a mismatch; the totals of bytes sent; the report,
-including its words for each of the grounds; reading the recording; and the command line, with its
-defaults and the rest of its exit codes, and that a good run does exit with 0 and save to `--out`.
+be read, counts as silence; that a misshapen part or transcript gives the same run as silence, but
+for the liar's own bytes; that a missing part is a mismatch; the totals of bytes sent; the report,
+including its words for each of the grounds; reading the recording; that a good run does exit with 0
+and save to `--out`; and the rest of the command line, with its defaults, limits and exit codes.

@@ -230,12 +230,12 @@ pub fn Branch.receive(edit self, take inbox: List<Message?>) {
   heard = @without_closed_links(inbox)
 
   @stage = match replace(edit @stage, :deal) {
-    :deal => :relay(part_in(heard[source]))
+    :deal => :relay(@part_to_relay(heard[source]))
     :relay(_) => :alarm(@sight(heard))
     :alarm(sighting) => :alarm_echo(sighting, agreement.echo(@id, heard.map(alarm_in)))
     :alarm_echo(sighting, _) => @keep_or_inquire(sighting, agreed_alarms(heard))
     :transcript(_, alarms) =>
-      :transcript_echo(agreement.echo(@id, heard.map(transcript_in)), alarms)
+      :transcript_echo(agreement.echo(@id, @transcripts_to_echo(heard)), alarms)
     :transcript_echo(_, alarms) => {
       @hold_inquiry(agreed_testimonies(heard, alarms))
       :deal
@@ -307,6 +307,28 @@ fn transcript_in(message: Message?) -> Transcript? {
 
 fn transcript_echoes_in(message: Message?) -> Echoes<Transcript> {
   if message is some(:transcript_echoes(echoes)) { echoes } else { agreement.silence() }
+}
+
+// A dealt part of the wrong size counts as silence, so that a liar can't have it passed on.
+fn Branch.part_to_relay(self, dealt: Message?) -> Part? {
+  part = try part_in(dealt)
+  if part.size == parity.part_size(@chunk_size(), @plan.branch_count - 1) { part } else { none }
+}
+
+// So does a transcript that the inquiry would find not valid. It finds the same of silence.
+fn Branch.transcripts_to_echo(self, heard: [Message?]) -> List<Transcript?> {
+  claim result.size == heard.size
+  claim every speaker, message in heard {
+    is_kept = message is some(:transcript(told))
+      and told.could_be_true(@trust, speaker, @chunk_size(), @plan.branch_count - 1)
+    result[speaker] == if is_kept { transcript_in(message) } else { none }
+  }
+
+  List.filled_by(heard.size, speaker => {
+    transcript = try transcript_in(heard[speaker])
+    is_valid = transcript.is_valid(@trust, speaker, @chunk_size(), @plan.branch_count - 1)
+    if is_valid { transcript } else { none }
+  })
 }
 
 fn Branch.sight(self, heard: [Message?]) -> Sighting {

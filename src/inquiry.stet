@@ -9,6 +9,39 @@ import ./trust { Dispute, Findings, Trust, Violation }
 // sent follows from that by the rules, so it has no separate story to tell about that.
 pub type Transcript = dealt(List<u8>) | held(Hand)
 
+// Whether this branch could have given it, if it had followed the rules.
+pub spec fn Transcript.could_be_true(
+  self,
+  trust: Trust,
+  branch: BranchId,
+  chunk_size: Size,
+  part_count: Int,
+) -> Bool {
+  match self {
+    :dealt(chunk) => branch == source and chunk.size == chunk_size
+    :held(hand) => branch != source
+      and hand.size == part_count
+      and exchange.is_screened(trust, branch, hand, chunk_size)
+  }
+}
+
+pub fn Transcript.is_valid(
+  self,
+  trust: Trust,
+  branch: BranchId,
+  chunk_size: Size,
+  part_count: PartCount,
+) -> Bool {
+  claim result == @could_be_true(trust, branch, chunk_size, part_count)
+
+  match self {
+    :dealt(chunk) => branch == source and chunk.size == chunk_size
+    :held(hand) => branch != source
+      and hand.size == part_count
+      and exchange.screen(trust, branch, hand, chunk_size) == hand
+  }
+}
+
 // It's no larger than the whole chunk, or than a hand with every part of it.
 pub spec fn Transcript.fits(self, chunk_size: Size, part_count: PartCount) -> Bool {
   match self {
@@ -30,14 +63,7 @@ pub spec fn Testimony.shows(
   chunk_size: Size,
   part_count: Int,
 ) -> Bool {
-  is_valid = match @transcript {
-    none => false
-    some(:dealt(chunk)) => branch == source and chunk.size == chunk_size
-    some(:held(hand)) => branch != source
-      and hand.size == part_count
-      and exchange.is_screened(trust, branch, hand, chunk_size)
-  }
-
+  is_valid = @transcript is some(told) and told.could_be_true(trust, branch, chunk_size, part_count)
   has_mismatch = is_valid
     and @transcript is some(:held(hand))
     and exchange.read(trust, branch, hand, chunk_size) is none
@@ -89,21 +115,21 @@ fn examine(
   chunk_size: Size,
   part_count: PartCount,
 ) -> Account {
-  match testimony.transcript {
-    some(:dealt(chunk)) if branch == source and chunk.size == chunk_size => {
+  transcript = testimony.transcript else return :violates(:no_transcript)
+  if not transcript.is_valid(trust, branch, chunk_size, part_count) {
+    return :violates(:no_transcript)
+  }
+
+  match transcript {
+    :dealt(chunk) => {
       if testimony.raised_alarm { return :violates(:false_alarm) }
       :stands_by(parity.encode(chunk, part_count).map(part => some(part)))
     }
-    some(:held(hand)) if branch != source and hand.size == part_count => {
-      if exchange.screen(trust, branch, hand, chunk_size) != hand {
-        return :violates(:no_transcript)
-      }
-
+    :held(hand) => {
       saw_mismatch = exchange.read(trust, branch, hand, chunk_size) is none
       if saw_mismatch == testimony.raised_alarm { return :stands_by(hand) }
       :violates(if saw_mismatch { :hidden_mismatch } else { :false_alarm })
     }
-    else => :violates(:no_transcript)
   }
 }
 

@@ -374,6 +374,7 @@ proof fn witness_hears_transcript(
   inbox: List<Message?>,
 ) {
   require world.is_aligned(), world.lead().round() == :transcript
+  require world.are_truthful(world.testimonies())
   require speaker < world.branches.size, 0 <= seat < 3
   require witness == agreement.witness_of(speaker, seat, world.branches.size)
   require world.may_deliver(inbox, witness), world.branches[witness].leads_to(later, inbox)
@@ -382,7 +383,11 @@ proof fn witness_hears_transcript(
   }
 
   heard = world.branches[witness].without_closed_links(inbox)
-  agreement.echo_is_of_the_speaker(speaker, seat, heard.map(transcript_in))
+  agreement.echo_is_of_the_speaker(
+    speaker,
+    seat,
+    world.branches[witness].transcripts_to_echo(heard),
+  )
 }
 
 proof fn transcripts_are_settled(world: World, next: World) {

@@ -10,8 +10,9 @@ pub spec fn Branch.leads_to(self, next: Branch, inbox: List<Message?>) -> Bool {
 
   heard = @without_closed_links(inbox)
   match @stage {
-    :deal =>
-      @knows_as_much_as(next) and next.stage is :relay(part) and part == part_in(heard[source])
+    :deal => @knows_as_much_as(next)
+      and next.stage is :relay(part)
+      and part == @part_to_relay(heard[source])
     :relay(_) =>
       @knows_as_much_as(next) and next.stage is :alarm(sighting) and @sees(sighting, heard)
     :alarm(sighting) => @knows_as_much_as(next)
@@ -22,7 +23,7 @@ pub spec fn Branch.leads_to(self, next: Branch, inbox: List<Message?>) -> Bool {
     :transcript(_, alarms) => @knows_as_much_as(next)
       and next.stage is :transcript_echo(echoes, kept)
       and kept == alarms
-      and echoes == agreement.echo(@id, heard.map(transcript_in))
+      and echoes == agreement.echo(@id, @transcripts_to_echo(heard))
     :transcript_echo(_, alarms) => agreed_testimonies(heard, alarms) returns _
       and @concludes(next, agreed_testimonies(heard, alarms))
   }
