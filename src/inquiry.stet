@@ -363,6 +363,7 @@ pub proof fn finds_news_of_the_liar(
   })
 
   if liar != source and testimonies[source].transcript is some(:dealt(chunk)) {
+    // An honest source's transcript is the chunk that it dealt.
     spares_the_honest(trust, testimonies, chunk, hands, liar)
   } else {
     // With a lying source, any chunk of the right size will do.

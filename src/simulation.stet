@@ -255,6 +255,7 @@ fn send_honestly(edit network: Network, branch: Branch, round: Round) {
         every to in sent.recipients { network.packet(branch.id, to) is not none }
       }
 
+      // This post has gone to each of its recipients so far.
       invariant every to in post.recipients[..at] { network.packet(branch.id, to) is not none }
 
       network.send(branch.id, recipient, packet, round.purpose)
