@@ -65,7 +65,7 @@ chunk's size in memory among 4 branches, and more among more.
    source is expelled, the chunk in its transcript is kept.
 
 A dealt part of the wrong size isn't relayed, and a transcript that isn't valid isn't echoed. Each
-counts as silence, so it costs only the bytes that the liar itself sent.
+counts as silence, though what the liar itself sent still counts in "bytes sent".
 
 src/branch.stet puts these together as the rules of one branch, which know nothing of the simulator.
 src/proofs/ says what's true of all the branches between rounds, and why each round keeps it true.
@@ -102,7 +102,8 @@ stated in `Outcome.keeps_promises` in src/simulation.stet, and don't rest on any
   and even with a closed link.
 - Honest branches decide alike on what each branch said, even with a closed link, and the liar can't
   change what an honest one said.
-- A witness drops a transcript exactly when its speaker couldn't have given it by the rules.
+- A witness drops a transcript from an open link exactly when it has a shape that the rules couldn't
+  have given its speaker.
 - A branch is expelled exactly when an inquiry finds it in violation or it has a second dispute, and
   the grounds on record are the true ones. A violation is one that its own agreed alarm and
   transcript show.
