@@ -4,7 +4,7 @@
 None.
 
 ## Rules that must always hold
-With at most one liar, whatever it sends or keeps back:
+With at most one liar, whatever it sends or keeps back, from any source and any accepted ledger:
 1. Honest branches end with identical bytes.
 2. If the source is honest, those bytes are its whole recording.
 3. Two honest branches are never placed in dispute.
@@ -16,6 +16,8 @@ With at most one liar, whatever it sends or keeps back:
 7. An honest branch passes on nothing larger than a true part or a true transcript of that chunk.
 8. Exit code 0 means that the agreed contents are the recording, byte for byte, and `--out` never
    saves anything else.
+9. A ledger never loses a finding. Over all the runs that it records, there are at most two
+   inquiries.
 
 ## Other rules
 - The branches know the recording's size beforehand, as from a catalogue, along with the chunk size
@@ -38,3 +40,10 @@ With at most one liar, whatever it sends or keeps back:
   `--from-chunk` is past the last chunk, the liar never lies.
 - A recording whose size or time changes while it's being read is refused, with exit code 2. One
   that comes through a pipe ends when the pipe does, even if its writer died.
+- The source's peers follow it round the ring. Parts are dealt, and named lies pick their victims, in
+  that order.
+- A ledger is saved by every run that ends with 0, 1 or 3, before `--out` and the report. So it
+  keeps a run's findings even if `--out` then can't be saved.
+- A ledger is refused unless one liar could have left it, and that liar could be the `--liar`.
+- Without `--liar`, both ends of a ledger's one dispute count as honest, since nobody knows which of
+  them lied. Their link stays closed.
