@@ -7,7 +7,7 @@ import ./exchange
 import ./inquiry { Testimony, Transcript }
 import ./message { Message, Round }
 import ./parity { Part, PartCount }
-import ./plan { BranchId, Plan, impossible, source }
+import ./plan { BranchId, Plan, Ring, impossible }
 import ./trust { Findings, Trust }
 
 // One message, and everyone that it goes to. That may include the sender.
@@ -67,7 +67,7 @@ pub type Branch {
   stage: Stage = :deal,
 }
   claim @id < @plan.branch_count
-  claim if @id == source { @master?.size == @plan.recording_size } else { @master is none }
+  claim if @id == @plan.source { @master?.size == @plan.recording_size } else { @master is none }
 
   // It keeps whole chunks, and no more of them than the recording has.
   claim @contents.size <= @plan.recording_size
@@ -95,11 +95,11 @@ pub type Branch {
 pub fn Branch.new_source(plan: Plan, master: Frozen<List<u8>>) -> Branch {
   require master.size == plan.recording_size
 
-  Branch { id: source, plan, master }
+  Branch { id: plan.source, plan, master }
 }
 
 pub fn Branch.new_peer(plan: Plan, id: BranchId) -> Branch {
-  require source < id < plan.branch_count
+  require plan.ring().is_peer(id)
 
   Branch { id, plan, master: none }
 }
@@ -111,13 +111,13 @@ pub spec fn Branch.has_master(self, recording: [u8]) -> Bool {
 // The round that this branch takes part in next, or none if it has finished.
 pub fn Branch.round(self) -> Round? {
   is_complete = @contents.size == @plan.recording_size
-  if is_complete or @trust.is_expelled(source) or @trust.is_expelled(@id) { return none }
+  if is_complete or @trust.is_expelled(@plan.source) or @trust.is_expelled(@id) { return none }
   @stage.round()
 }
 
 // A branch doesn't count its rounds, but they follow from how far it has got.
 pub spec fn Branch.rounds_played(self) -> Int {
-  chunks_tried = @contents.size.ceil_div(@plan.chunk_size) + Int(@trust.is_expelled(source))
+  chunks_tried = @contents.size.ceil_div(@plan.chunk_size) + Int(@trust.is_expelled(@plan.source))
   4 * chunks_tried + 2 * @inquiries.size + Int(@stage.round())
 }
 
@@ -168,8 +168,9 @@ pub spec fn Branch.message_for(self, to: BranchId) -> Message? {
 spec fn Branch.draft_for(self, to: BranchId) -> Message? {
   is_witness = agreement.witnesses(@id, @plan.branch_count).has(to)
   match @stage {
-    :deal => :part(try parity.encode(try @master_chunk(), @plan.branch_count - 1).get(to - 1))
-    :relay(some(part)) if to != source => :part(part)
+    :deal if @plan.ring().is_peer(to) =>
+      :part(parity.encode(try @master_chunk(), @plan.branch_count - 1)[@plan.ring().slot_of(to)])
+    :relay(some(part)) if to != @plan.source => :part(part)
     :alarm(sighting) if is_witness => :alarm(sighting.chunk is none)
     :alarm_echo(_, echoes) => :alarm_echoes(echoes)
     :transcript(transcript, _) if is_witness => :transcript(transcript)
@@ -198,14 +199,14 @@ fn Branch.drafts(self) -> List<Post> {
   claim @can_deal()
 
   everyone = List<BranchId>.filled_by(@plan.branch_count, id => id)
-  peers = everyone.filter(id => id != source)
+  peers = everyone.filter(id => id != @plan.source)
   witnesses = agreement.witnesses(@id, @plan.branch_count)
 
   match @stage {
     :deal => {
       chunk = @master_chunk() else return []
       parts = parity.encode(chunk, peers.size)
-      peers.map(peer => post(:part(parts[exchange.slot_of(peer)]), [peer]))
+      peers.map(peer => post(:part(parts[@plan.ring().slot_of(peer)]), [peer]))
     }
     :relay(none) => []
     :relay(some(part)) => [post(:part(part), peers)]
@@ -230,7 +231,7 @@ pub fn Branch.receive(edit self, take inbox: List<Message?>) {
   heard = @without_closed_links(inbox)
 
   @stage = match replace(edit @stage, :deal) {
-    :deal => :relay(@part_to_relay(heard[source]))
+    :deal => :relay(@part_to_relay(heard[@plan.source]))
     :relay(_) => :alarm(@sight(heard))
     :alarm(sighting) => :alarm_echo(sighting, agreement.echo(@id, heard.map(alarm_in)))
     :alarm_echo(sighting, _) => @keep_or_inquire(sighting, agreed_alarms(heard))
@@ -320,13 +321,13 @@ fn Branch.transcripts_to_echo(self, heard: [Message?]) -> List<Transcript?> {
   claim result.size == heard.size
   claim every speaker, message in heard {
     is_kept = message is some(:transcript(told))
-      and told.could_be_true(@trust, speaker, @chunk_size(), @plan.branch_count - 1)
+      and told.could_be_true(@plan.ring(), @trust, speaker, @chunk_size())
     result[speaker] == if is_kept { transcript_in(message) } else { none }
   }
 
   List.filled_by(heard.size, speaker => {
     transcript = try transcript_in(heard[speaker])
-    is_valid = transcript.is_valid(@trust, speaker, @chunk_size(), @plan.branch_count - 1)
+    is_valid = transcript.is_valid(@plan.ring(), @trust, speaker, @chunk_size())
     if is_valid { transcript } else { none }
   })
 }
@@ -337,9 +338,16 @@ fn Branch.sight(self, heard: [Message?]) -> Sighting {
 
   if @master_chunk() is some(chunk) { return Sighting { transcript: :dealt(chunk), chunk } }
 
-  arrived = heard[source + 1..].map(part_in)
-  hand = exchange.screen(@trust, @id, arrived, @chunk_size())
-  Sighting { chunk: exchange.read(@trust, @id, hand, @chunk_size()), transcript: :held(hand) }
+  ring = @plan.ring()
+  hand = exchange.screen(ring, @trust, @id, relayed_parts(ring, heard), @chunk_size())
+  Sighting { chunk: exchange.read(ring, @trust, @id, hand, @chunk_size()), transcript: :held(hand) }
+}
+
+// What came from each peer, by its slot.
+fn relayed_parts(ring: Ring, heard: [Message?]) -> List<Part?> {
+  require heard.size == ring.branch_count
+
+  List.filled_by(ring.peer_count(), slot => part_in(heard[ring.peer_at(slot)]))
 }
 
 // Whether each branch is agreed to have raised an alarm. One that said nothing hasn't.
@@ -381,9 +389,9 @@ fn Branch.hold_inquiry(edit self, testimonies: [Testimony]) {
   @trust.record(held.findings)
   @inquiries.push(held)
 
-  if @trust.is_expelled(source) { return }
+  if @trust.is_expelled(@plan.source) { return }
   some(:dealt(chunk)) =
-    testimonies[source].transcript else impossible("a source that gives no chunk is expelled")
+    testimonies[@plan.source].transcript else impossible("a source that gives no chunk is expelled")
   @contents.extend(chunk)
 }
 
@@ -392,6 +400,6 @@ fn Branch.inquiry_into(self, testimonies: [Testimony]) -> Inquiry {
   Inquiry {
     chunk: @chunk_number(),
     alarmed: everyone.filter(id => testimonies[id].raised_alarm),
-    findings: inquiry.judge(@trust, testimonies, @chunk_size()),
+    findings: inquiry.judge(@plan.ring(), @trust, testimonies, @chunk_size()),
   }
 }

@@ -1,8 +1,8 @@
 // What the branches conclude after an alarm, once they've agreed on each other's transcripts. They
 // all judge the same testimony by the same rules, so they all find the same.
-import ./exchange { Hand, slot_of }
+import ./exchange { Hand }
 import ./parity { Part, PartCount }
-import ./plan { BranchId, source }
+import ./plan { BranchId, Ring }
 import ./trust { Dispute, Findings, Trust, Violation }
 
 // A branch's story of one exchange: the source's chunk, or the parts that reached a peer. What it
@@ -12,33 +12,32 @@ pub type Transcript = dealt(List<u8>) | held(Hand)
 // Whether this branch could have given it, if it had followed the rules.
 pub spec fn Transcript.could_be_true(
   self,
+  ring: Ring,
   trust: Trust,
   branch: BranchId,
   chunk_size: Size,
-  part_count: Int,
 ) -> Bool {
   match self {
-    :dealt(chunk) => branch == source and chunk.size == chunk_size
-    :held(hand) => branch != source
-      and hand.size == part_count
-      and exchange.is_screened(trust, branch, hand, chunk_size)
+    :dealt(chunk) => branch == ring.source and chunk.size == chunk_size
+    :held(hand) =>
+      branch != ring.source and exchange.is_screened(ring, trust, branch, hand, chunk_size)
   }
 }
 
 pub fn Transcript.is_valid(
   self,
+  ring: Ring,
   trust: Trust,
   branch: BranchId,
   chunk_size: Size,
-  part_count: PartCount,
 ) -> Bool {
-  claim result == @could_be_true(trust, branch, chunk_size, part_count)
+  claim result == @could_be_true(ring, trust, branch, chunk_size)
 
   match self {
-    :dealt(chunk) => branch == source and chunk.size == chunk_size
-    :held(hand) => branch != source
-      and hand.size == part_count
-      and exchange.screen(trust, branch, hand, chunk_size) == hand
+    :dealt(chunk) => branch == ring.source and chunk.size == chunk_size
+    :held(hand) => branch != ring.source
+      and hand.size == ring.peer_count()
+      and exchange.screen(ring, trust, branch, hand, chunk_size) == hand
   }
 }
 
@@ -58,15 +57,15 @@ pub data Testimony { raised_alarm: Bool, transcript: Transcript? }
 pub spec fn Testimony.shows(
   self,
   violation: Violation,
+  ring: Ring,
   trust: Trust,
   branch: BranchId,
   chunk_size: Size,
-  part_count: Int,
 ) -> Bool {
-  is_valid = @transcript is some(told) and told.could_be_true(trust, branch, chunk_size, part_count)
+  is_valid = @transcript is some(told) and told.could_be_true(ring, trust, branch, chunk_size)
   has_mismatch = is_valid
     and @transcript is some(:held(hand))
-    and exchange.read(trust, branch, hand, chunk_size) is none
+    and exchange.read(ring, trust, branch, hand, chunk_size) is none
   match violation {
     :no_transcript => not is_valid
     :false_alarm => is_valid and @raised_alarm and not has_mismatch
@@ -78,8 +77,8 @@ pub spec fn Testimony.shows(
 type Account = violates(Violation) | stands_by(Hand)
 
 // `testimonies` has one for each branch. Those of expelled branches are ignored.
-pub fn judge(trust: Trust, testimonies: [Testimony], chunk_size: Size) -> Findings {
-  require testimonies.size >= 4
+pub fn judge(ring: Ring, trust: Trust, testimonies: [Testimony], chunk_size: Size) -> Findings {
+  require testimonies.size == ring.branch_count
 
   // Whatever it finds is new.
   claim every link in result.disputes { trust.is_open(link.low, link.high) }
@@ -88,45 +87,51 @@ pub fn judge(trust: Trust, testimonies: [Testimony], chunk_size: Size) -> Findin
   // A violation is provable: the branch's own testimony shows the very one that it's charged with.
   claim every (branch, violation) in result.violations {
     branch < testimonies.size
-      and testimonies[branch].shows(violation, trust, branch, chunk_size, testimonies.size - 1)
+      and testimonies[branch].shows(violation, ring, trust, branch, chunk_size)
   }
 
   // A source that's still in gives a chunk of the right size, or is found in violation.
-  claim trust.is_expelled(source)
-    or result.violations.any(((branch, _)) => branch == source)
-    or (testimonies[source].transcript is some(:dealt(chunk)) and chunk.size == chunk_size)
+  claim trust.is_expelled(ring.source)
+    or result.violations.any(((branch, _)) => branch == ring.source)
+    or (testimonies[ring.source].transcript is some(:dealt(chunk)) and chunk.size == chunk_size)
 
-  accounts = examine_all(trust, testimonies, chunk_size)
-  Findings { disputes: disputes_in(trust, accounts), violations: violations_in(trust, accounts) }
+  accounts = examine_all(ring, trust, testimonies, chunk_size)
+  Findings {
+    disputes: disputes_in(ring, trust, accounts),
+    violations: violations_in(trust, accounts),
+  }
 }
 
-fn examine_all(trust: Trust, testimonies: [Testimony], chunk_size: Size) -> List<Account> {
-  require testimonies.size >= 4
+fn examine_all(
+  ring: Ring,
+  trust: Trust,
+  testimonies: [Testimony],
+  chunk_size: Size,
+) -> List<Account> {
+  require testimonies.size == ring.branch_count
 
   List.filled_by(testimonies.size, branch => {
-    examine(trust, branch, testimonies[branch], chunk_size, testimonies.size - 1)
+    examine(ring, trust, branch, testimonies[branch], chunk_size)
   })
 }
 
 fn examine(
+  ring: Ring,
   trust: Trust,
   branch: BranchId,
   testimony: Testimony,
   chunk_size: Size,
-  part_count: PartCount,
 ) -> Account {
   transcript = testimony.transcript else return :violates(:no_transcript)
-  if not transcript.is_valid(trust, branch, chunk_size, part_count) {
-    return :violates(:no_transcript)
-  }
+  if not transcript.is_valid(ring, trust, branch, chunk_size) { return :violates(:no_transcript) }
 
   match transcript {
     :dealt(chunk) => {
       if testimony.raised_alarm { return :violates(:false_alarm) }
-      :stands_by(parity.encode(chunk, part_count).map(part => some(part)))
+      :stands_by(parity.encode(chunk, ring.peer_count()).map(part => some(part)))
     }
     :held(hand) => {
-      saw_mismatch = exchange.read(trust, branch, hand, chunk_size) is none
+      saw_mismatch = exchange.read(ring, trust, branch, hand, chunk_size) is none
       if saw_mismatch == testimony.raised_alarm { return :stands_by(hand) }
       :violates(if saw_mismatch { :hidden_mismatch } else { :false_alarm })
     }
@@ -156,14 +161,15 @@ fn violations_in(trust: Trust, accounts: [Account]) -> List<(BranchId, Violation
   violations
 }
 
-fn disputes_in(trust: Trust, accounts: [Account]) -> List<Dispute> {
+fn disputes_in(ring: Ring, trust: Trust, accounts: [Account]) -> List<Dispute> {
+  require accounts.size == ring.branch_count
   require every account in accounts {
     if account is :stands_by(hand) { hand.size == accounts.size - 1 }
   }
 
   claim every link in result {
     link.high < accounts.size
-      and conflict(link, accounts[link.low], accounts[link.high])
+      and conflict(ring, link, accounts[link.low], accounts[link.high])
       and trust.is_open(link.low, link.high)
   }
 
@@ -171,7 +177,7 @@ fn disputes_in(trust: Trust, accounts: [Account]) -> List<Dispute> {
     every high in 0..accounts.size {
       every low in 0..high {
         not (trust.is_open(low, high)
-          and conflict(Dispute { low, high }, accounts[low], accounts[high]))
+          and conflict(ring, Dispute { low, high }, accounts[low], accounts[high]))
       }
     }
   }
@@ -180,7 +186,7 @@ fn disputes_in(trust: Trust, accounts: [Account]) -> List<Dispute> {
   for high in 0..accounts.size {
     for low in 0..high {
       link = Dispute { low, high }
-      if trust.is_open(low, high) and conflict(link, accounts[low], accounts[high]) {
+      if trust.is_open(low, high) and conflict(ring, link, accounts[low], accounts[high]) {
         disputes.push(link)
       }
     }
@@ -190,122 +196,146 @@ fn disputes_in(trust: Trust, accounts: [Account]) -> List<Dispute> {
 }
 
 // A link carries the own part of each peer that's on it, so both ends must report those alike.
-fn conflict(link: Dispute, low: Account, high: Account) -> Bool {
+fn conflict(ring: Ring, link: Dispute, low: Account, high: Account) -> Bool {
   (:stands_by(one), :stands_by(other)) = (low, high) else return false
-  one[slot_of(link.high)] != other[slot_of(link.high)]
-    or (link.low != source and one[slot_of(link.low)] != other[slot_of(link.low)])
+  differ_on(ring, link.low, one, other) or differ_on(ring, link.high, one, other)
+}
+
+// The source has no part of its own.
+fn differ_on(ring: Ring, owner: BranchId, one: Hand, other: Hand) -> Bool {
+  owner != ring.source and one[ring.slot_of(owner)] != other[ring.slot_of(owner)]
 }
 
 // However the liar acts and whatever it testifies, every finding involves it. `arrived[p]` has the
 // parts that reached peer p, and `chunk` matters only for its size if the source is the liar.
 pub proof fn spares_the_honest(
+  ring: Ring,
   trust: Trust,
   testimonies: [Testimony],
   chunk: [u8],
   arrived: [Hand],
   liar: Int,
 ) {
-  require testimonies.size == arrived.size >= 4, trust.blames_only(liar)
+  require testimonies.size == arrived.size == ring.branch_count, trust.blames_only(liar)
   require every hand in arrived { hand.size == arrived.size - 1 }
 
   // An honest source dealt the chunk's parts, and says so.
-  require liar == source
-    or (not testimonies[source].raised_alarm
-      and testimonies[source].transcript is some(:dealt(told))
+  require liar == ring.source
+    or (not testimonies[ring.source].raised_alarm
+      and testimonies[ring.source].transcript is some(:dealt(told))
       and told == chunk)
-  require liar == source or every peer in 1..arrived.size {
-    peer == liar or arrived[peer][peer - 1] == parity.encode(chunk, arrived.size - 1)[peer - 1]
+  require liar == ring.source or every peer in 0..arrived.size {
+    if ring.is_peer(peer) and peer != liar {
+      slot = ring.slot_of(peer)
+      arrived[peer][slot] == parity.encode(chunk, arrived.size - 1)[slot]
+    }
   }
 
   // Each honest peer relayed its part to the other honest peers.
-  require every peer in 1..arrived.size {
-    every other in 1..arrived.size {
-      peer == liar or other == liar or arrived[other][peer - 1] == arrived[peer][peer - 1]
+  require every peer in 0..arrived.size {
+    every other in 0..arrived.size {
+      if ring.is_peer(peer) and ring.is_peer(other) and peer != liar and other != liar {
+        arrived[other][ring.slot_of(peer)] == arrived[peer][ring.slot_of(peer)]
+      }
     }
   }
 
   // It reports the hand that it held, and raised an alarm just if it saw a mismatch there.
-  require every peer in 1..arrived.size {
-    peer == liar
+  require every peer in 0..arrived.size {
+    peer == ring.source
+      or peer == liar
       or (testimonies[peer].transcript is some(:held(hand))
-        and hand == exchange.screen(trust, peer, arrived[peer], chunk.size)
+        and hand == exchange.screen(ring, trust, peer, arrived[peer], chunk.size)
         and testimonies[peer].raised_alarm
-          == (exchange.read(trust, peer, hand, chunk.size) is none))
+          == (exchange.read(ring, trust, peer, hand, chunk.size) is none))
   }
 
-  claim judge(trust, testimonies, chunk.size).blame_only(liar)
+  claim judge(ring, trust, testimonies, chunk.size).blame_only(liar)
 
-  accounts = examine_all(trust, testimonies, chunk.size)
-  prove every peer in 1..arrived.size {
-    if peer != liar {
+  accounts = examine_all(ring, trust, testimonies, chunk.size)
+  prove every peer in 0..arrived.size {
+    if ring.is_peer(peer) and peer != liar {
       accounts[peer] is :stands_by(hand)
-        and hand == exchange.screen(trust, peer, arrived[peer], chunk.size)
+        and hand == exchange.screen(ring, trust, peer, arrived[peer], chunk.size)
     }
   }
 
-  prove every link in disputes_in(trust, accounts) { link.involves(liar) }
+  prove every link in disputes_in(ring, trust, accounts) { link.involves(liar) }
 }
 
 // Whoever raises an alarm, truly or not, the inquiry finds something.
 pub proof fn no_alarm_is_in_vain(
+  ring: Ring,
   trust: Trust,
   testimonies: [Testimony],
   chunk_size: Size,
   alarmed: BranchId,
   liar: Int,
 ) {
-  require testimonies.size >= 4, trust.blames_only(liar), not trust.is_expelled(source)
+  require testimonies.size == ring.branch_count,
+    trust.blames_only(liar),
+    not trust.is_expelled(ring.source)
   require alarmed < testimonies.size, testimonies[alarmed].raised_alarm
   require not trust.is_expelled(alarmed)
 
-  claim judge(trust, testimonies, chunk_size) != Findings {}
+  claim judge(ring, trust, testimonies, chunk_size) != Findings {}
 
   // If nothing were found, the alarmed peer would hold just the parts of the source's chunk.
-  accounts = examine_all(trust, testimonies, chunk_size)
-  if violations_in(trust, accounts).is_empty() and disputes_in(trust, accounts).is_empty() {
-    if testimonies[source].transcript is some(:dealt(chunk))
+  accounts = examine_all(ring, trust, testimonies, chunk_size)
+  if violations_in(trust, accounts).is_empty() and disputes_in(ring, trust, accounts).is_empty() {
+    if testimonies[ring.source].transcript is some(:dealt(chunk))
         and accounts[alarmed] is :stands_by(hand) {
       parts = parity.encode(chunk, hand.size)
       prove every slot, part in parts {
-        if exchange.is_due(trust, slot, alarmed) { hand[slot] == part }
+        if exchange.is_due(ring, trust, slot, alarmed) { hand[slot] == part }
       } by {
-        peer = slot + 1
-        prove not conflict(Dispute { low: source, high: peer }, accounts[source], accounts[peer])
-
-        // The part's peer has no conflict with the alarmed one, whichever has the lower number.
-        prove if peer < alarmed {
-          not conflict(Dispute { low: peer, high: alarmed }, accounts[peer], accounts[alarmed])
-        }
-
-        prove if alarmed < peer {
-          not conflict(Dispute { low: alarmed, high: peer }, accounts[alarmed], accounts[peer])
-        }
+        // The part's peer has no conflict with the source, or with the alarmed peer.
+        peer = ring.peer_at(slot)
+        prove are_at_peace(ring, trust, accounts, ring.source, peer)
+        prove are_at_peace(ring, trust, accounts, alarmed, peer)
       }
 
-      exchange.true_parts_read_back(trust, alarmed, hand, chunk, liar)
+      exchange.true_parts_read_back(ring, trust, alarmed, hand, chunk, liar)
     }
+  }
+}
+
+// If these two still have a link, their accounts of it agree.
+spec fn are_at_peace(
+  ring: Ring,
+  trust: Trust,
+  accounts: [Account],
+  a: BranchId,
+  b: BranchId,
+) -> Bool {
+  if a != b and trust.is_open(a, b) {
+    link = Dispute.between(a, b)
+    not conflict(ring, link, accounts[link.low], accounts[link.high])
   }
 }
 
 // The honest branches followed the rules in an exchange, and these are their true reports of it.
 pub spec fn are_truthful(
+  ring: Ring,
   testimonies: [Testimony],
   trust: Trust,
   chunk_size: Size,
   liar: Int,
 ) -> Bool {
   count = testimonies.size
-  4 <= count <= Size.max_items()
-    and (liar == source or testimonies[source].is_true_of_source(chunk_size, count - 1))
-    and (every peer in 1..count {
-      peer == liar or testimonies[peer].is_true_of_peer(trust, peer, chunk_size, count - 1)
+  ring.branch_count == count <= Size.max_items()
+    and (liar == ring.source or testimonies[ring.source].is_true_of_source(chunk_size, count - 1))
+    and (every peer in 0..count {
+      peer == ring.source
+        or peer == liar
+        or testimonies[peer].is_true_of_peer(ring, trust, peer, chunk_size)
     })
-    and every peer in 1..count {
+    and every peer in 0..count {
       every other in 0..count {
-        peer == liar
-          or other == liar
-          or testimonies[other].part_of(peer, count - 1)
-            == testimonies[peer].part_of(peer, count - 1)
+        if ring.is_peer(peer) and peer != liar and other != liar {
+          slot = ring.slot_of(peer)
+          testimonies[other].part_at(slot, count - 1) == testimonies[peer].part_at(slot, count - 1)
+        }
       }
     }
 }
@@ -319,39 +349,39 @@ pub spec fn Testimony.is_true_of_source(self, chunk_size: Size, part_count: Part
 
 pub spec fn Testimony.is_true_of_peer(
   self,
+  ring: Ring,
   trust: Trust,
   peer: BranchId,
   chunk_size: Size,
-  part_count: PartCount,
 ) -> Bool {
   @transcript is some(:held(hand))
-    and hand.size == part_count
-    and exchange.is_screened(trust, peer, hand, chunk_size)
-    and exchange.read(trust, peer, hand, chunk_size) returns _
-    and @raised_alarm == (exchange.read(trust, peer, hand, chunk_size) is none)
+    and exchange.is_screened(ring, trust, peer, hand, chunk_size)
+    and exchange.read(ring, trust, peer, hand, chunk_size) returns _
+    and @raised_alarm == (exchange.read(ring, trust, peer, hand, chunk_size) is none)
 }
 
-// This peer's part, according to the testimony.
-pub spec fn Testimony.part_of(self, peer: Int, part_count: PartCount) -> Part? {
+// The part in this slot, according to the testimony.
+pub spec fn Testimony.part_at(self, slot: Int, part_count: PartCount) -> Part? {
   match try @transcript {
-    :dealt(chunk) => parity.encode(chunk, part_count).get(peer - 1)
-    :held(hand) => try hand.get(peer - 1)
+    :dealt(chunk) => parity.encode(chunk, part_count).get(slot)
+    :held(hand) => try hand.get(slot)
   }
 }
 
 // The two lemmas above, as a whole broadcast needs them.
 pub proof fn finds_news_of_the_liar(
+  ring: Ring,
   trust: Trust,
   testimonies: [Testimony],
   chunk_size: Size,
   liar: Int,
 ) {
   require trust.blames_only(liar), trust.expelled.is_empty(), chunk_size <= Size.max_items()
-  require are_truthful(testimonies, trust, chunk_size, liar)
+  require are_truthful(ring, testimonies, trust, chunk_size, liar)
   require testimonies.any(testimony => testimony.raised_alarm)
 
-  claim judge(trust, testimonies, chunk_size).blame_only(liar)
-  claim judge(trust, testimonies, chunk_size).are_news_to(trust)
+  claim judge(ring, trust, testimonies, chunk_size).blame_only(liar)
+  claim judge(ring, trust, testimonies, chunk_size).are_news_to(trust)
 
   no_hand = Hand.filled(testimonies.size - 1, none)
   hands = testimonies.map(testimony => {
@@ -362,15 +392,15 @@ pub proof fn finds_news_of_the_liar(
     }
   })
 
-  if liar != source and testimonies[source].transcript is some(:dealt(chunk)) {
+  if liar != ring.source and testimonies[ring.source].transcript is some(:dealt(chunk)) {
     // An honest source's transcript is the chunk that it dealt.
-    spares_the_honest(trust, testimonies, chunk, hands, liar)
+    spares_the_honest(ring, trust, testimonies, chunk, hands, liar)
   } else {
     // With a lying source, any chunk of the right size will do.
-    spares_the_honest(trust, testimonies, repeated_byte(0, chunk_size), hands, liar)
+    spares_the_honest(ring, trust, testimonies, repeated_byte(0, chunk_size), hands, liar)
   }
 
   if testimonies.find_where(testimony => testimony.raised_alarm) is some(alarmed) {
-    no_alarm_is_in_vain(trust, testimonies, chunk_size, alarmed, liar)
+    no_alarm_is_in_vain(ring, trust, testimonies, chunk_size, alarmed, liar)
   }
 }

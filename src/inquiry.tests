@@ -1,3 +1,5 @@
+const source: BranchId = 0
+
 // Four branches exchanged the chunk [1, 2, 3, 4], whose parts are [1, 2], [3, 4] and [252, 250].
 fn true_hand() -> Hand { [[1, 2], [3, 4], [252, 250]] }
 
@@ -14,7 +16,7 @@ fn findings_with(changes: [(BranchId, Testimony)], trust: Trust = Trust()) -> Fi
   var testimonies: List<Testimony> = [calm(:dealt([1, 2, 3, 4]))]
   testimonies.grow_to(4, calm(:held(true_hand())))
   for (branch, testimony) in changes { testimonies[branch] = testimony }
-  judge(trust, testimonies, 4)
+  judge(Ring { branch_count: 4, source }, trust, testimonies, 4)
 }
 
 fn only_dispute(low: BranchId, high: BranchId) -> Findings {

@@ -1,10 +1,9 @@
 // The ways of lying that the simulator can act out. The branches' rules know nothing of these.
 import ./agreement
-import ./exchange { peer_at }
 import ./message { Message }
 import ./mischief
 import ./parity { Part }
-import ./plan { BranchId, source }
+import ./plan { BranchId }
 import ./simulation { Turn }
 
 pub type Lie =
@@ -17,7 +16,9 @@ pub type Lie =
   | random       // do whatever the seed says, even on closed links
 
 // The source is sent no parts, so it has nobody to slander.
-pub fn Lie.suits(self, liar: BranchId) -> Bool { self != :slander or liar != source }
+pub fn Lie.suits(self, liar: BranchId, source: BranchId) -> Bool {
+  self != :slander or liar != source
+}
 
 pub data Liar { lie: Lie, from_chunk: Size = 0, seed: Int = 0 }
 
@@ -26,9 +27,10 @@ pub fn Liar.act(self, turn: Turn) -> List<u8>? {
   if turn.liar.chunk_number() < @from_chunk { return turn.truth?.encode() }
 
   match @lie {
-    :corrupt => spoil_for(next_victim(turn), try turn.truth, turn.to).encode()
+    :corrupt => spoil_for(try next_victim(turn), try turn.truth, turn.to).encode()
     :grudge => spoil_for(first_victim(turn), try turn.truth, turn.to).encode()
-    :slander => slanderous(try turn.truth, next_victim(turn)).encode()
+    :slander =>
+      slanderous(try turn.truth, turn.liar.plan.ring().slot_of(try next_victim(turn))).encode()
     :false_alarm => alarming(try turn.truth).encode()
     :two_faced => two_faced(try turn.truth, turn).encode()
     :silent => none
@@ -36,16 +38,21 @@ pub fn Liar.act(self, turn: Turn) -> List<u8>? {
   }
 }
 
+// The first other peer, going round the ring from the source.
 fn first_victim(turn: Turn) -> BranchId {
-  if turn.liar.id == 1 { 2 } else { 1 }
+  ring = turn.liar.plan.ring()
+  ring.peer_at(if turn.liar.id == ring.peer_at(0) { 1 } else { 0 })
 }
 
-// The first other peer that still listens to the liar.
-fn next_victim(turn: Turn) -> BranchId {
-  liar = turn.liar.id
-  var victim = first_victim(turn)
-  while victim == liar or turn.liar.trust.is_disputed(liar, victim) { victim += 1 }
-  victim
+// The first other peer that still listens to the liar. There's none once it's expelled.
+fn next_victim(turn: Turn) -> BranchId? {
+  ring = turn.liar.plan.ring()
+  for slot in 0..ring.peer_count() {
+    peer = ring.peer_at(slot)
+    if peer != turn.liar.id and turn.liar.trust.is_open(turn.liar.id, peer) { return peer }
+  }
+
+  none
 }
 
 fn spoil_for(victim: BranchId, truth: Message, to: BranchId) -> Message {
@@ -60,11 +67,11 @@ fn alarming(truth: Message) -> Message {
   if truth is :alarm(_) { :alarm(true) } else { truth }
 }
 
-fn slanderous(truth: Message, victim: BranchId) -> Message {
+fn slanderous(truth: Message, victim_slot: Size) -> Message {
   match truth {
     :alarm(_) => :alarm(true)
     :transcript(:held(hand)) => :transcript(:held(List.filled_by(hand.size, slot => {
-      if peer_at(slot) == victim { none } else { hand[slot] }
+      if slot == victim_slot { none } else { hand[slot] }
     })))
     else => truth
   }

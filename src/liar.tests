@@ -1,11 +1,24 @@
 import ./promises { expect_promises_kept }
 import ./simulation { Outcome, Setup }
-import ./trust { Grounds }
+import ./trust { Dispute, Grounds }
 
 const recording = "It was the best of times."  // 25 bytes, in chunks of 6, 6, 6, 6 and 1
 
-fn play(liar: BranchId, lie: Lie, from_chunk: Size = 0, branch_count: Int = 4) -> Outcome {
-  setup = Setup { master: Frozen.of(copy recording.bytes), branch_count, chunk_size: 6, liar }
+fn play(
+  liar: BranchId,
+  lie: Lie,
+  from_chunk: Size = 0,
+  branch_count: Int = 4,
+  source: BranchId = 0,
+) -> Outcome {
+  setup = Setup {
+    master: Frozen.of(copy recording.bytes),
+    branch_count,
+    chunk_size: 6,
+    source,
+    liar,
+  }
+
   outcome = simulation.run(setup, turn => Liar { lie, from_chunk }.act(turn))
   expect_promises_kept(outcome)
   outcome
@@ -20,8 +33,25 @@ fn Outcome.grounds(self) -> Grounds? { @trust().expelled.values().first() }
 test "every lie keeps the promises, whoever tells it and whenever it begins" {
   branch_count = each(4..7)
   for liar in 0..branch_count {
-    for lie in Lie.all.filter(lie => lie.suits(liar)) {
+    for lie in Lie.all.filter(lie => lie.suits(liar, 0)) {
       for from_chunk in 0..6 { _ = play(liar, lie, from_chunk, branch_count) }
+    }
+  }
+}
+
+test "from another source, every named lie plays out the same, turned round the ring" {
+  count = each(4..7)
+  source = each(1..count)
+  for liar in 0..count {
+    for lie in Lie.all.filter(lie => lie != :random and lie.suits(liar, 0)) {
+      plain = play(liar, lie, 1, count)
+      turned = play((liar + source) % count, lie, 1, count, source)
+      expect turned.contents() == plain.contents() and turned.grounds() == plain.grounds()
+      expect turned.rounds == plain.rounds and turned.bytes_sent == plain.bytes_sent
+      expect turned.trust().disputes.keys() == plain.trust().disputes
+        .map(link => Dispute.between((link.low + source) % count, (link.high + source) % count))
+      expect turned.inquiries().map(held => held.alarmed) == plain.inquiries()
+        .map(held => held.alarmed.map(id => Size((id + source) % count)).sorted())
     }
   }
 }
@@ -81,13 +111,13 @@ test "a two-faced branch alarms one witness, and echoes differently to different
 }
 
 test "a source that falls silent is expelled, and the chunks before that are kept" {
-  outcome = play(source, :silent, from_chunk: 2)
+  outcome = play(0, :silent, from_chunk: 2)
   expect outcome.grounds() == :violation(:no_transcript)
   expect outcome.contents() == "It was the b".bytes
   expect not outcome.is_complete()
 }
 
 test "a lying source can change the recording, but only for everyone alike" {
-  outcome = play(source, :corrupt)
+  outcome = play(0, :corrupt)
   expect outcome.is_complete() and outcome.contents() != recording.bytes
 }

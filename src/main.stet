@@ -43,7 +43,7 @@ fn Options.conflict(self) -> LogLine? {
   }
 
   if liar >= @branches { return "--liar has to be less than the number of branches" }
-  if @lie is some(lie) and not lie.suits(liar) { return "the source gets no parts to slander" }
+  if @lie is some(lie) and not lie.suits(liar, 0) { return "the source gets no parts to slander" }
   none
 }
 

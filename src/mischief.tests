@@ -1,7 +1,7 @@
 import ./promises { expect_promises_kept }
 import ./simulation { Outcome, Setup }
 
-// A small broadcast, with a liar in any place.
+// A small broadcast, with the liar and the source in any place.
 fn setup_from(seed: Int) -> Setup {
   var rng = random.new(seed)
   branch_count = rng.between(4, 7)
@@ -10,6 +10,7 @@ fn setup_from(seed: Int) -> Setup {
     branch_count,
     chunk_size: rng.between(1, 9),
     liar: rng.below(branch_count),
+    source: rng.below(branch_count),
   }
 }
 
@@ -19,7 +20,7 @@ test "no random liar breaks a promise" (seed: Int) { expect_promises_kept(play(s
 
 fn ending_of(outcome: Outcome) -> Text {
   trust = outcome.trust()
-  who = if outcome.setup.liar == 0 { "source" } else { "peer" }
+  who = if outcome.setup.liar == outcome.setup.source { "source" } else { "peer" }
   fate = if trust.expelled.values().first() is some(grounds) {
     "{grounds} in inquiry {outcome.inquiries().size}"
   } else {

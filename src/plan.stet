@@ -2,8 +2,6 @@
 
 pub type BranchId = Size
 
-pub const source: BranchId = 0
-
 // The parity code and the three witnesses are both built for this number, so it isn't a setting.
 pub const max_liars = 1
 
@@ -12,7 +10,38 @@ pub type BranchCount = Size where it > 3 * max_liars
 
 pub type ChunkSize = Int where it >= 1
 
-pub data Plan { branch_count: BranchCount, recording_size: Size, chunk_size: ChunkSize }
+// The branches in a ring, and the one that sends. The others are its peers. Each peer has a slot,
+// which counts round the ring from the branch after the source.
+pub data Ring { branch_count: BranchCount, source: BranchId } where source < branch_count
+
+pub fn Ring.peer_count(self) -> Size { @branch_count - 1 }
+
+pub fn Ring.is_peer(self, branch: Int) -> Bool { 0 <= branch < @branch_count and branch != @source }
+
+pub fn Ring.peer_at(self, slot: Size) -> BranchId {
+  require slot < @peer_count()
+
+  next = @source + 1 + slot
+  if next < @branch_count { next } else { next - @branch_count }
+}
+
+pub fn Ring.slot_of(self, peer: BranchId) -> Size {
+  require @is_peer(peer)
+  claim result < @peer_count() and @peer_at(result) == peer
+
+  if peer > @source { peer - @source - 1 } else { peer + @branch_count - @source - 1 }
+}
+
+expect List.filled_by(3, slot => Ring { branch_count: 4, source: 2 }.peer_at(slot)) == [3, 0, 1]
+
+pub data Plan {
+  branch_count: BranchCount,
+  source: BranchId,
+  recording_size: Size,
+  chunk_size: ChunkSize,
+} where source < branch_count
+
+pub fn Plan.ring(self) -> Ring { Ring { branch_count: @branch_count, source: @source } }
 
 pub fn Plan.chunk_count(self) -> Size { @recording_size.ceil_div(@chunk_size) }
 

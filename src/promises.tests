@@ -11,8 +11,10 @@ pub fn expect_promises_kept(outcome: Outcome) {
   for branch in outcome.honest {
     expect branch.contents == first.contents
     expect branch.inquiries == first.inquiries
-    if liar != 0 { expect branch.contents == setup.master.value }
-    if not branch.trust.expelled.has(0) { expect branch.contents.size == setup.master.size }
+    if liar != setup.source { expect branch.contents == setup.master.value }
+    if not branch.trust.expelled.has(setup.source) {
+      expect branch.contents.size == setup.master.size
+    }
 
     for dispute in branch.trust.disputes { expect dispute.low == liar or dispute.high == liar }
     for expelled, grounds in branch.trust.expelled {

@@ -2,15 +2,25 @@
 import ./branch { Branch, Inquiry, World }
 import ./message { Message, Purpose, Round }
 import ./network { Network }
-import ./plan { BranchCount, BranchId, ChunkSize, Plan, impossible, source }
+import ./plan { BranchCount, BranchId, ChunkSize, Plan, impossible }
 import ./trust { Trust }
 
 pub data Setup {
   master: Frozen<List<u8>>,
   branch_count: BranchCount,
   chunk_size: ChunkSize,
+  source: BranchId = 0,
   liar: BranchId? = none,
-} where liar is none or (liar is some(id) and id < branch_count)
+} where source < branch_count, liar is none or (liar is some(id) and id < branch_count)
+
+fn Setup.plan(self) -> Plan {
+  Plan {
+    branch_count: @branch_count,
+    source: @source,
+    recording_size: @master.size,
+    chunk_size: @chunk_size,
+  }
+}
 
 // The liar's chance to send on one link in one round. It gets one even where the link is closed.
 pub data Turn {
@@ -67,8 +77,8 @@ spec fn Outcome.is_unanimous(self) -> Bool {
 // The bytes are an honest source's whole recording. They fall short only if the source is expelled.
 spec fn Outcome.is_true_to_the_source(self) -> Bool {
   every branch in @honest {
-    (@setup.liar == source or branch.contents == @setup.master.value)
-      and (branch.trust.expelled.has(source) or branch.contents.size == @setup.master.size)
+    (@setup.liar == @setup.source or branch.contents == @setup.master.value)
+      and (branch.trust.expelled.has(@setup.source) or branch.contents.size == @setup.master.size)
   }
 }
 
@@ -100,13 +110,13 @@ pub fn run(setup: Setup, lie: fn(Turn) -> List<u8>?) -> Outcome {
 fn play(setup: Setup, lie: fn(Turn) -> List<u8>?) -> Outcome {
   claim result.setup == setup and result.keeps_promises()
 
-  Setup { master, branch_count, chunk_size, liar } = setup
-  plan = Plan { branch_count, recording_size: master.size, chunk_size }
+  Setup { master, branch_count, source, liar, .. } = setup
+  plan = setup.plan()
   var branches = List.filled_by(branch_count, id => {
     if id == source { Branch.new_source(plan, master) } else { Branch.new_peer(plan, id) }
   })
 
-  timekeeper = if liar == source { source + 1 } else { source }
+  timekeeper = if liar == source { plan.ring().peer_at(0) } else { source }
   var network = Network(branch_count), rounds = 0
   while branches[timekeeper].round() is some(round) {
     invariant are_in_place(branches, setup),
@@ -136,22 +146,16 @@ pub fn play_script(setup: Setup, take script: Deque<List<u8>?>) -> Outcome {
 }
 
 spec fn are_in_place(branches: [Branch], setup: Setup) -> Bool {
-  plan = Plan {
-    branch_count: setup.branch_count,
-    recording_size: setup.master.size,
-    chunk_size: setup.chunk_size,
-  }
-
   branches.size == setup.branch_count
     and branches.size <= Size.max_items()
-    and branches[source].has_master(setup.master.value)
-    and every id, branch in branches { branch.id == id and branch.plan == plan }
+    and branches[setup.source].has_master(setup.master.value)
+    and every id, branch in branches { branch.id == id and branch.plan == setup.plan() }
 }
 
 spec fn world_of(branches: [Branch], setup: Setup) -> World {
   require are_in_place(branches, setup)
 
-  World { branches, liar: if setup.liar is some(id) { id } else { -1 } }
+  World { ring: setup.plan().ring(), branches, liar: if setup.liar is some(id) { id } else { -1 } }
 }
 
 // The network has what this branch's rules tell it to send, apart from the liar's messages to
@@ -314,7 +318,7 @@ fn broken_rule(outcome: Outcome) -> Str? {
     "honest branches hold different bytes"
   } else if outcome.honest.any(branch => branch.trust != trust or branch.round() is not none) {
     "honest branches are out of step"
-  } else if liar != source and outcome.contents() != outcome.setup.master.value {
+  } else if liar != outcome.setup.source and outcome.contents() != outcome.setup.master.value {
     "an honest source's recording was changed"
   } else if trust.disputes.any(dispute => dispute.low != liar and dispute.high != liar) {
     "two honest branches are in dispute"

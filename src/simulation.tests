@@ -14,7 +14,9 @@ test "with no liar, every branch gets the recording, in four rounds a chunk" (
   branch_count: FewBranches,
   chunk_size: SmallChunk,
 ) {
-  outcome = run(Setup { master: Frozen.of(copy recording), branch_count, chunk_size }, _ => none)
+  master = Frozen<List<u8>>.of(copy recording)
+  outcome =
+    run(Setup { master, branch_count, chunk_size, source: each(0..branch_count) }, _ => none)
   expect outcome.honest.size == branch_count
   expect outcome.honest.all(branch => branch.contents == recording and branch.inquiries.is_empty())
   expect outcome.rounds == 4 * recording.size.ceil_div(chunk_size)
@@ -54,6 +56,7 @@ test "a liar that now and then damages a message, or misshapes its transcript, b
       branch_count,
       chunk_size: rng.between(1, 5),
       liar: rng.below(branch_count),
+      source: rng.below(branch_count),
     }
 
     // Its witnesses have to hear the same transcript, or it's agreed to have given none.
@@ -98,6 +101,7 @@ test "a misshapen part or transcript is the same as silence, but for the liar's 
       branch_count,
       chunk_size: rng.between(1, 9),
       liar: rng.below(branch_count),
+      source: rng.below(branch_count),
     }
 
     var wasted = 0
@@ -140,7 +144,7 @@ fn invalid(edit rng: random.Rng, truth: Transcript, liar: Branch) -> Transcript 
       var forged = copy hand
       slot = rng.below(part_count)
       part = rng.bytes(parity.part_size(liar.chunk_size(), part_count))
-      if not exchange.is_due(liar.trust, slot, liar.id) {
+      if not exchange.is_due(liar.plan.ring(), liar.trust, slot, liar.id) {
         forged[slot] = part
       } else if rng.chance(0.5) {
         forged[slot] = resized(edit rng, part)

@@ -32,7 +32,7 @@ spec fn World.plays(self, round: Round, next: World, inboxes: [List<Message?>]) 
 
 // Every branch that's still in has gone on to this round, and knows what it knew before.
 spec fn World.moves_on_to(self, round: Round, next: World) -> Bool {
-  next.branches.size == @branches.size and every id, branch in @branches {
+  next.ring == @ring and every id, branch in @branches {
     later = next.branches[id]
     later.id == id
       and later.plan == branch.plan
@@ -51,9 +51,12 @@ proof fn after_deal(world: World, next: World, inboxes: [List<Message?>]) {
 
   if world.lead().master_chunk() is some(chunk) {
     prove every slot, part in parity.encode(chunk, world.branches.size - 1) {
-      if world.trust().is_open(source, slot + 1) { next.dealt()[slot] == part }
+      if world.trust().is_open(world.ring.source, world.ring.peer_at(slot)) {
+        next.dealt()[slot] == part
+      }
     } by {
-      prove inboxes[slot + 1][source] == world.lead().message_for(slot + 1)
+      prove inboxes[world.ring.peer_at(slot)][world.ring.source]
+        == world.lead().message_for(world.ring.peer_at(slot))
     }
   }
 }
@@ -64,13 +67,15 @@ proof fn after_relay(world: World, next: World, inboxes: [List<Message?>]) {
 
   prove world.moves_on_to(:alarm, next)
   prove next.is_aligned()
-  prove every id in 1..world.branches.size {
-    if world.is_in(id) { next.branches[id].has_read(world.dealt(), world.liar) }
+  prove every id in 0..world.branches.size {
+    if world.ring.is_peer(id) and world.is_in(id) {
+      next.branches[id].has_read(world.dealt(), world.liar)
+    }
   } by {
     peer_reads_its_hand(world, id, next.branches[id], inboxes[id])
   }
 
-  prove next.branches[source].has_own_chunk()
+  prove next.branches[world.ring.source].has_own_chunk()
 
   relayed_hands_fit(next, world.dealt())
 }
@@ -79,26 +84,27 @@ proof fn after_relay(world: World, next: World, inboxes: [List<Message?>]) {
 spec fn Branch.has_read(self, dealt: [Part?], liar: Int) -> Bool {
   @stage is :alarm(sighting)
     and sighting.transcript is :held(hand)
-    and exchange.is_relayed(@trust, @id, hand, dealt, @chunk_size(), liar)
-    and exchange.read(@trust, @id, hand, @chunk_size()) returns _
-    and sighting.chunk == exchange.read(@trust, @id, hand, @chunk_size())
+    and exchange.is_relayed(@plan.ring(), @trust, @id, hand, dealt, @chunk_size(), liar)
+    and exchange.read(@plan.ring(), @trust, @id, hand, @chunk_size()) returns _
+    and sighting.chunk == exchange.read(@plan.ring(), @trust, @id, hand, @chunk_size())
 }
 
 spec fn Branch.has_own_chunk(self) -> Bool {
-  @id != source or (@stage is :alarm(sighting) and @sees(sighting, []))
+  @id != @plan.source or (@stage is :alarm(sighting) and @sees(sighting, []))
 }
 
 proof fn peer_reads_its_hand(world: World, id: BranchId, later: Branch, inbox: List<Message?>) {
   require world.is_aligned(), world.lead().round() == :relay
-  require source < id < world.branches.size, world.is_in(id)
+  require world.ring.is_peer(id), world.is_in(id)
   require world.may_deliver(inbox, id), world.branches[id].leads_to(later, inbox)
   claim later.has_read(world.dealt(), world.liar)
 
   unfold world.branches[id].leads_to(later, inbox)
   heard = world.branches[id].without_closed_links(inbox)
   prove every slot, part in world.dealt() {
-    if (slot + 1 != world.liar or id == world.liar) and world.trust().is_open(slot + 1, id) {
-      part_in(heard[slot + 1]) == part
+    if (world.ring.peer_at(slot) != world.liar or id == world.liar)
+        and world.trust().is_open(world.ring.peer_at(slot), id) {
+      part_in(heard[world.ring.peer_at(slot)]) == part
     }
   }
 }
@@ -106,12 +112,12 @@ proof fn peer_reads_its_hand(world: World, id: BranchId, later: Branch, inbox: L
 proof fn relayed_hands_fit(world: World, dealt: [Part?]) {
   require world.is_aligned(), world.lead().round() == :alarm, dealt.size == world.branches.size - 1
   require if world.lead().master_chunk() is some(chunk) {
-    exchange.is_true_deal(world.trust(), dealt, chunk)
+    exchange.is_true_deal(world.ring, world.trust(), dealt, chunk)
   }
 
-  require world.branches[source].has_own_chunk()
-  require every id in 1..world.branches.size {
-    if world.is_in(id) { world.branches[id].has_read(dealt, world.liar) }
+  require world.branches[world.ring.source].has_own_chunk()
+  require every id in 0..world.branches.size {
+    if world.ring.is_peer(id) and world.is_in(id) { world.branches[id].has_read(dealt, world.liar) }
   }
 
   claim world.is_sighted()
@@ -120,11 +126,18 @@ proof fn relayed_hands_fit(world: World, dealt: [Part?]) {
 
   chunk = world.lead().master_chunk() else repeated_byte(0, world.lead().chunk_size())
   prove chunk.size == world.lead().chunk_size()
-  prove world.liar == source or exchange.is_true_deal(world.trust(), dealt, chunk)
-  prove chunk.size <= Size.max_items() by { prove world.branches[source].master is not none }
-  prove every id in 1..world.branches.size {
-    every other in 1..world.branches.size {
-      if world.is_in(id) and world.is_in(other) {
+  prove world.liar == world.ring.source
+    or exchange.is_true_deal(world.ring, world.trust(), dealt, chunk)
+  prove chunk.size <= Size.max_items() by {
+    prove world.branches[world.ring.source].master is not none
+  }
+
+  prove every id in 0..world.branches.size {
+    every other in 0..world.branches.size {
+      if world.ring.is_peer(id)
+          and world.ring.is_peer(other)
+          and world.is_in(id)
+          and world.is_in(other) {
         read_well(world.branches[id], world.branches[other], chunk, world.liar)
       }
     }
@@ -136,7 +149,7 @@ proof fn relayed_hands_fit(world: World, dealt: [Part?]) {
 // `chunk` is an honest source's. Otherwise it matters only for its size.
 spec fn read_well(peer: Branch, other: Branch, chunk: [u8], liar: Int) -> Bool {
   found = peer.sighted_chunk() else return peer.id != liar and peer.trust.expelled.is_empty()
-  if liar == source {
+  if liar == peer.plan.source {
     other.sighted_chunk() is none or other.sighted_chunk() == found
   } else {
     found == chunk
@@ -144,19 +157,41 @@ spec fn read_well(peer: Branch, other: Branch, chunk: [u8], liar: Int) -> Bool {
 }
 
 proof fn peers_read_well(peer: Branch, other: Branch, dealt: [Part?], chunk: [u8], liar: Int) {
-  require peer.id != source, other.id != source, peer.round() is not none
+  require peer.id != peer.plan.source,
+    other.id != peer.plan.source,
+    peer.plan == other.plan,
+    peer.round() is not none
   require peer.trust.blames_only(liar), identical(peer.trust, other.trust)
   require peer.chunk_size() == other.chunk_size() == chunk.size
   require peer.has_read(dealt, liar), other.has_read(dealt, liar)
-  require liar == source or exchange.is_true_deal(peer.trust, dealt, chunk)
+  require liar == peer.plan.source
+    or exchange.is_true_deal(peer.plan.ring(), peer.trust, dealt, chunk)
   claim read_well(peer, other, chunk, liar)
 
   if peer.testimony().transcript is some(:held(mine))
       and other.testimony().transcript is some(:held(yours)) {
-    if liar == source {
-      exchange.quiet_peers_agree(peer.trust, peer.id, mine, other.id, yours, dealt, chunk, liar)
+    if liar == peer.plan.source {
+      exchange.quiet_peers_agree(
+        peer.plan.ring(),
+        peer.trust,
+        peer.id,
+        mine,
+        other.id,
+        yours,
+        dealt,
+        chunk,
+        liar,
+      )
     } else {
-      exchange.true_deal_is_never_misread(peer.trust, peer.id, mine, dealt, chunk, liar)
+      exchange.true_deal_is_never_misread(
+        peer.plan.ring(),
+        peer.trust,
+        peer.id,
+        mine,
+        dealt,
+        chunk,
+        liar,
+      )
     }
   }
 }
@@ -289,7 +324,7 @@ proof fn after_alarm_echo(world: World, next: World, inboxes: [List<Message?>]) 
 }
 
 spec fn World.leaves_the_expelled(self, next: World) -> Bool {
-  next.liar == @liar and next.branches.size == @branches.size and every id, branch in @branches {
+  next.liar == @liar and next.ring == @ring and every id, branch in @branches {
     later = next.branches[id]
     (later.id, later.plan) == (id, branch.plan)
       and later.master == branch.master
@@ -326,10 +361,11 @@ proof fn all_keep_or_all_inquire(world: World, next: World, alarms: [Bool]) {
 
 // Only the honest branches' testimonies have to stay the same.
 proof fn truth_lasts(world: World, before: [Testimony], next: World, after: [Testimony]) {
-  require world.are_truthful(before), after.size == before.size, next.liar == world.liar
+  require world.are_truthful(before), after.size == before.size
+  require next.liar == world.liar, next.ring == world.ring
   require world.lead().knows_as_much_as(next.lead())
   require next.lead().plan == world.lead().plan, next.lead().master == world.lead().master
-  require world.liar != source or world.lead().master is none
+  require world.liar != world.ring.source or world.lead().master is none
   require every id, testimony in before { id == world.liar or after[id] == testimony }
   claim next.are_truthful(after)
 }
@@ -457,7 +493,13 @@ proof fn all_conclude_alike(world: World, next: World, testimonies: [Testimony])
   require every id, branch in world.branches { branch.concludes(next.branches[id], testimonies) }
   claim next.is_in_step()
 
-  inquiry.finds_news_of_the_liar(world.trust(), testimonies, world.lead().chunk_size(), world.liar)
+  inquiry.finds_news_of_the_liar(
+    world.ring,
+    world.trust(),
+    testimonies,
+    world.lead().chunk_size(),
+    world.liar,
+  )
 
   // This is what limits the number of inquiries.
   prove next.trust().blames_only(world.liar) and next.trust().strikes() > world.trust().strikes()

@@ -12,7 +12,7 @@ pub spec fn Branch.leads_to(self, next: Branch, inbox: List<Message?>) -> Bool {
   match @stage {
     :deal => @knows_as_much_as(next)
       and next.stage is :relay(part)
-      and part == @part_to_relay(heard[source])
+      and part == @part_to_relay(heard[@plan.source])
     :relay(_) =>
       @knows_as_much_as(next) and next.stage is :alarm(sighting) and @sees(sighting, heard)
     :alarm(sighting) => @knows_as_much_as(next)
@@ -38,11 +38,17 @@ spec fn Branch.sees(self, sighting: Sighting, heard: [Message?]) -> Bool {
     return sighting.chunk == chunk and sighting.transcript is :dealt(told) and told == chunk
   }
 
-  4 <= heard.size <= Size.max_items()
+  @plan.branch_count == heard.size <= Size.max_items()
     and sighting.transcript is :held(hand)
-    and hand == exchange.screen(@trust, @id, heard[source + 1..].map(part_in), @chunk_size())
-    and exchange.read(@trust, @id, hand, @chunk_size()) returns _
-    and sighting.chunk == exchange.read(@trust, @id, hand, @chunk_size())
+    and hand == exchange.screen(
+      @plan.ring(),
+      @trust,
+      @id,
+      relayed_parts(@plan.ring(), heard),
+      @chunk_size(),
+    )
+    and exchange.read(@plan.ring(), @trust, @id, hand, @chunk_size()) returns _
+    and sighting.chunk == exchange.read(@plan.ring(), @trust, @id, hand, @chunk_size())
 }
 
 spec fn Branch.keeps_or_inquires(self, next: Branch, sighting: Sighting, alarms: [Bool]) -> Bool {
@@ -61,17 +67,21 @@ spec fn Branch.keeps_or_inquires(self, next: Branch, sighting: Sighting, alarms:
 }
 
 spec fn Branch.concludes(self, next: Branch, testimonies: [Testimony]) -> Bool {
-  if not (4 <= testimonies.size <= Size.max_items()) { return false }
+  if not (@plan.branch_count == testimonies.size <= Size.max_items()) { return false }
 
   @inquiry_into(testimonies) returns _
-    and inquiry.judge(@trust, testimonies, @chunk_size()) returns _
-    and @trust.after(inquiry.judge(@trust, testimonies, @chunk_size())) returns _
-    and identical(next.trust, @trust.after(inquiry.judge(@trust, testimonies, @chunk_size())))
+    and inquiry.judge(@plan.ring(), @trust, testimonies, @chunk_size()) returns _
+    and @trust.after(inquiry.judge(@plan.ring(), @trust, testimonies, @chunk_size())) returns _
+    and identical(
+      next.trust,
+      @trust.after(inquiry.judge(@plan.ring(), @trust, testimonies, @chunk_size())),
+    )
     and next.inquiries == @inquiries + [@inquiry_into(testimonies)]
     and next.stage is :deal
-    and if next.trust.is_expelled(source) {
+    and if next.trust.is_expelled(@plan.source) {
       next.contents == @contents
     } else {
-      testimonies[source].transcript is some(:dealt(chunk)) and next.contents == @contents + chunk
+      testimonies[@plan.source].transcript is some(:dealt(chunk))
+        and next.contents == @contents + chunk
     }
 }

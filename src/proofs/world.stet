@@ -3,12 +3,12 @@ part of branch
 
 // `liar` is -1 if nobody lies. The liar's own Branch is what it would know if it were honest.
 // That follows the rules too, so it stays in step until it's expelled.
-pub spec data World { branches: List<Branch>, liar: Int }
-  where 4 <= branches.size <= Size.max_items() and -1 <= liar < branches.size
+pub spec data World { ring: Ring, branches: List<Branch>, liar: Int }
+  where ring.branch_count == branches.size <= Size.max_items() and -1 <= liar < branches.size
 
 // An honest branch, to compare the others with. It's the source if that's honest.
 pub spec fn World.lead(self) -> Branch {
-  @branches[if @liar == source { source + 1 } else { source }]
+  @branches[if @liar == @ring.source { @ring.peer_at(0) } else { @ring.source }]
 }
 
 spec fn World.trust(self) -> Trust { @lead().trust }
@@ -28,7 +28,7 @@ pub spec fn World.is_in_step(self) -> Bool {
 // The branches are at the same point, and know the same true things.
 pub spec fn World.is_aligned(self) -> Bool {
   lead = @lead()
-  lead.plan.branch_count == @branches.size
+  lead.plan.ring() == @ring
     and lead.trust.blames_only(@liar)
     and lead.inquiries.size <= lead.trust.strikes()
     and (if lead.master is some(master) { lead.contents.is_prefix_of(master.value) })
@@ -50,11 +50,21 @@ spec fn Branch.keeps_up_with(self, lead: Branch, liar: Int) -> Bool {
 // An honest source's parts have reached their peers.
 spec fn World.is_dealt(self) -> Bool {
   opaque
-  if @lead().master_chunk() is some(chunk) { exchange.is_true_deal(@trust(), @dealt(), chunk) }
+  if @lead().master_chunk() is some(chunk) {
+    exchange.is_true_deal(@ring, @trust(), @dealt(), chunk)
+  }
 }
 
 spec fn World.dealt(self) -> [Part?] {
-  @branches[source + 1..].map(peer => if peer.stage is :relay(part) { part } else { none })
+  claim result.size == @ring.peer_count()
+  claim every slot, part in result { part == @dealt_at(slot) }
+
+  range_list(0, @ring.peer_count()).map(slot => @dealt_at(slot))
+}
+
+spec fn World.dealt_at(self, slot: Int) -> Part? {
+  if not (0 <= slot < @ring.peer_count()) { return none }
+  if @branches[@ring.peer_at(slot)].stage is :relay(part) { part } else { none }
 }
 
 // The exchange is over. Honest branches that saw no mismatch have the same chunk, and only an
@@ -97,9 +107,9 @@ spec fn Branch.testimony(self) -> Testimony {
 }
 
 spec fn World.are_truthful(self, testimonies: [Testimony]) -> Bool {
-  inquiry.are_truthful(testimonies, @trust(), @lead().chunk_size(), @liar)
+  inquiry.are_truthful(@ring, testimonies, @trust(), @lead().chunk_size(), @liar)
     and if @lead().master_chunk() is some(chunk) {
-      testimonies[source].transcript is some(:dealt(told)) and told == chunk
+      testimonies[@ring.source].transcript is some(:dealt(told)) and told == chunk
     }
 }
 
@@ -174,7 +184,8 @@ pub spec fn World.may_deliver(self, inbox: [Message?], to: BranchId) -> Bool {
 // One round takes this world to the next, as each branch receives its inbox.
 pub spec fn World.leads_to(self, next: World, inboxes: [List<Message?>]) -> Bool {
   next.liar == @liar
-    and next.branches.size == @branches.size == inboxes.size
+    and next.ring == @ring
+    and inboxes.size == @branches.size
     and every id, branch in @branches {
       @may_deliver(inboxes[id], id) and branch.leads_to(next.branches[id], inboxes[id])
     }
