@@ -6,11 +6,12 @@ import ./plan { BranchId, ChunkSize, max_liars }
 import ./report
 import ./simulation { Setup }
 
-// Simulates the broadcast of a recording from branch 0 to the others, of which one may lie.
+// Simulates the broadcast of a recording from one branch to the others, of which one may lie.
 data Options {
   recording: cli.File,
   branches: Branches = 4,         // how many branches there are, counting the source
   chunk_size: ChunkSize = 65536,  // how many bytes they agree on at a time
+  source: BranchId?,              // the branch that sends, 0 by default
   liar: BranchId?,                // the branch that lies, counting from 0
   lie: Lie?,                      // how it lies, corrupt by default
   from_chunk: Size?,              // the chunk where it starts to lie, 0 by default
@@ -34,8 +35,11 @@ claim before io.save(_, saved, _) {
 
 claim never uses files except [files.read, io.save]
 
+fn Options.sender(self) -> BranchId { @source else 0 }
+
 // Says what's wrong if the options don't go together.
 fn Options.conflict(self) -> LogLine? {
+  if @sender() >= @branches { return "--source has to be less than the number of branches" }
   if @seed is not none and @lie != :random { return "--seed needs --lie random" }
   liar = @liar else {
     if @lie is none and @from_chunk is none { return none }
@@ -43,7 +47,10 @@ fn Options.conflict(self) -> LogLine? {
   }
 
   if liar >= @branches { return "--liar has to be less than the number of branches" }
-  if @lie is some(lie) and not lie.suits(liar, 0) { return "the source gets no parts to slander" }
+  if @lie is some(lie) and not lie.suits(liar, @sender()) {
+    return "the source gets no parts to slander"
+  }
+
   none
 }
 
@@ -84,6 +91,7 @@ fn run(options: Options) -> u8 {
     master,
     branch_count: options.branches,
     chunk_size: options.chunk_size,
+    source: options.sender(),
     liar: options.liar,
   }
 
@@ -95,7 +103,7 @@ fn run(options: Options) -> u8 {
 
   outcome = simulation.run(setup, turn => liar.act(turn))
   if outcome.is_intact() and options.out is some(out) { io.save(out.path(), outcome.contents()) }
-  io.with_stdout(print => print(report.describe(outcome)))
+  io.with_stdout(print => print(report.describe(outcome, shows_source: options.source is not none)))
   if outcome.is_intact() { 0 } else if outcome.is_complete() { 3 } else { 1 }
 }
 

@@ -264,6 +264,27 @@ test "a transcript that's a byte too long isn't echoed" with scenarios {
   })
 }
 
+test "a chosen source is named on the second line, even if it's branch 0" with scenarios {
+  source = each(0..4)
+  with_tool(() => {
+    var expected = run_command("book").stdout.lines().map(line => "{line}\n")
+    expected.insert(1, "source: branch {source}\n")
+    expect run_command("book --source {source} -o copy")
+      == CommandResult { stdout: expected.join("") }
+    expect read_file("copy") == recording
+  })
+}
+
+test "victims are picked round the ring, and reported by their own numbers" with scenarios {
+  with_tool(() => {
+    lines = run_command("book --chunk-size 6 --source 2 --liar 0 --lie slander").stdout.lines()
+    expect lines[3] == "inquiry in chunk 0: alarm from 0; dispute 0-3"
+    expect lines[4] == "inquiry in chunk 1: alarm from 0; dispute 0-1"
+    expect lines[5] == "disputes: 0-3, 0-1"
+    expect lines.has("honest branches: 1, 2, 3")
+  })
+}
+
 fn expect_refusal(arguments: Str, message: Str) {
   expect run_command(arguments) == CommandResult { exit_code: 2, stderr: "broadcast: {message}\n" }
 }
@@ -280,6 +301,8 @@ test "options that make no sense are refused" with scenarios {
       ("--liar 1 --seed 1", "--seed needs --lie random"),
       ("--liar 1 --lie silent --seed 1", "--seed needs --lie random"),
       ("--liar 0 --lie slander", "the source gets no parts to slander"),
+      ("--source 2 --liar 2 --lie slander", "the source gets no parts to slander"),
+      ("--source 4", "--source has to be less than the number of branches"),
       ("--liar 0 --out ./book", "--out is the recording itself"),
     ] {
       expect_refusal("book {options}", "{message} (see --help)")
@@ -367,7 +390,7 @@ test "however a recording changes during a run, it's sent whole or refused" with
 
 test "the help gives the least number that each option takes" with scenarios {
   with_tool(() => {
-    option = each("--branches", "--chunk-size", "--liar", "--from-chunk")
+    option = each("--branches", "--chunk-size", "--source", "--liar", "--from-chunk")
     help = run_command("--help").stdout.lines().first_where(line => line.contains("  {option} "))
     (_, some(rest)) = (help else "").cut('(') else panic("no range in the help")
 

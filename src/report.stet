@@ -6,7 +6,7 @@ import ./plan { BranchId }
 import ./simulation { Outcome }
 import ./trust { Dispute, Grounds }
 
-pub fn describe(outcome: Outcome) -> Text {
+pub fn describe(outcome: Outcome, shows_source: Bool) -> Text {
   plan = outcome.honest[0].plan
   trust = outcome.trust()
   expulsions = trust.expelled.map((branch, grounds) => "branch {branch}, {reason(grounds)}")
@@ -14,8 +14,9 @@ pub fn describe(outcome: Outcome) -> Text {
   var lines: List<Text> = [
     "recording: {plan.recording_size.with_noun("byte", "bytes")} in "
       + plan.chunk_count().with_noun("chunk", "chunks"),
-    "rounds: {outcome.rounds.with_commas()} of at most {plan.max_rounds().with_commas()}",
   ]
+  if shows_source { lines.push("source: branch {plan.source}") }
+  lines.push("rounds: {outcome.rounds.with_commas()} of at most {plan.max_rounds().with_commas()}")
   lines.extend(outcome.inquiries().map(inquiry_line))
   lines.push("disputes: {listed(trust.disputes.map(pair))}")
   lines.push("expelled: {listed(expulsions)}")
