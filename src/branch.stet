@@ -1,5 +1,5 @@
 // The rules that each branch follows. In each round a branch first says what it sends, and then
-// takes in what arrived. It knows nothing but the plan and its own messages.
+// takes in what arrived. It knows nothing but the plan, earlier findings and its own messages.
 part proofs/step, proofs/world, proofs/rounds
 
 import ./agreement { Echoes }
@@ -61,7 +61,7 @@ pub type Branch {
   pub readonly id: BranchId,
   pub readonly plan: Plan,
   pub readonly contents: List<u8> = [],  // the chunks that have been agreed so far
-  pub readonly trust: Trust = Trust(),
+  pub readonly trust: Trust,
   pub readonly inquiries: List<Inquiry> = [],
   master: Frozen<List<u8>>?,  // only the source has this
   stage: Stage = :deal,
@@ -92,16 +92,16 @@ pub type Branch {
       and @trust.remembers(old @trust)
   }
 
-pub fn Branch.new_source(plan: Plan, master: Frozen<List<u8>>) -> Branch {
+pub fn Branch.new_source(plan: Plan, known: Trust, master: Frozen<List<u8>>) -> Branch {
   require master.size == plan.recording_size
 
-  Branch { id: plan.source, plan, master }
+  Branch { id: plan.source, plan, trust: known, master }
 }
 
-pub fn Branch.new_peer(plan: Plan, id: BranchId) -> Branch {
+pub fn Branch.new_peer(plan: Plan, known: Trust, id: BranchId) -> Branch {
   require plan.ring().is_peer(id)
 
-  Branch { id, plan, master: none }
+  Branch { id, plan, trust: known, master: none }
 }
 
 pub spec fn Branch.has_master(self, recording: [u8]) -> Bool {

@@ -56,6 +56,24 @@ test "from another source, every named lie plays out the same, turned round the 
   }
 }
 
+test "a book that's sent as two, with the findings carried over, ends as if it were one" {
+  (liar, source) = (each(0..4), each(0..4))
+  for lie in Lie.all.filter(lie => lie != :random and lie.suits(liar, source)) {
+    whole = play(liar, lie, source: source)
+    opening = Setup { ..whole.setup, master: Frozen.of(copy recording.bytes[..6]) }
+    first = simulation.run(opening, turn => Liar { lie }.act(turn))
+    if not first.is_complete() { continue }
+
+    rest = Setup { ..opening, master: Frozen.of(copy recording.bytes[6..]), known: first.trust() }
+    second = simulation.run(rest, turn => Liar { lie }.act(turn))
+    expect concat([first.contents(), second.contents()]) == whole.contents()
+    expect second.trust() == whole.trust() and first.rounds + second.rounds == whole.rounds
+    for purpose, bytes in whole.bytes_sent {
+      expect first.bytes_sent[purpose] + second.bytes_sent[purpose] == bytes
+    }
+  }
+}
+
 test "a peer that corrupts parts is disputed, and expelled when it tries a second peer" {
   outcome = play(2, :corrupt, from_chunk: 1)
   expect outcome.disputed() == [(1, 2), (2, 3)]

@@ -63,3 +63,30 @@ test "what the liar sends on a closed link changes nothing" (first_seed: i32) {
     expect muted.contents() == noisy.contents() and muted.inquiries() == noisy.inquiries()
   }
 }
+
+// Each book has its own source, and the liar sits some of them out.
+test "over a series of books, no promise is broken, and there are two inquiries at most" {
+  var totals = Set<Int>()
+  for seed in 0..1000 {
+    var rng = random.new(seed)
+    first = setup_from(seed)
+    var known = first.known, inquiries = 0
+    for _ in 0..6 {
+      source = rng.below(first.branch_count)
+      if known.is_expelled(source) { continue }
+
+      liar = if rng.chance(0.7) { first.liar } else { none }
+      master = Frozen.of(rng.bytes(rng.below(12)))
+      book_seed = rng.below(1_000_000)
+      outcome =
+        simulation.run(Setup { ..first, master, source, liar, known }, turn => act(book_seed, turn))
+      expect_promises_kept(outcome)
+      known = copy outcome.trust()
+      inquiries += outcome.inquiries().size
+    }
+
+    totals.add(inquiries)
+  }
+
+  expect totals == Set.of([0, 1, 2])
+}

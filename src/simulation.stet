@@ -11,7 +11,22 @@ pub data Setup {
   chunk_size: ChunkSize,
   source: BranchId = 0,
   liar: BranchId? = none,
-} where source < branch_count, liar is none or (liar is some(id) and id < branch_count)
+  known: Trust = Trust(),  // what earlier runs found
+}
+  where source < branch_count,
+    not known.is_expelled(source),
+    has_one_liar_at_most(branch_count, liar, known)
+
+// With no liar in sight, there can still be a dispute from a run in which one of its ends lied.
+fn has_one_liar_at_most(branch_count: BranchCount, liar: BranchId?, known: Trust) -> Bool {
+  id = dishonest(liar, known) else return known.disputes.size <= 1
+  id < branch_count and known.could_blame(id)
+}
+
+// The branch that doesn't count as honest, because it lies now or was expelled before.
+fn dishonest(liar: BranchId?, known: Trust) -> BranchId? { liar else known.expelled.keys().first() }
+
+spec fn Setup.is_honest(self, id: BranchId) -> Bool { id != @liar and not @known.is_expelled(id) }
 
 fn Setup.plan(self) -> Plan {
   Plan {
@@ -34,7 +49,7 @@ pub data Outcome {
   setup: Setup,
   rounds: Int,
   bytes_sent: Map<Purpose, Int>,
-  honest: List<Branch>,  // every branch but the liar, as it ended
+  honest: List<Branch>,  // as they ended, without the liar or a branch that was expelled before
 }
 
 // The honest branches all hold the same, so these ask the first of them.
@@ -53,13 +68,14 @@ pub spec fn Outcome.keeps_promises(self) -> Bool {
     and @is_unanimous()
     and @is_true_to_the_source()
     and @blames_only_the_liar()
+    and @loses_no_finding()
     and @is_within_bounds()
 }
 
 spec fn Outcome.has_every_honest_branch(self) -> Bool {
-  (every branch in @honest { branch.id != @setup.liar and branch.round() is none })
+  (every branch in @honest { @setup.is_honest(branch.id) and branch.round() is none })
     and every id in 0..@setup.branch_count {
-      id == @setup.liar or any branch in @honest { branch.id == id }
+      not @setup.is_honest(id) or any branch in @honest { branch.id == id }
     }
 }
 
@@ -82,20 +98,31 @@ spec fn Outcome.is_true_to_the_source(self) -> Bool {
   }
 }
 
-// Two honest branches are never placed in dispute, and none is expelled.
+// Two honest branches are never placed in dispute, and none is expelled. With no liar, nothing is
+// added to what was known.
 spec fn Outcome.blames_only_the_liar(self) -> Bool {
-  liar = @setup.liar
   every branch in @honest {
-    (every dispute in branch.trust.disputes { dispute.low == liar or dispute.high == liar })
-      and every expelled, _ in branch.trust.expelled { expelled == liar }
+    if @setup.liar is some(liar) {
+      (every dispute in branch.trust.disputes { dispute.low == liar or dispute.high == liar })
+        and every expelled, _ in branch.trust.expelled { expelled == liar }
+    } else {
+      identical(branch.trust, @setup.known)
+    }
   }
 }
 
+spec fn Outcome.loses_no_finding(self) -> Bool {
+  every branch in @honest { branch.trust.remembers(@setup.known) }
+}
+
 // A chunk takes four rounds. A liar can force two inquiries at most, which take two rounds each.
+// Each inquiry adds a strike to the record, so that's also the limit for a whole series of runs.
 spec fn Outcome.is_within_bounds(self) -> Bool {
   most_inquiries = if @setup.liar is none { 0 } else { 2 }
-  (every branch in @honest { branch.inquiries.size <= most_inquiries })
-    and @rounds <= 4 * @setup.master.size.ceil_div(@setup.chunk_size) + 2 * most_inquiries
+  (every branch in @honest {
+    branch.inquiries.size <= most_inquiries
+      and @setup.known.strikes() + branch.inquiries.size <= branch.trust.strikes() <= 2
+  }) and @rounds <= 4 * @setup.master.size.ceil_div(@setup.chunk_size) + 2 * most_inquiries
 }
 
 // `lie` chooses the bytes that the liar sends on each of its turns, or none for silence.
@@ -110,10 +137,14 @@ pub fn run(setup: Setup, lie: fn(Turn) -> List<u8>?) -> Outcome {
 fn play(setup: Setup, lie: fn(Turn) -> List<u8>?) -> Outcome {
   claim result.setup == setup and result.keeps_promises()
 
-  Setup { master, branch_count, source, liar, .. } = setup
+  Setup { master, branch_count, source, liar, known, .. } = setup
   plan = setup.plan()
   var branches = List.filled_by(branch_count, id => {
-    if id == source { Branch.new_source(plan, master) } else { Branch.new_peer(plan, id) }
+    if id == source {
+      Branch.new_source(plan, known, master)
+    } else {
+      Branch.new_peer(plan, known, id)
+    }
   })
 
   timekeeper = if liar == source { plan.ring().peer_at(0) } else { source }
@@ -133,7 +164,7 @@ fn play(setup: Setup, lie: fn(Turn) -> List<u8>?) -> Outcome {
     deliver_all(edit network, edit branches, proof_only(setup))
   }
 
-  branches.retain(branch => branch.id != liar)
+  branches.retain(branch => branch.id != liar and not known.is_expelled(branch.id))
   Outcome { setup, rounds, bytes_sent: network.bytes_sent, honest: branches }
 }
 
@@ -313,6 +344,7 @@ spec fn differ_only_from(sender: BranchId, before: Network, after: Network) -> B
 // Only the simulator knows who the liar was, so only it can check a run against the spec.
 fn broken_rule(outcome: Outcome) -> Str? {
   liar = outcome.setup.liar
+  known = outcome.setup.known
   trust = outcome.trust()
   if outcome.honest.any(branch => branch.contents != outcome.contents()) {
     "honest branches hold different bytes"
@@ -320,9 +352,11 @@ fn broken_rule(outcome: Outcome) -> Str? {
     "honest branches are out of step"
   } else if liar != outcome.setup.source and outcome.contents() != outcome.setup.master.value {
     "an honest source's recording was changed"
-  } else if trust.disputes.any(dispute => dispute.low != liar and dispute.high != liar) {
+  } else if trust.disputes.any(
+    dispute => dispute.low != liar and dispute.high != liar and not known.disputes.has(dispute)
+  ) {
     "two honest branches are in dispute"
-  } else if trust.expelled.any((branch, _) => branch != liar) {
+  } else if trust.expelled.any((branch, _) => branch != liar and not known.is_expelled(branch)) {
     "an honest branch was expelled"
   } else {
     none

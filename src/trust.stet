@@ -53,6 +53,13 @@ pub spec fn Trust.blames_only(self, liar: Int) -> Bool {
     and every branch, _ in @expelled { branch == liar }
 }
 
+// Whether this branch could be the one liar behind all that's known.
+pub fn Trust.could_blame(self, liar: BranchId) -> Bool {
+  claim result == @blames_only(liar)
+
+  @disputes.all(dispute => dispute.involves(liar)) and @expelled.all((branch, _) => branch == liar)
+}
+
 // Every dispute and expulsion of the earlier record is still here, on the same grounds.
 pub spec fn Trust.remembers(self, earlier: Trust) -> Bool {
   (every dispute in earlier.disputes { @disputes.has(dispute) })
