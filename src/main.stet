@@ -2,7 +2,7 @@
 import cli
 import io
 import ./liar { Liar, Lie }
-import ./plan { BranchId, ChunkSize, max_liars }
+import ./plan { BranchId, Branches, ChunkSize }
 import ./report
 import ./simulation { Setup }
 
@@ -20,11 +20,6 @@ data Options {
 }
 
 Options is cli.Cli { recording as "FILE", lie as "--lie", out as "-o --out" }
-
-// The rules work for any number, but an inquiry's cost grows with its cube.
-type Branches = Int
-  where it > 3 * max_liars, "has to be at least 4, to outvote a liar",
-    it <= 200, "has to be at most 200"
 
 const program = "broadcast"
 

@@ -1,3 +1,4 @@
+import ./ledger { Ledger }
 import ./promises { expect_promises_kept }
 import ./simulation { Outcome, Setup }
 
@@ -81,7 +82,10 @@ test "over a series of books, no promise is broken, and there are two inquiries 
       outcome =
         simulation.run(Setup { ..first, master, source, liar, known }, turn => act(book_seed, turn))
       expect_promises_kept(outcome)
-      known = copy outcome.trust()
+      known = ledger.parse(
+        Ledger { branch_count: first.branch_count, trust: outcome.trust() }.text()
+      ).trust
+      expect known == outcome.trust()
       inquiries += outcome.inquiries().size
     }
 

@@ -8,6 +8,12 @@ pub const max_liars = 1
 // Without signatures, no agreement is possible unless fewer than a third of the branches lie.
 pub type BranchCount = Size where it > 3 * max_liars
 
+// The number that a command or a ledger may ask for. The rules work for any number, but an
+// inquiry's cost grows with its cube.
+pub type Branches = Int
+  where it > 3 * max_liars, "has to be at least 4, to outvote a liar",
+    it <= 200, "has to be at most 200"
+
 pub type ChunkSize = Int where it >= 1
 
 // The branches in a ring, and the one that sends. The others are its peers. Each peer has a slot,

@@ -1,0 +1,111 @@
+// The disputes and expulsions that are kept from one run to the next, and their form as text.
+import ./plan { BranchId, Branches }
+import ./trust { Dispute, Findings, Grounds, Trust, Violation }
+
+// The rule holds of a ledger that's about to be saved too, so the next run never refuses it.
+pub data Ledger { branch_count: Branches, trust: Trust = Trust() }
+  where flaw(branch_count, trust.disputes, trust.expelled) is none
+
+pub data Invalid { reason: LogLine }
+
+// Says why one liar among these branches couldn't have left these findings.
+fn flaw(branch_count: Int, disputes: Set<Dispute>, expelled: Map<BranchId, Grounds>) -> LogLine? {
+  if disputes.any(dispute => dispute.high >= branch_count)
+      or expelled.any((branch, _) => branch >= branch_count) {
+    return "it names a branch that doesn't exist"
+  }
+
+  if disputes.keys().first() is some(first)
+      and not (is_in_all(first.low, disputes) or is_in_all(first.high, disputes)) {
+    return "no branch is in every dispute, so one liar couldn't have left it"
+  }
+
+  if expelled.size > 1 { return "it expels more than one branch" }
+  if expelled.any((branch, _) => not is_in_all(branch, disputes)) {
+    return "it expels a branch that isn't in every dispute"
+  }
+
+  is_for_disputes = expelled.any((_, grounds) => grounds == :too_many_disputes)
+  if is_for_disputes == (disputes.size >= 2) { return none }
+  if is_for_disputes {
+    return "it expels a branch for disputes, but has fewer than two"
+  }
+
+  "it has two or more disputes, but expels nobody for disputes"
+}
+
+fn is_in_all(branch: BranchId, disputes: Set<Dispute>) -> Bool {
+  disputes.all(dispute => dispute.involves(branch))
+}
+
+table word_for(grounds: Grounds) -> Str {
+  :too_many_disputes           => "disputes"
+  :violation(:no_transcript)   => "no-transcript"
+  :violation(:false_alarm)     => "false-alarm"
+  :violation(:hidden_mismatch) => "hidden-mismatch"
+}
+
+pub fn Ledger.text(self) -> Text {
+  var text = "branches {@branch_count}\n"
+  for dispute in @trust.disputes { text.add("dispute {dispute.low}-{dispute.high}\n") }
+  for branch, grounds in @trust.expelled { text.add("expelled {branch} {word_for(grounds)}\n") }
+  text
+}
+
+// Reads just what `text` writes, though the last newline may be missing.
+pub fn parse(saved: [u8]) -> Ledger {
+  if saved.is_empty() { fail Invalid { reason: "it's empty" } }
+  text = saved.utf8_lossy()
+  lines = text.trim_suffix("\n").split('\n').list()
+  branch_count = branch_count_in(lines[0])
+    else fail Invalid { reason: "line 1 has to be `branches N`, with N from 4 to 200" }
+
+  var disputes = Set<Dispute>(), expelled = Map<BranchId, Grounds>()
+  for index in 1..lines.size {
+    if dispute_in(lines[index]) is some(dispute) {
+      if not expelled.is_empty() { fail at_line(index, "comes after the expulsion") }
+      if disputes.has(dispute) { fail at_line(index, "repeats a dispute") }
+      disputes.add(dispute)
+    } else if expulsion_in(lines[index]) is some((branch, grounds)) {
+      if expelled.has(branch) { fail at_line(index, "repeats an expulsion") }
+      expelled[branch] = grounds
+    } else {
+      fail at_line(index, "isn't `dispute LOW-HIGH` or `expelled BRANCH GROUNDS`")
+    }
+  }
+
+  if flaw(branch_count, disputes, expelled) is some(reason) { fail Invalid { reason } }
+
+  // Recording the disputes expels a branch that has too many, as it did when they were found.
+  violations = expelled.filter_map((branch, grounds) => {
+    if grounds is :violation(violation) { some((branch, violation)) } else { none }
+  })
+
+  Ledger { branch_count, trust: Trust().after(Findings { disputes: disputes.keys(), violations }) }
+}
+
+fn at_line(index: Size, problem: LogLine) -> Invalid {
+  Invalid { reason: "line {index + 1} {problem}" }
+}
+
+fn branch_count_in(line: Str) -> Branches? {
+  Branches.of(try number(try line.strip_prefix("branches ")))
+}
+
+fn dispute_in(line: Str) -> Dispute? {
+  (first, second) = (try line.strip_prefix("dispute ")).cut('-')
+  (low, high) = (try number(first), try number(try second))
+  if low < high { Dispute { low, high } } else { none }
+}
+
+fn expulsion_in(line: Str) -> (BranchId, Grounds)? {
+  (branch, word) = (try line.strip_prefix("expelled ")).cut(' ')
+  every_kind = Violation.all.map(violation => Grounds.violation(violation)) + [:too_many_disputes]
+  (try number(branch), try every_kind.first_where(grounds => word_for(grounds) == word))
+}
+
+// It has no sign and no leading zero.
+fn number(word: Str) -> Size? {
+  value = try Size.of(try word.to_int())
+  if "{value}" == word { value } else { none }
+}

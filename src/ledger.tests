@@ -1,0 +1,136 @@
+test "a ledger gives its disputes in the order found, and then its expulsion" {
+  text = "branches 12\ndispute 2-11\ndispute 1-2\nexpelled 2 disputes\n"
+  ledger = parse(text)
+  expect ledger.branch_count == 12
+  expect ledger.trust.disputes.keys() == [Dispute.between(2, 11), Dispute.between(1, 2)]
+  expect ledger.trust.expelled == Map.of_pairs([(2, :too_many_disputes)])
+  expect ledger.text() == text
+}
+
+test "each violation has its word" {
+  for (word, violation) in [
+    ("no-transcript", Violation.no_transcript),
+    ("false-alarm", Violation.false_alarm),
+    ("hidden-mismatch", Violation.hidden_mismatch),
+  ] {
+    expect parse("branches 4\nexpelled 3 {word}\n").trust.expelled.get(3) == :violation(violation)
+  }
+}
+
+expect parse("branches 200").text() == "branches 200\n"
+
+fn refusal_of(saved: [u8]) -> Text? {
+  _ = parse(saved) catch e { return "{e.reason}" }
+  none
+}
+
+test "a ledger that isn't in the form is refused, by its line" {
+  expect refusal_of("") == "it's empty"
+  for first in [
+    "", "branches", "branches 3", "branches 201", "branches 04", "branches +4", "branches 4\r",
+    " branches 4", "dispute 1-2",
+  ] {
+    expect refusal_of("{first}\n") == "line 1 has to be `branches N`, with N from 4 to 200"
+  }
+
+  for second in [
+    "",
+    "branches 4",
+    "dispute 1",
+    "dispute 1-",
+    "dispute 1-1",
+    "dispute 2-1",
+    "dispute -1-2",
+    "dispute 1-2-3",
+    "dispute 01-2",
+    "dispute 1-2 ",
+    "dispute  1-2",
+    "dispute 1-99999999999999999999",
+    "expelled 2",
+    "expelled 2 false_alarm",
+    "expelled -1 false-alarm",
+    "expelled 2 false-alarm twice",
+  ] {
+    expect refusal_of("branches 4\n{second}\n")
+      == "line 2 isn't `dispute LOW-HIGH` or `expelled BRANCH GROUNDS`"
+  }
+}
+
+test "a ledger that one liar couldn't have left is refused, with the reason" {
+  for (findings, reason) in [
+    ("dispute 1-2\ndispute 1-2", "line 3 repeats a dispute"),
+    ("expelled 1 false-alarm\ndispute 1-2", "line 3 comes after the expulsion"),
+    ("expelled 1 false-alarm\nexpelled 1 no-transcript", "line 3 repeats an expulsion"),
+    ("dispute 1-4", "it names a branch that doesn't exist"),
+    ("expelled 4 false-alarm", "it names a branch that doesn't exist"),
+    (
+      "dispute 0-1\ndispute 2-3",
+      "no branch is in every dispute, so one liar couldn't have left it",
+    ),
+    (
+      "dispute 1-2\nexpelled 1 false-alarm\nexpelled 2 false-alarm",
+      "it expels more than one branch",
+    ),
+    ("dispute 1-2\nexpelled 3 false-alarm", "it expels a branch that isn't in every dispute"),
+    ("dispute 1-2\nexpelled 2 disputes", "it expels a branch for disputes, but has fewer than two"),
+    ("dispute 1-2\ndispute 2-3", "it has two or more disputes, but expels nobody for disputes"),
+  ] {
+    expect refusal_of("branches 4\n{findings}\n") == reason
+  }
+}
+
+// The ticket's rule, for four branches.
+fn is_acceptable(pairs: [(Int, Int)], expulsions: [(Int, Text)]) -> Bool {
+  suspects = [0, 1, 2, 3].filter(id => pairs.all(((low, high)) => id == low or id == high))
+  Set.of(pairs).size == pairs.size
+    and pairs.all(((_, high)) => high < 4)
+    and not suspects.is_empty()
+    and match expulsions {
+      [] => pairs.size < 2
+      [(branch, word)] => suspects.has(branch) and (word == "disputes") == (pairs.size >= 2)
+      else => false
+    }
+}
+
+fn lists_of<T: Copy>(items: [T], longest: Int) -> List<List<T>> {
+  var lists: List<List<T>> = [[]]
+  if longest == 0 { return lists }
+  for rest in lists_of(items, longest - 1) {
+    for item in items { lists.push(rest + [item]) }
+  }
+
+  lists
+}
+
+test "every small ledger is accepted just if the rule allows it, and is written as it was read" {
+  var links = List<(Int, Int)>(), verdicts = List<(Int, Text)>()
+  for branch in 0..5 {
+    for low in 0..branch { links.push((low, branch)) }
+    for word in ["disputes", "no-transcript", "false-alarm", "hidden-mismatch"] {
+      verdicts.push((branch, word))
+    }
+  }
+
+  for pairs in lists_of(links, 3) {
+    for expulsions in lists_of(verdicts, if pairs.size < 3 { 2 } else { 1 }) {
+      var text = "branches 4\n"
+      for (low, high) in pairs { text.add("dispute {low}-{high}\n") }
+      for (branch, word) in expulsions { text.add("expelled {branch} {word}\n") }
+
+      if is_acceptable(pairs, expulsions) {
+        expect parse(text).text() == text
+      } else {
+        expect parse(text) fails Invalid { .. }
+      }
+    }
+  }
+}
+
+test "with any byte changed, a ledger is refused or is read as it stands" (byte: u8) {
+  original = "branches 12\ndispute 1-2\ndispute 2-11\nexpelled 2 disputes\n"
+  for at in 0..original.size {
+    var saved = copy original.bytes
+    saved[at] = byte
+    if refusal_of(saved) is none { expect parse(saved).text().bytes == saved }
+  }
+}
