@@ -1,49 +1,72 @@
 // The command, which reads a recording, simulates its broadcast and prints a report.
 import cli
 import io
+import ./ledger { Ledger }
 import ./liar { Liar, Lie }
 import ./plan { BranchId, Branches, ChunkSize }
 import ./report
-import ./simulation { Setup }
+import ./simulation { Outcome, Setup }
 
 // Simulates the broadcast of a recording from one branch to the others, of which one may lie.
 data Options {
   recording: cli.File,
-  branches: Branches = 4,         // how many branches there are, counting the source
+  branches: Branches?,  // how many branches there are, the ledger's number or 4 by default
   chunk_size: ChunkSize = 65536,  // how many bytes they agree on at a time
-  source: BranchId?,              // the branch that sends, 0 by default
-  liar: BranchId?,                // the branch that lies, counting from 0
-  lie: Lie?,                      // how it lies, corrupt by default
-  from_chunk: Size?,              // the chunk where it starts to lie, 0 by default
-  seed: Int?,                     // the seed for --lie random, 0 by default
-  out: cli.File?,                 // where to save the agreed contents, if they're the recording
+  source: BranchId?,  // the branch that sends, 0 by default
+  liar: BranchId?,  // the branch that lies, counting from 0
+  lie: Lie?,  // how it lies, corrupt by default
+  from_chunk: Size?,  // the chunk where it starts to lie, 0 by default
+  seed: Int?,  // the seed for --lie random, 0 by default
+  ledger: cli.File?,  // where to keep disputes and expulsions from run to run
+  out: cli.File?,  // where to save the agreed contents, if they're the recording
 }
 
 Options is cli.Cli { recording as "FILE", lie as "--lie", out as "-o --out" }
 
 const program = "broadcast"
 
-// Nothing is ever saved but the recording that was read, byte for byte.
+// Apart from the ledger, nothing is ever saved but the recording that was read, byte for byte.
 claim before io.save(_, saved, _) {
   last read_recording(_) returned recording and saved == recording
 }
 
-claim never uses files except [files.read, io.save]
+claim never uses files except [files.read, io.save, io.update]
 
 fn Options.sender(self) -> BranchId { @source else 0 }
 
+fn Options.blank_ledger(self) -> Ledger { Ledger { branch_count: @branches else 4 } }
+
 // Says what's wrong if the options don't go together.
 fn Options.conflict(self) -> LogLine? {
-  if @sender() >= @branches { return "--source has to be less than the number of branches" }
   if @seed is not none and @lie != :random { return "--seed needs --lie random" }
-  liar = @liar else {
-    if @lie is none and @from_chunk is none { return none }
+  if @liar is none and (@lie is not none or @from_chunk is not none) {
     return "--lie and --from-chunk need --liar"
   }
 
-  if liar >= @branches { return "--liar has to be less than the number of branches" }
-  if @lie is some(lie) and not lie.suits(liar, @sender()) {
+  if @liar is some(liar) and @lie is some(lie) and not lie.suits(liar, @sender()) {
     return "the source gets no parts to slander"
+  }
+
+  // With a ledger, the rest has to wait for this run's turn.
+  if @ledger is none { @conflict_with(@blank_ledger()) } else { none }
+}
+
+fn Options.conflict_with(self, known: Ledger) -> LogLine? {
+  count = known.branch_count
+  if @branches is some(given) and given != count {
+    return "--branches is {given}, but the ledger has {count}"
+  }
+
+  if @sender() >= count { return "--source has to be less than the number of branches" }
+  if @liar is some(liar) {
+    if liar >= count { return "--liar has to be less than the number of branches" }
+    if not known.trust.could_blame(liar) {
+      return "--liar {liar} would be a second liar, since the ledger blames another branch"
+    }
+  }
+
+  if known.trust.is_expelled(@sender()) {
+    return "branch {@sender()} was expelled, so choose another to send with --source"
   }
 
   none
@@ -71,6 +94,42 @@ fn read_recording(path: Path) -> List<u8> {
   recording
 }
 
+fn broadcast(options: Options, master: Frozen<List<u8>>, known: Ledger) -> Outcome {
+  setup = Setup {
+    master,
+    branch_count: known.branch_count,
+    chunk_size: options.chunk_size,
+    source: options.sender(),
+    liar: options.liar,
+    known: known.trust,
+  }
+
+  liar = Liar {
+    lie: options.lie else :corrupt,
+    from_chunk: options.from_chunk else 0,
+    seed: options.seed else 0,
+  }
+
+  simulation.run(setup, turn => liar.act(turn))
+}
+
+// Other runs on this ledger wait from when it's read until it's saved. The recording is read
+// beforehand, since `update` may start again, and a pipe can be read only once.
+fn broadcast_on_ledger(options: Options, master: Frozen<List<u8>>, path: Path) -> Outcome {
+  var latest: Outcome? = none
+  io.update(path, saved => {
+    known = if saved is some(text) { ledger.parse(text) } else { options.blank_ledger() }
+    if options.conflict_with(known) is some(problem) { fail cli.invalid(program, problem) }
+
+    outcome = broadcast(options, master, known)
+    text = Ledger { ..known, trust: outcome.trust() }.text()
+    latest = outcome
+    text.into_bytes()
+  })
+
+  latest else panic("an update that succeeds has run its closure")
+}
+
 fn run(options: Options) -> u8 {
   if options.conflict() is some(problem) { return cli.report(cli.invalid(program, problem)) }
   if options.overwrites_recording() {
@@ -82,23 +141,22 @@ fn run(options: Options) -> u8 {
   }
 
   master = Frozen.of(read_recording(options.recording.path()))
-  setup = Setup {
-    master,
-    branch_count: options.branches,
-    chunk_size: options.chunk_size,
-    source: options.sender(),
-    liar: options.liar,
+  outcome = if options.ledger is some(file) {
+    broadcast_on_ledger(options, master, file.path())
+  } else {
+    broadcast(options, master, options.blank_ledger())
   }
 
-  liar = Liar {
-    lie: options.lie else :corrupt,
-    from_chunk: options.from_chunk else 0,
-    seed: options.seed else 0,
-  }
-
-  outcome = simulation.run(setup, turn => liar.act(turn))
   if outcome.is_intact() and options.out is some(out) { io.save(out.path(), outcome.contents()) }
-  io.with_stdout(print => print(report.describe(outcome, shows_source: options.source is not none)))
+  io.with_stdout(
+    print => print(
+      report.describe(
+        outcome,
+        shows_source: options.source is not none,
+        shows_known: options.ledger is not none,
+      )
+    )
+  )
   if outcome.is_intact() { 0 } else if outcome.is_complete() { 3 } else { 1 }
 }
 
@@ -117,5 +175,11 @@ fn main() -> u8 {
   }
 
   options = cli.read<Options>(program) catch e { return cli.report(with_branch_limit(e)) }
-  run(options) catch e { io.report(2, "broadcast: {e}") }
+  run(options) catch e {
+    match e {
+      cli.Error(problem) => cli.report(problem)
+      ledger.Invalid(invalid) => io.report(2, "broadcast: can't use the ledger: {invalid.reason}")
+      io.Error(problem) => io.report(2, "broadcast: {problem}")
+    }
+  }
 }

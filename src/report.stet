@@ -4,9 +4,9 @@ import sha256
 import ./branch { Inquiry }
 import ./plan { BranchId }
 import ./simulation { Outcome }
-import ./trust { Dispute, Grounds }
+import ./trust { Dispute, Grounds, Trust }
 
-pub fn describe(outcome: Outcome, shows_source: Bool) -> Text {
+pub fn describe(outcome: Outcome, shows_source: Bool, shows_known: Bool) -> Text {
   plan = outcome.honest[0].plan
   trust = outcome.trust()
   expulsions = trust.expelled.map((branch, grounds) => "branch {branch}, {reason(grounds)}")
@@ -16,6 +16,7 @@ pub fn describe(outcome: Outcome, shows_source: Bool) -> Text {
       + plan.chunk_count().with_noun("chunk", "chunks"),
   ]
   if shows_source { lines.push("source: branch {plan.source}") }
+  if shows_known { lines.push("known before: {summary(outcome.setup.known)}") }
   lines.push("rounds: {outcome.rounds.with_commas()} of at most {plan.max_rounds().with_commas()}")
   lines.extend(outcome.inquiries().map(inquiry_line))
   lines.push("disputes: {listed(trust.disputes.map(pair))}")
@@ -29,6 +30,12 @@ pub fn describe(outcome: Outcome, shows_source: Bool) -> Text {
   )
   lines.push("  sha256: {codec.hex(sha256.sha256(outcome.contents()))}")
   lines.join("\n") + "\n"
+}
+
+fn summary(known: Trust) -> Text {
+  var findings = known.disputes.map(dispute => "dispute {pair(dispute)}")
+  for branch, _ in known.expelled { findings.push("expelled {branch}") }
+  if findings.is_empty() { "nothing" } else { findings.join("; ") }
 }
 
 fn inquiry_line(inquiry: Inquiry) -> Text {
