@@ -1,5 +1,6 @@
 // The command, which reads a recording, simulates its broadcast and prints a report.
 import cli
+import file_details
 import io
 import ./ledger { Ledger }
 import ./liar { Liar, Lie }
@@ -84,6 +85,29 @@ fn Options.collides_with_report(self) -> Bool {
     and io.stat(out.path())?.kind != :char_device
 }
 
+// Says what else the ledger's file would be used for, if anything.
+fn Options.other_use_of_ledger(self) -> LogLine? {
+  path = (try @ledger).path()
+  if io.is_same_file(path, "/dev/stdout") { return "standard output, where the report goes" }
+
+  // Saving through a link creates the file that it leads to.
+  target = file_details.resolve_link(path)
+  if is_same_place(target, @recording.path()) { return "the recording itself" }
+  if @out is some(out) and is_same_place(target, file_details.resolve_link(out.path())) {
+    return "the same file as --out"
+  }
+
+  none
+}
+
+// Names are compared as well as files, since the ledger may not exist yet, or another run may be
+// replacing it. A pipe has no name to compare.
+fn is_same_place(target: Path, other: Path) -> Bool {
+  has_name = io.stat(other)?.kind is none | some(:file)
+  (has_name and io.is_within(target, other) and io.is_within(other, target))
+    or io.is_same_file(target, other)
+}
+
 // A file that changes meanwhile is refused, since what was read may be half of each version. A pipe
 // changes whenever it's written to, and can only be read as it comes.
 fn read_recording(path: Path) -> List<u8> {
@@ -138,6 +162,10 @@ fn run(options: Options) -> u8 {
 
   if options.collides_with_report() {
     return cli.report(cli.invalid(program, "--out is standard output, where the report goes"))
+  }
+
+  if options.other_use_of_ledger() is some(other) {
+    return cli.report(cli.invalid(program, "--ledger is {other}"))
   }
 
   master = Frozen.of(read_recording(options.recording.path()))

@@ -623,3 +623,20 @@ test "the ledger is saved first, and if it can't be, nothing else is written" wi
     expect read_file("ledger") == "branches 4\ndispute 1-2\n"
   })
 }
+
+test "a ledger that's also the recording or the copy is refused, even before it exists"
+    with scenarios {
+  before: Text? = each(none, "branches 4\n")
+  with_tool(() => {
+    if before is some(text) { write_file("ledger", text) }
+    for name in ["ledger", "./ledger"] {
+      expect_refusal("{name} --ledger ledger", "--ledger is the recording itself (see --help)")
+      expect_refusal(
+        "book --ledger ledger -o {name}",
+        "--ledger is the same file as --out (see --help)",
+      )
+    }
+
+    expect read_file("ledger") == before
+  })
+}

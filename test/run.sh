@@ -38,7 +38,7 @@ cmp chapter piped
 # The copy and the report can't share a file or a pipe, by any name. One would spoil the other.
 expect_refusal() {
   [ "$(cat code)" = 2 ] && [ ! -s shared ] && grep -qF 'where the report goes' errors ||
-    { echo "--out $1 wasn't refused: it exited with $(cat code)"; exit 1; }
+    { echo "$1 wasn't refused: it exited with $(cat code)"; exit 1; }
 }
 
 send_to() { "$PROGRAM" chapter --out "$1" 2> errors && echo 0 > code || echo $? > code; }
@@ -48,13 +48,51 @@ ln shared hard-link
 ln -s shared soft-link
 for out in /dev/stdout /dev/fd/1 shared hard-link soft-link; do
   send_to "$out" > shared
-  expect_refusal "$out"
+  expect_refusal "--out $out"
 done
 
 for out in /dev/stdout /dev/fd/1; do
   send_to "$out" | cat > shared
-  expect_refusal "$out"
+  expect_refusal "--out $out"
 done
 
 # Both may be thrown away.
 "$PROGRAM" chapter --out /dev/null > /dev/null
+
+# Nor can the ledger share a file with the report, the recording or the copy.
+for ledger in /dev/stdout /dev/fd/1 shared hard-link soft-link; do
+  "$PROGRAM" line --ledger "$ledger" > shared 2> errors && echo 0 > code || echo $? > code
+  expect_refusal "--ledger $ledger"
+done
+
+expect_clash() {
+  code=0
+  "$PROGRAM" "$@" > report 2> errors || code=$?
+  [ "$code" = 2 ] && [ ! -s report ] && grep -qF -- '--ledger is the' errors ||
+    { echo "$* exited with $code: $(cat errors)"; exit 1; }
+}
+
+mkdir folder
+ln -s . here
+ln -s ledger link
+ln -s ../link folder/link
+names="ledger $PWD/ledger folder/../ledger here/ledger link folder/link"
+for one in $names; do
+  for other in $names; do expect_clash line --ledger "$one" --out "$other"; done
+done
+[ ! -e ledger ]
+
+"$PROGRAM" line --ledger folder/link > report
+ln ledger twin
+for name in $names twin; do
+  expect_clash line --ledger ledger --out "$name"
+  expect_clash "$name" --ledger ledger
+done
+expect_clash /dev/stdin --ledger ledger < ledger
+[ "$(cat ledger)" = 'branches 4' ]
+
+# A recording with no name of its own is no clash, and nor is a copy that's thrown away.
+cat line | "$PROGRAM" /dev/stdin --ledger ledger --out /dev/null > report
+cat line | "$PROGRAM" /dev/fd/3 --ledger ledger 3<&0 > report
+cp line gone
+{ rm gone; "$PROGRAM" /dev/stdin --ledger ledger > report; } < gone
