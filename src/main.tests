@@ -640,3 +640,23 @@ test "a ledger that's also the recording or the copy is refused, even before it 
     expect read_file("ledger") == before
   })
 }
+
+test "two runs on one ledger take turns" with scenarios {
+  before: Text? = each(none, "branches 4\ndispute 1-2\n")
+
+  // Alone, the second would dispute another peer, or be a second liar.
+  second = each("--liar 2 --source 1", "--liar 3 --lie silent")
+  with_tool(() => {
+    if before is some(text) { write_file("ledger", text) }
+    scenarios.check_concurrent("book --ledger ledger --liar 2", "book --ledger ledger {second}")
+  })
+}
+
+// Running this again finds nothing more, so a ledger has just two states to be in.
+test "a kill, a power cut or a failing disk leaves the old ledger or the new one" with scenarios {
+  before: Text? = each(none, "branches 4\ndispute 1-2\n")
+  with_tool(() => {
+    if before is some(text) { write_file("ledger", text) }
+    scenarios.check_all_or_nothing("book --ledger ledger --liar 2 --chunk-size 6")
+  })
+}

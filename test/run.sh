@@ -96,3 +96,27 @@ cat line | "$PROGRAM" /dev/stdin --ledger ledger --out /dev/null > report
 cat line | "$PROGRAM" /dev/fd/3 --ledger ledger 3<&0 > report
 cp line gone
 { rm gone; "$PROGRAM" /dev/stdin --ledger ledger > report; } < gone
+
+# Twelve runs at once, by different names for one ledger, hold just two inquiries between them.
+rm ledger
+for source in 0 1; do
+  run=0
+  for name in $names; do
+    run=$((run + 1))
+    "$PROGRAM" chapter --ledger "$name" --source "$source" --liar 2 --chunk-size 500000 \
+      > "report-$source-$run" &
+  done
+done
+wait
+[ "$(cat report-* | grep -c 'the same as the source')" = 12 ]
+[ "$(cat report-* | grep -c '^inquiry')" = 2 ]
+[ "$(cat report-* | grep -c 'known before: nothing')" = 1 ]
+[ "$(grep -c '^dispute' ledger)" = 2 ]
+[ "$(tail -n 1 ledger)" = 'expelled 2 disputes' ]
+
+# The longest ledger that there can be, and the last branch as the source.
+{ echo 'branches 200'; seq -f 'dispute 0-%g' 199; echo 'expelled 0 disputes'; } > longest
+cp longest ledger
+"$PROGRAM" chapter --ledger ledger --source 199 --liar 0 --out last > report
+cmp chapter last
+cmp longest ledger
