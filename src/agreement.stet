@@ -112,7 +112,7 @@ pub proof fn true_echoes_decide<T: Copy + Equal>(
   trust: Trust,
   liar: Int,
 ) {
-  require trust.blames_only(liar), are_echoes_of(said, echoes, trust, liar)
+  require trust.allows(liar), are_echoes_of(said, echoes, trust, liar)
   require speaker < said.size, speaker != liar
   claim decide(speaker, echoes) == said[speaker]
 }
@@ -146,7 +146,7 @@ pub proof fn every_view_agrees<T: Copy + Equal>(
   trust: Trust,
   liar: Int,
 ) {
-  require trust.blames_only(liar), not trust.is_expelled(listener), speaker < said.size
+  require trust.allows(liar), not trust.is_expelled(listener), speaker < said.size
   require are_echoes_of(said, echoes, trust, liar), is_view_of(echoes, view, listener, trust, liar)
 
   claim decide(speaker, view) == decide(speaker, echoes)

@@ -205,7 +205,7 @@ fn Branch.drafts(self) -> List<Post> {
   match @stage {
     :deal => {
       chunk = @master_chunk() else return []
-      parts = parity.encode(chunk, peers.size)
+      parts = parity.encode(chunk, @plan.branch_count - 1)
       peers.map(peer => post(:part(parts[@plan.ring().slot_of(peer)]), [peer]))
     }
     :relay(none) => []
@@ -346,6 +346,8 @@ fn Branch.sight(self, heard: [Message?]) -> Sighting {
 // What came from each peer, by its slot.
 fn relayed_parts(ring: Ring, heard: [Message?]) -> List<Part?> {
   require heard.size == ring.branch_count
+  claim result.size == ring.peer_count()
+  claim every slot, part in result { part == part_in(heard[ring.peer_at(slot)]) }
 
   List.filled_by(ring.peer_count(), slot => part_in(heard[ring.peer_at(slot)]))
 }

@@ -66,7 +66,7 @@ pub proof fn true_parts_read_back(
   chunk: [u8],
   liar: Int,
 ) {
-  require trust.blames_only(liar), hand.size == ring.peer_count(), receiver != ring.source
+  require trust.allows(liar), hand.size == ring.peer_count(), receiver != ring.source
   require not trust.is_expelled(ring.source), not trust.is_expelled(receiver)
   require every slot, part in parity.encode(chunk, hand.size) {
     if is_due(ring, trust, slot, receiver) { hand[slot] == part } else { hand[slot] is none }
@@ -135,7 +135,7 @@ pub proof fn true_deal_is_never_misread(
   chunk: [u8],
   liar: Int,
 ) {
-  require trust.blames_only(liar), liar != ring.source, receiver != ring.source
+  require trust.allows(liar), liar != ring.source, receiver != ring.source
   require not trust.is_expelled(receiver)
   require is_true_deal(ring, trust, dealt, chunk),
     is_relayed(ring, trust, receiver, hand, dealt, chunk.size, liar)
@@ -167,7 +167,7 @@ pub proof fn quiet_peers_agree(
   chunk: [u8],
   liar: Int,
 ) {
-  require trust.blames_only(liar), me != ring.source, me != liar, you != ring.source, you != liar
+  require trust.allows(liar), me != ring.source, me != liar, you != ring.source, you != liar
   require liar == ring.source or is_true_deal(ring, trust, dealt, chunk)
   require is_relayed(ring, trust, me, mine, dealt, chunk.size, liar)
   require is_relayed(ring, trust, you, yours, dealt, chunk.size, liar)

@@ -175,16 +175,25 @@ fn disputes_in(ring: Ring, trust: Trust, accounts: [Account]) -> List<Dispute> {
 
   claim if result.is_empty() {
     every high in 0..accounts.size {
-      every low in 0..high {
-        not (trust.is_open(low, high)
-          and conflict(ring, Dispute { low, high }, accounts[low], accounts[high]))
-      }
+      every low in 0..high { are_at_peace(ring, trust, accounts, low, high) }
     }
   }
 
   var disputes = List<Dispute>()
   for high in 0..accounts.size {
+    invariant if disputes.is_empty() {
+      every done in 0..high {
+        every low in 0..done { are_at_peace(ring, trust, accounts, low, done) }
+      }
+    }
+
+    spec earlier = disputes.size
     for low in 0..high {
+      invariant disputes.size >= earlier
+      invariant if disputes.is_empty() {
+        every done in 0..low { are_at_peace(ring, trust, accounts, done, high) }
+      }
+
       link = Dispute { low, high }
       if trust.is_open(low, high) and conflict(ring, link, accounts[low], accounts[high]) {
         disputes.push(link)
@@ -275,6 +284,7 @@ pub proof fn no_alarm_is_in_vain(
   require testimonies.size == ring.branch_count,
     trust.blames_only(liar),
     not trust.is_expelled(ring.source)
+  require testimonies.size <= Size.max_items()
   require alarmed < testimonies.size, testimonies[alarmed].raised_alarm
   require not trust.is_expelled(alarmed)
 
@@ -290,9 +300,8 @@ pub proof fn no_alarm_is_in_vain(
         if exchange.is_due(ring, trust, slot, alarmed) { hand[slot] == part }
       } by {
         // The part's peer has no conflict with the source, or with the alarmed peer.
-        peer = ring.peer_at(slot)
-        prove are_at_peace(ring, trust, accounts, ring.source, peer)
-        prove are_at_peace(ring, trust, accounts, alarmed, peer)
+        reports_part_alike(ring, trust, accounts, slot, ring.source)
+        reports_part_alike(ring, trust, accounts, slot, alarmed)
       }
 
       exchange.true_parts_read_back(ring, trust, alarmed, hand, chunk, liar)
@@ -300,18 +309,44 @@ pub proof fn no_alarm_is_in_vain(
   }
 }
 
+// With no dispute, a branch that's linked to a part's peer reports that part as the peer does.
+proof fn reports_part_alike(
+  ring: Ring,
+  trust: Trust,
+  accounts: [Account],
+  slot: Size,
+  other: BranchId,
+) {
+  require accounts.size == ring.branch_count, slot < ring.peer_count(), other < accounts.size
+  require every account in accounts {
+    if account is :stands_by(hand) { hand.size == accounts.size - 1 }
+  }
+
+  require every high in 0..accounts.size {
+    every low in 0..high { are_at_peace(ring, trust, accounts, low, high) }
+  }
+
+  claim if trust.is_open(ring.peer_at(slot), other)
+      and accounts[ring.peer_at(slot)] is :stands_by(own)
+      and accounts[other] is :stands_by(hand) {
+    hand[slot] == own[slot]
+  }
+
+  peer = ring.peer_at(slot)
+  prove if peer < other { are_at_peace(ring, trust, accounts, peer, other) }
+  prove if other < peer { are_at_peace(ring, trust, accounts, other, peer) }
+}
+
 // If these two still have a link, their accounts of it agree.
 spec fn are_at_peace(
   ring: Ring,
   trust: Trust,
   accounts: [Account],
-  a: BranchId,
-  b: BranchId,
+  low: BranchId,
+  high: BranchId,
 ) -> Bool {
-  if a != b and trust.is_open(a, b) {
-    link = Dispute.between(a, b)
-    not conflict(ring, link, accounts[link.low], accounts[link.high])
-  }
+  not (trust.is_open(low, high)
+    and conflict(ring, Dispute { low, high }, accounts[low], accounts[high]))
 }
 
 // The honest branches followed the rules in an exchange, and these are their true reports of it.
@@ -332,7 +367,7 @@ pub spec fn are_truthful(
     })
     and every peer in 0..count {
       every other in 0..count {
-        if ring.is_peer(peer) and peer != liar and other != liar {
+        if ring.is_peer(peer) and peer != liar and other != liar and trust.is_open(peer, other) {
           slot = ring.slot_of(peer)
           testimonies[other].part_at(slot, count - 1) == testimonies[peer].part_at(slot, count - 1)
         }

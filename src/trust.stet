@@ -53,6 +53,15 @@ pub spec fn Trust.blames_only(self, liar: Int) -> Bool {
     and every branch, _ in @expelled { branch == liar }
 }
 
+// The record fits this liar. If nobody lies, which is -1, one link may be closed from an earlier
+// run.
+pub spec fn Trust.allows(self, liar: Int) -> Bool {
+  @blames_only(liar)
+    or (liar == -1 and @expelled.is_empty() and every one in @disputes {
+      every other in @disputes { one == other }
+    })
+}
+
 // Whether this branch could be the one liar behind all that's known.
 pub fn Trust.could_blame(self, liar: BranchId) -> Bool {
   claim result == @blames_only(liar)
@@ -94,7 +103,7 @@ pub fn Trust.is_open(self, a: BranchId, b: BranchId) -> Bool {
 
 // Until the liar is expelled, only one link can be closed.
 pub proof fn Trust.closes_one_link(self, liar: Int) {
-  require @blames_only(liar)
+  require @allows(liar)
 
   claim every a: BranchId {
     every b: BranchId { @is_open(a, b) == @is_open(b, a) }

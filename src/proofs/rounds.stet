@@ -32,7 +32,7 @@ spec fn World.plays(self, round: Round, next: World, inboxes: [List<Message?>]) 
 
 // Every branch that's still in has gone on to this round, and knows what it knew before.
 spec fn World.moves_on_to(self, round: Round, next: World) -> Bool {
-  next.ring == @ring and every id, branch in @branches {
+  next.ring == @ring and identical(next.known, @known) and every id, branch in @branches {
     later = next.branches[id]
     later.id == id
       and later.plan == branch.plan
@@ -148,7 +148,8 @@ proof fn relayed_hands_fit(world: World, dealt: [Part?]) {
 
 // `chunk` is an honest source's. Otherwise it matters only for its size.
 spec fn read_well(peer: Branch, other: Branch, chunk: [u8], liar: Int) -> Bool {
-  found = peer.sighted_chunk() else return peer.id != liar and peer.trust.expelled.is_empty()
+  found = peer.sighted_chunk()
+    else return peer.id != liar and liar != -1 and peer.trust.expelled.is_empty()
   if liar == peer.plan.source {
     other.sighted_chunk() is none or other.sighted_chunk() == found
   } else {
@@ -161,7 +162,7 @@ proof fn peers_read_well(peer: Branch, other: Branch, dealt: [Part?], chunk: [u8
     other.id != peer.plan.source,
     peer.plan == other.plan,
     peer.round() is not none
-  require peer.trust.blames_only(liar), identical(peer.trust, other.trust)
+  require peer.trust.allows(liar), identical(peer.trust, other.trust)
   require peer.chunk_size() == other.chunk_size() == chunk.size
   require peer.has_read(dealt, liar), other.has_read(dealt, liar)
   require liar == peer.plan.source
@@ -324,12 +325,15 @@ proof fn after_alarm_echo(world: World, next: World, inboxes: [List<Message?>]) 
 }
 
 spec fn World.leaves_the_expelled(self, next: World) -> Bool {
-  next.liar == @liar and next.ring == @ring and every id, branch in @branches {
-    later = next.branches[id]
-    (later.id, later.plan) == (id, branch.plan)
-      and later.master == branch.master
-      and (@is_in(id) or identical(later, branch))
-  }
+  next.liar == @liar
+    and next.ring == @ring
+    and identical(next.known, @known)
+    and every id, branch in @branches {
+      later = next.branches[id]
+      (later.id, later.plan) == (id, branch.plan)
+        and later.master == branch.master
+        and (@is_in(id) or identical(later, branch))
+    }
 }
 
 proof fn all_keep_or_all_inquire(world: World, next: World, alarms: [Bool]) {
@@ -485,9 +489,7 @@ proof fn testimonies_are_agreed(world: World, id: BranchId, later: Branch, inbox
 }
 
 proof fn all_conclude_alike(world: World, next: World, testimonies: [Testimony]) {
-  require world.is_aligned(),
-    world.lead().round() == :transcript_echo,
-    world.trust().expelled.is_empty()
+  require world.is_aligned(), world.lead().round() == :transcript_echo, world.is_liar_in()
   require world.are_truthful(testimonies), testimonies.any(testimony => testimony.raised_alarm)
   require world.leaves_the_expelled(next)
   require every id, branch in world.branches { branch.concludes(next.branches[id], testimonies) }

@@ -40,6 +40,14 @@ spec fn Branch.sees(self, sighting: Sighting, heard: [Message?]) -> Bool {
 
   @plan.branch_count == heard.size <= Size.max_items()
     and sighting.transcript is :held(hand)
+    and relayed_parts(@plan.ring(), heard) returns _
+    and exchange.screen(
+      @plan.ring(),
+      @trust,
+      @id,
+      relayed_parts(@plan.ring(), heard),
+      @chunk_size(),
+    ) returns _
     and hand == exchange.screen(
       @plan.ring(),
       @trust,

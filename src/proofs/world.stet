@@ -1,9 +1,10 @@
 // All the branches together, and what's true of them between any two rounds.
 part of branch
 
-// `liar` is -1 if nobody lies. The liar's own Branch is what it would know if it were honest.
+// `liar` is -1 if nobody lies and nobody was expelled before. `known` is what earlier runs found.
+// The liar's own Branch is what it would know if it were honest.
 // That follows the rules too, so it stays in step until it's expelled.
-pub spec data World { ring: Ring, branches: List<Branch>, liar: Int }
+pub spec data World { ring: Ring, known: Trust, branches: List<Branch>, liar: Int }
   where ring.branch_count == branches.size <= Size.max_items() and -1 <= liar < branches.size
 
 // An honest branch, to compare the others with. It's the source if that's honest.
@@ -13,6 +14,7 @@ pub spec fn World.lead(self) -> Branch {
 
 spec fn World.trust(self) -> Trust { @lead().trust }
 spec fn World.is_in(self, id: BranchId) -> Bool { not @trust().is_expelled(id) }
+spec fn World.is_liar_in(self) -> Bool { @liar != -1 and @trust().expelled.is_empty() }
 
 pub spec fn World.is_in_step(self) -> Bool {
   @is_aligned() and match @lead().round() {
@@ -29,10 +31,17 @@ pub spec fn World.is_in_step(self) -> Bool {
 pub spec fn World.is_aligned(self) -> Bool {
   lead = @lead()
   lead.plan.ring() == @ring
-    and lead.trust.blames_only(@liar)
-    and lead.inquiries.size <= lead.trust.strikes()
+    and lead.trust.allows(@liar)
+    and lead.builds_on(@known, @liar)
     and (if lead.master is some(master) { lead.contents.is_prefix_of(master.value) })
     and every id, branch in @branches { branch.id == id and branch.keeps_up_with(lead, @liar) }
+}
+
+// It has kept what was known, and learned more only by inquiries, each of which added a strike.
+spec fn Branch.builds_on(self, known: Trust, liar: Int) -> Bool {
+  @trust.remembers(known)
+    and known.strikes() + @inquiries.size <= @trust.strikes()
+    and if @inquiries.is_empty() { identical(@trust, known) } else { liar != -1 }
 }
 
 spec fn Branch.keeps_up_with(self, lead: Branch, liar: Int) -> Bool {
@@ -73,9 +82,7 @@ spec fn World.is_sighted(self) -> Bool {
   opaque
   @are_truthful(@testimonies())
     and (every id, branch in @branches {
-      if @is_in(id) and branch.sighted_chunk() is none {
-        id != @liar and @trust().expelled.is_empty()
-      }
+      if @is_in(id) and branch.sighted_chunk() is none { id != @liar and @is_liar_in() }
     })
     and (if @lead().master_chunk() is some(chunk) { @lead().sighted_chunk() == chunk })
     and every id, one in @branches {
@@ -132,7 +139,7 @@ spec fn World.alarm_echoes(self) -> [Echoes<Bool>] {
 
 // All agree on who raised an alarm, and someone did. That never happens once the liar is out.
 spec fn World.is_alarmed(self) -> Bool {
-  @trust().expelled.is_empty()
+  @is_liar_in()
     and @lead().alarms().has(true)
     and every branch in @branches { branch.alarms() == @lead().alarms() }
 }
@@ -185,6 +192,7 @@ pub spec fn World.may_deliver(self, inbox: [Message?], to: BranchId) -> Bool {
 pub spec fn World.leads_to(self, next: World, inboxes: [List<Message?>]) -> Bool {
   next.liar == @liar
     and next.ring == @ring
+    and identical(next.known, @known)
     and inboxes.size == @branches.size
     and every id, branch in @branches {
       @may_deliver(inboxes[id], id) and branch.leads_to(next.branches[id], inboxes[id])
