@@ -12,6 +12,8 @@ pub type Hand = List<Part?>
 
 // Whether the part in this slot can reach the receiver, from the source by way of its peer.
 pub fn is_due(ring: Ring, trust: Trust, slot: Size, receiver: BranchId) -> Bool {
+  proved require slot < ring.peer_count()
+
   peer = ring.peer_at(slot)
   trust.is_open(ring.source, peer) and trust.is_open(peer, receiver)
 }

@@ -32,6 +32,7 @@ claim before io.save(_, saved, _) {
 }
 
 claim never uses files except [files.read, io.save, io.update]
+claim never uses io.update except [broadcast_on_ledger]
 
 fn Options.sender(self) -> BranchId { @source else 0 }
 
@@ -118,14 +119,26 @@ fn read_recording(path: Path) -> List<u8> {
   recording
 }
 
-fn broadcast(options: Options, master: Frozen<List<u8>>, known: Ledger) -> Outcome {
-  setup = Setup {
+// The promises are proved of every setup, and whatever is accepted makes one.
+fn Options.setup(self, master: Frozen<List<u8>>, known: Ledger) -> Setup {
+  claim never panics
+
+  if @conflict_with(known) is some(problem) { fail cli.invalid(program, problem) }
+  Setup {
     master,
     branch_count: known.branch_count,
-    chunk_size: options.chunk_size,
-    source: options.sender(),
-    liar: options.liar,
+    chunk_size: @chunk_size,
+    source: @sender(),
+    liar: @liar,
     known: known.trust,
+  }
+}
+
+fn broadcast(options: Options, master: Frozen<List<u8>>, known: Ledger) -> Outcome {
+  // No finding is lost. Each inquiry adds a strike, and a ledger can have only two.
+  claim if succeeds {
+    result.trust().remembers(known.trust)
+      and known.trust.strikes() + result.inquiries().size <= result.trust().strikes() <= 2
   }
 
   liar = Liar {
@@ -134,7 +147,7 @@ fn broadcast(options: Options, master: Frozen<List<u8>>, known: Ledger) -> Outco
     seed: options.seed else 0,
   }
 
-  simulation.run(setup, turn => liar.act(turn))
+  simulation.run(options.setup(master, known), turn => liar.act(turn))
 }
 
 // Other runs on this ledger wait from when it's read until it's saved. The recording is read
@@ -142,9 +155,22 @@ fn broadcast(options: Options, master: Frozen<List<u8>>, known: Ledger) -> Outco
 fn broadcast_on_ledger(options: Options, master: Frozen<List<u8>>, path: Path) -> Outcome {
   var latest: Outcome? = none
   io.update(path, saved => {
-    known = if saved is some(text) { ledger.parse(text) } else { options.blank_ledger() }
-    if options.conflict_with(known) is some(problem) { fail cli.invalid(program, problem) }
+    // What's saved is the record of a run that started from what was read.
+    claim if succeeds {
+      any broadcast(_, _, before) returned outcome {
+        (saved is none or any ledger.parse(read) returned parsed {
+          read == saved and identical(parsed, before)
+        })
+          and any Ledger.text(after) returned text {
+            result == text.bytes
+              and after.branch_count == before.branch_count
+              and outcome.honest.first() is some(branch)
+              and identical(after.trust, branch.trust)
+          }
+      }
+    }
 
+    known = if saved is some(text) { ledger.parse(text) } else { options.blank_ledger() }
     outcome = broadcast(options, master, known)
     text = Ledger { ..known, trust: outcome.trust() }.text()
     latest = outcome

@@ -135,7 +135,7 @@ pub fn run(setup: Setup, lie: fn(Turn) -> List<u8>?) -> Outcome {
 // The claim is here and not on `run`, whose check of its own answer would make most of it true of
 // any rules at all.
 fn play(setup: Setup, lie: fn(Turn) -> List<u8>?) -> Outcome {
-  claim result.setup == setup and result.keeps_promises()
+  claim identical(result.setup, setup) and result.keeps_promises()
 
   Setup { master, branch_count, source, liar, known, .. } = setup
   plan = setup.plan()
@@ -171,7 +171,7 @@ fn play(setup: Setup, lie: fn(Turn) -> List<u8>?) -> Outcome {
 // The prover checks `play` for the liars that the program has. This one stands for every liar that
 // there could be: `script` has any bytes at all, or silence, for each of its turns.
 pub fn play_script(setup: Setup, take script: Deque<List<u8>?>) -> Outcome {
-  claim result.setup == setup and result.keeps_promises()
+  claim identical(result.setup, setup) and result.keeps_promises()
 
   play(setup, _ => try script.pop_front())
 }
