@@ -181,15 +181,7 @@ fn disputes_in(ring: Ring, trust: Trust, accounts: [Account]) -> List<Dispute> {
 
   var disputes = List<Dispute>()
   for high in 0..accounts.size {
-    invariant if disputes.is_empty() {
-      every done in 0..high {
-        every low in 0..done { are_at_peace(ring, trust, accounts, low, done) }
-      }
-    }
-
-    spec earlier = disputes.size
     for low in 0..high {
-      invariant disputes.size >= earlier
       invariant if disputes.is_empty() {
         every done in 0..low { are_at_peace(ring, trust, accounts, done, high) }
       }
@@ -331,10 +323,6 @@ proof fn reports_part_alike(
       and accounts[other] is :stands_by(hand) {
     hand[slot] == own[slot]
   }
-
-  peer = ring.peer_at(slot)
-  prove if peer < other { are_at_peace(ring, trust, accounts, peer, other) }
-  prove if other < peer { are_at_peace(ring, trust, accounts, other, peer) }
 }
 
 // If these two still have a link, their accounts of it agree.

@@ -245,6 +245,7 @@ fn deliver_all(edit network: Network, edit branches: [Branch], setup: ProofOnly<
       start.may_deliver(inbox, done) and start.branches[done].leads_to(branches[done], inbox)
     }
 
+    // The branches that haven't had their inbox yet are as they were.
     invariant every waiting in id..branches.size {
       identical(branches[waiting], start.branches[waiting])
     }
@@ -268,7 +269,6 @@ fn deliver_all(edit network: Network, edit branches: [Branch], setup: ProofOnly<
       }
     }
 
-    prove start.may_deliver(inbox, id)
     proof start.lets_alarms_through(id, inbox)
     spec inboxes = inboxes + [inbox]
     branches[id].receive(inbox)
