@@ -11,15 +11,15 @@ import ./simulation { Outcome, Setup }
 // Simulates the broadcast of a recording from one branch to the others, of which one may lie.
 data Options {
   recording: cli.File,
-  branches: Branches?,  // how many branches there are, the ledger's number or 4 by default
+  branches: Branches?,            // how many branches, by default the ledger's number or 4
   chunk_size: ChunkSize = 65536,  // how many bytes they agree on at a time
-  source: BranchId?,  // the branch that sends, 0 by default
-  liar: BranchId?,  // the branch that lies, counting from 0
-  lie: Lie?,  // how it lies, corrupt by default
-  from_chunk: Size?,  // the chunk where it starts to lie, 0 by default
-  seed: Int?,  // the seed for --lie random, 0 by default
-  ledger: cli.File?,  // where to keep disputes and expulsions from run to run
-  out: cli.File?,  // where to save the agreed contents, if they're the recording
+  source: BranchId?,              // the branch that sends, 0 by default
+  liar: BranchId?,                // the branch that lies, counting from 0
+  lie: Lie?,                      // how it lies, corrupt by default
+  from_chunk: Size?,              // the chunk where it starts to lie, 0 by default
+  seed: Int?,                     // the seed for --lie random, 0 by default
+  ledger: cli.File?,              // where to keep disputes and expulsions from run to run
+  out: cli.File?,                 // where to save the agreed contents, if they're the recording
 }
 
 Options is cli.Cli { recording as "FILE", lie as "--lie", out as "-o --out" }
@@ -202,15 +202,13 @@ fn run(options: Options) -> u8 {
   }
 
   if outcome.is_intact() and options.out is some(out) { io.save(out.path(), outcome.contents()) }
-  io.with_stdout(
-    print => print(
-      report.describe(
-        outcome,
-        shows_source: options.source is not none,
-        shows_known: options.ledger is not none,
-      )
-    )
+  text = report.describe(
+    outcome,
+    shows_source: options.source is not none,
+    shows_known: options.ledger is not none,
   )
+
+  io.with_stdout(print => print(text))
   if outcome.is_intact() { 0 } else if outcome.is_complete() { 3 } else { 1 }
 }
 

@@ -471,6 +471,10 @@ test "a ledger carries a dispute to the next book, and an expulsion to the one a
     expect run_command("book --ledger ledger --source 3 --out copy")
       == CommandResult { stdout: third }
     expect read_file("ledger") == two_disputes and read_file("copy") == recording
+
+    refusal = run_command("book --ledger ledger --liar 3")
+    expect refusal.exit_code == 2 and refusal.stdout == "" and refusal.stderr.contains("liar")
+    expect read_file("ledger") == two_disputes
   })
 }
 
