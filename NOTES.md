@@ -40,10 +40,14 @@ With at most one liar, whatever it sends or keeps back, from any source and any 
   `--from-chunk` is past the last chunk, the liar never lies.
 - A recording whose size or time changes while it's being read is refused, with exit code 2. One
   that comes through a pipe ends when the pipe does, even if its writer died.
-- The source's peers follow it round the ring. Parts are dealt, and named lies pick their victims, in
-  that order.
-- A ledger is saved by every run that ends with 0, 1 or 3, before `--out` and the report. So it
-  keeps a run's findings even if `--out` then can't be saved.
-- A ledger is refused unless one liar could have left it, and that liar could be the `--liar`.
+- A ledger keeps a run's findings even if `--out` or the report then can't be written, and the run
+  exits with 2.
+- A ledger is read just as it's written, with the lower branch first in each pair, and no blank
+  lines, carriage returns or leading zeros. Only its last newline may be missing. It has to be a
+  plain file, or a link to one, and its number of branches has to be from 4 to 200.
+- A run's turn on a ledger lasts from reading it to saving it. The recording is read before that,
+  and `--out` and the report are written after.
 - Without `--liar`, both ends of a ledger's one dispute count as honest, since nobody knows which of
-  them lied. Their link stays closed.
+  them lied. Their link stays closed, and either may be the `--liar` of a later run.
+- A liar that the ledger expels hears nothing, so it never gets past chunk 0. Only `--lie random`
+  then sends anything, and only with `--from-chunk 0`. Its bytes are counted and ignored.

@@ -1,7 +1,7 @@
 # Long broadcasts with disputes
 
 This simulates the branches of a talking book library as they agree on a long recording, a chunk at
-a time, while one of them may lie. Branch 0 is the source, and the others are its peers.
+a time, while one of them may lie. One branch is the source, and the others are its peers.
 
     stet build
     printf 'It was the best of times.' > tmp/book
@@ -24,7 +24,9 @@ prints
       sha256: 4bd90e39fc50b9ac0ba0ced173d7b4a4f1eb42dc67d71f30377d2e6081ed384c
 
 There can be 4 to 200 branches (`--branches`). By default there are 4, with chunks of 65,536 bytes
-and no liar. Branches and chunks count from 0. `--lie` chooses what the `--liar` does:
+and no liar. Branches and chunks count from 0. `--source` chooses the branch that sends, 0 by
+default. Its peers follow it round the ring (3, 0, 1 for source 2 of four), and that's the order in
+which parts are dealt and victims picked. `--lie` chooses what the `--liar` does:
 
 | Lie | What the liar does |
 |-|-|
@@ -40,10 +42,10 @@ and no liar. Branches and chunks count from 0. `--lie` chooses what the `--liar`
 |-|-|
 | 0 | the agreed contents are the recording, byte for byte |
 | 1 | the source was expelled before every chunk was agreed |
-| 2 | an option is wrong, or a file can't be read or saved |
+| 2 | an option is wrong, the ledger is refused, or a file can't be read or saved |
 | 3 | every chunk was agreed, but a lying source made the contents differ from the recording |
 
-With 1 or 3, nothing is saved, and a file that's already at `--out` stays as it was.
+With 1 or 3, no copy is saved, and a file that's already at `--out` stays as it was.
 
 Each simulated branch keeps its own copy in memory, so 1 GB among 4 branches takes about 5 GB and 6
 seconds. If memory runs out, the program exits with 102 or the system kills it.
@@ -52,6 +54,48 @@ An inquiry is costly, because every branch hears and judges every transcript. It
 the square of the number of branches, and with the cube once there are hundreds. With a liar among
 200 branches, 25 bytes take 2 seconds and 1 MB takes 30. An inquiry also needs about 80 times the
 chunk's size in memory among 4 branches, and more among more.
+
+## A series of books
+`--ledger` keeps disputes and expulsions from one run to the next, so a liar can force just two
+inquiries in all. Here are three books on one ledger, with part of each report:
+
+    $ tmp/main tmp/book --ledger tmp/ledger --liar 2
+    known before: nothing
+    inquiry in chunk 0: alarm from 1; dispute 1-2
+    bytes sent: 2,385
+
+    $ tmp/main tmp/book --ledger tmp/ledger --liar 2 --chunk-size 6
+    known before: dispute 1-2
+    inquiry in chunk 0: alarm from 3; dispute 2-3
+    expelled: branch 2, for disputing more peers than could be lying
+    bytes sent: 1,069
+
+    $ tmp/main tmp/book --ledger tmp/ledger --source 3
+    source: branch 3
+    known before: dispute 1-2; dispute 2-3; expelled 2
+    bytes sent: 134
+    honest branches: 0, 1, 3
+
+    $ cat tmp/ledger
+    branches 4
+    dispute 1-2
+    dispute 2-3
+    expelled 2 disputes
+
+Disputes are in the order found, and any expulsion comes last. Its grounds are `disputes`,
+`no-transcript`, `false-alarm` or `hidden-mismatch`. If there's no ledger yet, nothing is known.
+`--branches` defaults to the ledger's number. The report's `disputes:` and `expelled:` lines give
+old findings and then new, while its inquiries, rounds and bytes are this run's alone.
+
+A run that ends with 0, 1 or 3 saves the ledger, before `--out` and the report. If it can't, it
+exits with 2 and writes neither. A run that's killed leaves the old ledger or the new one, and runs
+on one ledger take turns. These are refused with exit code 2, and change nothing:
+- a ledger that's empty, isn't in that form, repeats a dispute or names a branch that doesn't exist
+- a ledger that one liar couldn't have left
+- a `--branches` that differs from the ledger's
+- a `--liar` that isn't in every dispute, or isn't the branch that was expelled
+- an expelled source
+- a ledger that's also the recording, `--out` or where the report goes, under any name
 
 ## How it works
 1. **Exchange** (src/exchange.stet, two rounds). The source codes the chunk as one part for each
@@ -71,14 +115,19 @@ src/branch.stet puts these together as the rules of one branch, which know nothi
 src/proofs/ says what's true of all the branches between rounds, and why each round keeps it true.
 
 ## What's proved
-**Of a whole run,** for any recording, chunk size and number of branches, and one liar that sends
-any bytes or none on each of its links in each round:
+**Of a whole run,** for any recording, chunk size, number of branches and source, any earlier
+findings that the command accepts, and one liar that sends any bytes or none on each of its links in
+each round:
 - Honest branches end with identical bytes, and the same disputes, expulsions and inquiries.
 - If the source is honest, those bytes are its whole recording. If it lies, they still have the full
   length, unless it's expelled.
-- No two honest branches are in dispute, and no honest branch is expelled.
-- There are at most two inquiries, and none if nobody lies. The run takes at most four rounds for
-  each chunk, and four more if there's a liar.
+- Every dispute involves the liar, and only the liar is expelled. If nobody lies, the findings stay
+  just as they were.
+- No earlier dispute or expulsion is lost, and its grounds don't change.
+- There are at most two inquiries, one if a dispute was known, and none if a branch was expelled
+  before or nobody lies. A series of runs that each start from the last one's findings has two at
+  most.
+- The run takes at most four rounds for each chunk, and four more if there's a liar.
 - No run reaches a branch's two panics, or fails the simulator's own checks.
 
 These are about the loop that the command runs, with its encoded messages and its network. They're
@@ -87,7 +136,10 @@ stated in `Outcome.keeps_promises` in src/simulation.stet, and don't rest on any
 **Of the command,** which compares the agreed contents with the recording on every run:
 - Apart from `--help`, it exits with 0 only if every honest branch holds the bytes that were read
   from the recording.
-- It saves nothing but those bytes, and writes to a file in no other way.
+- Apart from the ledger, it saves nothing but those bytes, and writes to a file in no other way.
+- Any ledger and options that it accepts meet the conditions of the promises above.
+- The ledger that it saves has every finding that it read from the old one, and is the honest
+  branches' record at the end of the run. Turning a ledger into text and back is only tested.
 
 **Of one branch,** whatever arrives:
 - It sends nothing on a disputed link or to an expelled branch, and what arrives there makes no
@@ -119,13 +171,16 @@ prover lists one assumption, that four functions in the claim on `Branch.receive
 its encoding or the total that's sent.
 
 ## What's tested or checked
-The simulator still checks every run against the spec's promises, and panics if one is broken. The
-tests expect those promises, and so that the run returns, of each lie above, of 4,000 seeded liars,
-of generated and damaged messages, and of every combination from a small menu of lies among four
-branches.
+The simulator still checks every run against the spec's promises, and panics if one is broken. Each
+ledger is also checked before it's saved, by the rule that the next run will apply to it. The tests
+expect those promises, and so that the run returns, of each lie above, of 4,000 seeded liars, of
+1,000 series of books, of generated and damaged messages, and of every combination from a small menu
+of lies among four branches.
 
-These are only tested: what each named lie does; that a message of the wrong kind, or one that can't
-be read, counts as silence; that a misshapen part or transcript gives the same run as silence, but
-for the liar's own bytes; that a missing part is a mismatch; the totals of bytes sent; the report,
-including its words for each of the grounds; reading the recording; that a good run does exit with 0
-and save to `--out`; and the rest of the command line, with its defaults, limits and exit codes.
+These are only tested: what each named lie does; the order of the peers round the ring; that a
+message of the wrong kind, or one that can't be read, counts as silence; that a misshapen part or
+transcript gives the same run as silence, but for the liar's own bytes; that a missing part is a
+mismatch; the totals of bytes sent; the report, including its words for each of the grounds; reading
+the recording; that a good run does exit with 0 and save to `--out`; the ledger's text and its
+order, and what's refused; that it's saved first, and whole despite a kill or a power cut; that runs
+take turns; and the rest of the command line, with its defaults, limits and exit codes.
