@@ -171,11 +171,11 @@ prover lists one assumption, that four functions in the claim on `Branch.receive
 its encoding or the total that's sent.
 
 ## What's tested or checked
-The simulator still checks every run against the spec's promises, and panics if one is broken. Each
-ledger is also checked before it's saved, by the rule that the next run will apply to it. The tests
-expect those promises, and so that the run returns, of each lie above, of 4,000 seeded liars, of
-1,000 series of books, of generated and damaged messages, and of every combination from a small menu
-of lies among four branches.
+The simulator still checks every run against the spec's promises, and panics if one is broken. The
+tests expect those promises, and so that the run returns, of each lie above, of 4,000 seeded liars,
+of 1,000 series of books, of generated and damaged messages, and of every combination from a small
+menu of lies among four branches. Each ledger is also checked before it's saved, by the rule that
+the next run will apply to it.
 
 These are only tested: what each named lie does; the order of the peers round the ring; that a
 message of the wrong kind, or one that can't be read, counts as silence; that a misshapen part or
