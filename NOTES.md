@@ -1,7 +1,18 @@
 # Notes
 
 ## Open questions about the spec
-None.
+**May a branch close while the ledger has a finding that names it?** `--resize` is to leave a ledger
+that mentions only the branches that remain, but rule 9 says that no finding is ever lost. Rule 9 is
+kept, so such a resize is refused. Dropping the finding would do harm:
+- With `dispute 1-5`, closing branch 5 would clear branch 1, which may be the liar. It could then
+  force two more inquiries.
+- With `dispute 1-2`, `dispute 2-5` and `expelled 2 disputes`, it would either let branch 2 back in
+  or leave a ledger that the next run refuses.
+- With `expelled 5 false-alarm`, the liar itself would be gone. But a later resize would open a
+  branch 5 with a clean record, and any branch could force two more inquiries.
+
+So today, closing such a branch takes a new ledger. To allow it, the owner has to say which findings
+may be forgotten, or how a ledger is to record those about closed branches.
 
 ## Rules that must always hold
 With at most one liar, whatever it sends or keeps back, from any source and any accepted ledger:
@@ -18,6 +29,7 @@ With at most one liar, whatever it sends or keeps back, from any source and any 
    saves anything else.
 9. A ledger never loses a finding. Over all the runs that it records, there are at most two
    inquiries.
+10. A ledger that `--resize N` has saved is accepted by the next run, which is then among N branches.
 
 ## Other rules
 - The branches know the recording's size beforehand, as from a catalogue, along with the chunk size
@@ -40,8 +52,8 @@ With at most one liar, whatever it sends or keeps back, from any source and any 
   `--from-chunk` is past the last chunk, the liar never lies.
 - A recording whose size or time changes while it's being read is refused, with exit code 2. One
   that comes through a pipe ends when the pipe does, even if its writer died.
-- A ledger keeps a run's findings even if `--out` or the report then can't be written, and the run
-  exits with 2.
+- A ledger keeps a run's findings, and its new number of branches, even if `--out` or the report then
+  can't be written, and the run exits with 2.
 - A ledger is read just as it's written, with the lower branch first in each pair, and no blank
   lines, carriage returns or leading zeros. Only its last newline may be missing. It has to be a
   plain file, or a link to one, and its number of branches has to be from 4 to 200.
@@ -51,3 +63,6 @@ With at most one liar, whatever it sends or keeps back, from any source and any 
   them lied. Their link stays closed, and either may be the `--liar` of a later run.
 - A liar that the ledger expels hears nothing, so it never gets past chunk 0. Only `--lie random`
   then sends anything, and only with `--from-chunk 0`. Its bytes are counted and ignored.
+- `--resize` with `--branches` is refused even if their numbers are the same.
+- A ledger keeps no record of the branches that have closed, so a later resize gives their numbers to
+  new branches.
