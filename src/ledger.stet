@@ -8,6 +8,17 @@ pub data Ledger { branch_count: Branches, trust: Trust = Trust() }
 
 pub data Invalid { reason: LogLine }
 
+// A finding names this branch, so closing it would lose that finding.
+pub data CannotClose { branch: BranchId }
+
+// The same findings, among more branches or fewer. None may be dropped along with a branch that
+// closes, since the liar could then force more inquiries.
+pub fn Ledger.resized(self, branch_count: Branches) -> Ledger {
+  named = @trust.disputes.map(dispute => dispute.high) + @trust.expelled.keys()
+  if named.max() is some(branch) and branch >= branch_count { fail CannotClose { branch } }
+  Ledger { ..self, branch_count }
+}
+
 // Says why one liar among these branches couldn't have left these findings.
 fn flaw(branch_count: Int, disputes: Set<Dispute>, expelled: Map<BranchId, Grounds>) -> LogLine? {
   if disputes.any(dispute => dispute.high >= branch_count)

@@ -134,3 +134,26 @@ test "with any byte changed, a ledger is refused or is read as it stands" (byte:
     if refusal_of(saved) is none { expect parse(saved).text().bytes == saved }
   }
 }
+
+test "a resize changes just the number of branches, down to the highest that a finding names" {
+  count = each(4, 5, 6, 7, 8, 9, 200)
+  for (findings, highest) in [
+    ("", 0),
+    ("dispute 1-2\n", 2),
+    ("dispute 1-5\n", 5),
+    ("dispute 4-7\n", 7),
+    ("expelled 4 false-alarm\n", 4),
+    ("dispute 2-6\nexpelled 2 no-transcript\n", 6),
+    ("dispute 1-2\ndispute 2-5\nexpelled 2 disputes\n", 5),
+    ("dispute 2-6\ndispute 1-2\ndispute 2-4\nexpelled 2 disputes\n", 6),
+    ("dispute 0-5\ndispute 1-5\nexpelled 5 disputes\n", 5),
+  ] {
+    ledger = parse("branches 8\n{findings}")
+    if count > highest {
+      expect ledger.resized(count).text() == "branches {count}\n{findings}"
+    } else {
+      refusal = ledger.resized(count).text() catch e { "{e.branch}" }
+      expect refusal == "{highest}"
+    }
+  }
+}
