@@ -8,8 +8,13 @@ pub data Ledger { branch_count: Branches, trust: Trust = Trust() }
 
 pub data Invalid { reason: LogLine }
 
-// A finding names this branch, so closing it would lose that finding.
 pub data CannotClose { branch: BranchId }
+
+pub CannotClose is Shown {
+  fn text(self) -> LogLine {
+    "closing branch {@branch} would lose the ledger's findings about it"
+  }
+}
 
 // The same findings, among more branches or fewer. None may be dropped along with a branch that
 // closes, since the liar could then force more inquiries.

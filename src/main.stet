@@ -19,6 +19,7 @@ data Options {
   from_chunk: Size?,              // the chunk where it starts to lie, 0 by default
   seed: Int?,                     // the seed for --lie random, 0 by default
   ledger: cli.File?,              // where to keep disputes and expulsions from run to run
+  resize: Branches?,              // the ledger's new number of branches, from this run on
   out: cli.File?,                 // where to save the agreed contents, if they're the recording
 }
 
@@ -36,7 +37,7 @@ claim never uses io.update except [broadcast_on_ledger]
 
 fn Options.sender(self) -> BranchId { @source else 0 }
 
-fn Options.blank_ledger(self) -> Ledger { Ledger { branch_count: @branches else 4 } }
+fn Options.blank_ledger(self) -> Ledger { Ledger { branch_count: @branches else @resize else 4 } }
 
 // Says what's wrong if the options don't go together.
 fn Options.conflict(self) -> LogLine? {
@@ -49,8 +50,13 @@ fn Options.conflict(self) -> LogLine? {
     return "the source gets no parts to slander"
   }
 
-  // With a ledger, the rest has to wait for this run's turn.
-  if @ledger is none { @conflict_with(@blank_ledger()) } else { none }
+  if @resize is not none {
+    if @ledger is none { return "--resize needs --ledger" }
+    if @branches is not none { return "--resize can't be given with --branches" }
+  }
+
+  // If the number of branches is up to the ledger, the rest has to wait for this run's turn.
+  if @ledger is none or @resize is not none { @conflict_with(@blank_ledger()) } else { none }
 }
 
 fn Options.conflict_with(self, known: Ledger) -> LogLine? {
@@ -151,15 +157,23 @@ fn broadcast(options: Options, master: Frozen<List<u8>>, known: Ledger) -> Outco
 }
 
 // Other runs on this ledger wait from when it's read until it's saved. The recording is read
-// beforehand, since `update` may start again, and a pipe can be read only once.
-fn broadcast_on_ledger(options: Options, master: Frozen<List<u8>>, path: Path) -> Outcome {
-  var latest: Outcome? = none
+// beforehand, since `update` may start again, and a pipe can be read only once. This also returns
+// the number of branches that the ledger had, if the run changed it.
+fn broadcast_on_ledger(
+  options: Options,
+  master: Frozen<List<u8>>,
+  path: Path,
+) -> (Outcome, Branches?) {
+  var latest: (Outcome, Branches?)? = none
   io.update(path, saved => {
-    // What's saved is the record of a run that started from what was read.
+    // What's saved is the record of a run that started from what was read. Only --resize changes
+    // the number of branches.
     claim if succeeds {
       any broadcast(_, _, before) returned outcome {
         (saved is none or any ledger.parse(read) returned parsed {
-          read == saved and identical(parsed, before)
+          read == saved
+            and identical(parsed.trust, before.trust)
+            and before.branch_count == (options.resize else parsed.branch_count)
         })
           and any Ledger.text(after) returned text {
             result == text.bytes
@@ -170,10 +184,17 @@ fn broadcast_on_ledger(options: Options, master: Frozen<List<u8>>, path: Path) -
       }
     }
 
-    known = if saved is some(text) { ledger.parse(text) } else { options.blank_ledger() }
+    found = if saved is some(text) { ledger.parse(text) } else { options.blank_ledger() }
+    known = found.resized(options.resize else found.branch_count)
     outcome = broadcast(options, master, known)
     text = Ledger { ..known, trust: outcome.trust() }.text()
-    latest = outcome
+    resized_from = if known.branch_count != found.branch_count {
+      some(found.branch_count)
+    } else {
+      none
+    }
+
+    latest = (outcome, resized_from)
     text.into_bytes()
   })
 
@@ -195,10 +216,10 @@ fn run(options: Options) -> u8 {
   }
 
   master = Frozen.of(read_recording(options.recording.path()))
-  outcome = if options.ledger is some(file) {
+  (outcome, resized_from) = if options.ledger is some(file) {
     broadcast_on_ledger(options, master, file.path())
   } else {
-    broadcast(options, master, options.blank_ledger())
+    (broadcast(options, master, options.blank_ledger()), none)
   }
 
   if outcome.is_intact() and options.out is some(out) { io.save(out.path(), outcome.contents()) }
@@ -206,6 +227,7 @@ fn run(options: Options) -> u8 {
     outcome,
     shows_source: options.source is not none,
     shows_known: options.ledger is not none,
+    resized_from,
   )
 
   io.with_stdout(print => print(text))
@@ -214,8 +236,9 @@ fn run(options: Options) -> u8 {
 
 // A number that's too long for an Int never reaches its type's rule, so cli gives no limit for it.
 fn with_branch_limit(take problem: cli.Error) -> cli.Error {
-  if not "{problem}".contains("--branches is out of range") { return problem }
-  cli.invalid(program, "--branches: has to be at least 4 and at most 200")
+  counts_branches = "{problem.name}" is "--branches" | "--resize"
+  if not (counts_branches and "{problem}".contains(" is out of range")) { return problem }
+  cli.invalid(program, "{problem.name}: has to be at least 4 and at most 200")
 }
 
 fn main() -> u8 {
@@ -231,6 +254,7 @@ fn main() -> u8 {
     match e {
       cli.Error(problem) => cli.report(problem)
       ledger.Invalid(invalid) => io.report(2, "broadcast: can't use the ledger: {invalid.reason}")
+      ledger.CannotClose(problem) => io.report(2, "broadcast: --resize is too small: {problem}")
       io.Error(problem) => io.report(2, "broadcast: {problem}")
     }
   }

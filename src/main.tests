@@ -664,3 +664,159 @@ test "a kill, a power cut or a failing disk leaves the old ledger or the new one
     scenarios.check_all_or_nothing("book --ledger ledger --liar 2 --chunk-size 6")
   })
 }
+
+test "a ledger keeps its findings as branches open and close" with scenarios {
+  grown = """
+    recording: 25 bytes in 1 chunk
+    known before: dispute 1-2
+    resized: from 4 to 6 branches
+    rounds: 6 of at most 8
+    inquiry in chunk 0: alarm from 3; dispute 2-3
+    disputes: 1-2, 2-3
+    expelled: branch 2, for disputing more peers than could be lying
+    bytes sent: 4,518
+      parts: 253
+      alarms: 264
+      transcripts: 4,001
+    honest branches: 0, 1, 3, 4, 5
+    agreed contents: 25 bytes, the same as the source's recording
+      sha256: 4bd90e39fc50b9ac0ba0ced173d7b4a4f1eb42dc67d71f30377d2e6081ed384c
+
+    """
+
+  six = """
+    recording: 25 bytes in 1 chunk
+    source: branch 5
+    known before: dispute 1-2; dispute 2-3; expelled 2
+    rounds: 4 of at most 8
+    disputes: 1-2, 2-3
+    expelled: branch 2, for disputing more peers than could be lying
+    bytes sent: 364
+      parts: 176
+      alarms: 188
+      transcripts: 0
+    honest branches: 0, 1, 3, 4, 5
+    agreed contents: 25 bytes, the same as the source's recording
+      sha256: 4bd90e39fc50b9ac0ba0ced173d7b4a4f1eb42dc67d71f30377d2e6081ed384c
+
+    """
+
+  shrunk = """
+    recording: 25 bytes in 1 chunk
+    source: branch 4
+    known before: dispute 1-2; dispute 2-3; expelled 2
+    resized: from 6 to 5 branches
+    rounds: 4 of at most 8
+    disputes: 1-2, 2-3
+    expelled: branch 2, for disputing more peers than could be lying
+    bytes sent: 237
+      parts: 117
+      alarms: 120
+      transcripts: 0
+    honest branches: 0, 1, 3, 4
+    agreed contents: 25 bytes, the same as the source's recording
+      sha256: 4bd90e39fc50b9ac0ba0ced173d7b4a4f1eb42dc67d71f30377d2e6081ed384c
+
+    """
+
+  five = """
+    recording: 25 bytes in 1 chunk
+    known before: dispute 1-2; dispute 2-3; expelled 2
+    rounds: 4 of at most 8
+    disputes: 1-2, 2-3
+    expelled: branch 2, for disputing more peers than could be lying
+    bytes sent: 237
+      parts: 117
+      alarms: 120
+      transcripts: 0
+    honest branches: 0, 1, 3, 4
+    agreed contents: 25 bytes, the same as the source's recording
+      sha256: 4bd90e39fc50b9ac0ba0ced173d7b4a4f1eb42dc67d71f30377d2e6081ed384c
+
+    """
+
+  findings = "dispute 1-2\ndispute 2-3\nexpelled 2 disputes\n"
+  with_tool(() => {
+    write_file("ledger", "branches 4\ndispute 1-2\n")
+    expect run_command("book --ledger ledger --resize 6 --liar 2")
+      == CommandResult { stdout: grown }
+    expect read_file("ledger") == "branches 6\n{findings}"
+    expect run_command("book --ledger ledger --source 5") == CommandResult { stdout: six }
+    expect run_command("book --ledger ledger --resize 5 --source 4 --out copy")
+      == CommandResult { stdout: shrunk }
+    expect read_file("ledger") == "branches 5\n{findings}" and read_file("copy") == recording
+    expect_refusal(
+      "book --ledger ledger --resize 4 --source 4",
+      "--source has to be less than the number of branches (see --help)",
+    )
+    expect read_file("ledger") == "branches 5\n{findings}"
+    expect run_command("book --ledger ledger --resize 5") == CommandResult { stdout: five }
+    expect read_file("ledger") == "branches 5\n{findings}"
+  })
+}
+
+test "with no ledger yet, --resize starts one, and reports no resize" with scenarios {
+  expected = """
+    recording: 25 bytes in 1 chunk
+    known before: nothing
+    rounds: 4 of at most 8
+    disputes: none
+    expelled: none
+    bytes sent: 408
+      parts: 208
+      alarms: 200
+      transcripts: 0
+    honest branches: 0, 1, 2, 3, 4
+    agreed contents: 25 bytes, the same as the source's recording
+      sha256: 4bd90e39fc50b9ac0ba0ced173d7b4a4f1eb42dc67d71f30377d2e6081ed384c
+
+    """
+
+  with_tool(() => {
+    expect run_command("book --ledger ledger --resize 5") == CommandResult { stdout: expected }
+    expect read_file("ledger") == "branches 5\n"
+  })
+}
+
+test "a resize that's refused leaves the ledger and the copy as they were" with scenarios {
+  too_high = "has to be less than the number of branches (see --help)"
+  loses = "--resize is too small: closing branch 5 would lose the ledger's findings about it"
+  with_tool(() => {
+    write_file("copy", "an older copy")
+    expect_refusal("book --resize 6 --out copy", "--resize needs --ledger (see --help)")
+    for (before, options, message) in [
+      ("branches 6\n", "6 --branches 6", "--resize can't be given with --branches (see --help)"),
+      ("branches 6\n", "3", "--resize: has to be at least 4, to outvote a liar (see --help)"),
+      ("branches 6\n", "201", "--resize: has to be at most 200 (see --help)"),
+      (
+        "branches 6\n",
+        "99999999999999999999",
+        "--resize: has to be at least 4 and at most 200 (see --help)",
+      ),
+      ("branches 6\n", "5 --source 5", "--source {too_high}"),
+      ("branches 6\ndispute 1-5\n", "5 --liar 5", "--liar {too_high}"),
+      (
+        "branches 4\ndispute 1-5\n",
+        "6",
+        "can't use the ledger: it names a branch that doesn't exist",
+      ),
+      (
+        "branches 4\ndispute 1-2\n",
+        "6 --liar 5",
+        "--liar 5 would be a second liar, since the ledger blames another branch (see --help)",
+      ),
+      (
+        two_disputes,
+        "6 --source 2",
+        "branch 2 was expelled, so choose another to send with --source (see --help)",
+      ),
+      ("branches 6\ndispute 1-5\n", "5", loses),
+      ("branches 6\ndispute 1-2\ndispute 2-5\nexpelled 2 disputes\n", "5 --liar 2", loses),
+      ("branches 6\nexpelled 5 false-alarm\n", "4", loses),
+    ] {
+      write_file("ledger", before)
+      expect_refusal("book --ledger ledger --out copy --resize {options}", message)
+      expect read_file("ledger") == before and read_file("copy") == "an older copy"
+    }
+  })
+}

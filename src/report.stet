@@ -2,11 +2,16 @@
 import codec
 import sha256
 import ./branch { Inquiry }
-import ./plan { BranchId }
+import ./plan { BranchId, Branches }
 import ./simulation { Outcome }
 import ./trust { Dispute, Grounds, Trust }
 
-pub fn describe(outcome: Outcome, shows_source: Bool, shows_known: Bool) -> Text {
+pub fn describe(
+  outcome: Outcome,
+  shows_source: Bool,
+  shows_known: Bool,
+  resized_from: Branches?,
+) -> Text {
   plan = outcome.honest[0].plan
   trust = outcome.trust()
   expulsions = trust.expelled.map((branch, grounds) => "branch {branch}, {reason(grounds)}")
@@ -17,6 +22,10 @@ pub fn describe(outcome: Outcome, shows_source: Bool, shows_known: Bool) -> Text
   ]
   if shows_source { lines.push("source: branch {plan.source}") }
   if shows_known { lines.push("known before: {summary(outcome.setup.known)}") }
+  if resized_from is some(count) {
+    lines.push("resized: from {count} to {plan.branch_count} branches")
+  }
+
   lines.push("rounds: {outcome.rounds.with_commas()} of at most {plan.max_rounds().with_commas()}")
   lines.extend(outcome.inquiries().map(inquiry_line))
   lines.push("disputes: {listed(trust.disputes.map(pair))}")
