@@ -820,3 +820,56 @@ test "a resize that's refused leaves the ledger and the copy as they were" with 
     }
   })
 }
+
+// The liar may be one of the new branches, and the run may end with 0, 1 or 3.
+test "a resized run is the run on a ledger that had that number all along, but for one line"
+    with scenarios {
+  findings = each("", "dispute 0-3\n", "dispute 0-2\nexpelled 2 false-alarm\n")
+  count = each(4, 5, 6)
+  last = count - 1
+  with_tool(() => {
+    for options in [
+      "",
+      "--source {last} --liar 0",
+      "--source {last} --liar {last}",
+      "--source {last} --liar {last} --lie silent",
+    ] {
+      command = "book --chunk-size 6 {options} --ledger"
+      write_file("model", "branches {count}\n{findings}")
+      model = run_command("{command} model --branches {count}")
+
+      before = "branches 5\n{findings}"
+      write_file("ledger", before)
+      resized = if count == 5 { "" } else { "resized: from 5 to {count} branches\n" }
+      expect run_command("{command} ledger --resize {count}")
+        == CommandResult { ..model, stdout: model.stdout.replace("rounds: ", "{resized}rounds: ") }
+
+      if model.exit_code == 2 {
+        expect read_file("ledger") == before
+      } else {
+        expect read_file("ledger") == read_file("model")
+        expect run_command("book --ledger ledger --branches {count} --source 1").exit_code == 0
+      }
+    }
+  })
+}
+
+test "a resize takes its turn with other runs on the ledger" with scenarios {
+  before: Text? = each(none, "branches 6\n")
+
+  // If the second goes first, it leaves a finding about branch 5, and the resize is refused.
+  second = each("--liar 5 --lie silent", "--resize 7 --liar 5 --lie silent", "--resize 4 --liar 2")
+  with_tool(() => {
+    if before is some(text) { write_file("ledger", text) }
+    scenarios.check_concurrent("book --ledger ledger --resize 5", "book --ledger ledger {second}")
+  })
+}
+
+test "however a resize is cut short, its number and its findings are saved together"
+    with scenarios {
+  count = each(4, 6)
+  with_tool(() => {
+    write_file("ledger", "branches 5\ndispute 1-2\n")
+    scenarios.check_all_or_nothing("book --ledger ledger --resize {count} --liar 2")
+  })
+}

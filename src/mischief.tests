@@ -94,3 +94,37 @@ test "over a series of books, no promise is broken, and there are two inquiries 
 
   expect totals == Set.of([0, 1, 2])
 }
+
+// Before each book, the library tries another size. Any branch that the ledger allows may lie.
+test "however a ledger is resized, it's accepted again, and there are two inquiries at most" {
+  var totals = Set<Int>()
+  for seed in 0..1000 {
+    var rng = random.new(seed)
+    var saved = Ledger { branch_count: 6 }, inquiries = 0
+    for _ in 0..8 {
+      before = saved.resized(rng.between(4, 8)) catch _ { continue }
+      (source, liar) = (rng.below(before.branch_count), rng.below(before.branch_count))
+      if before.trust.is_expelled(source) { continue }
+
+      setup = Setup {
+        master: Frozen.of(rng.bytes(rng.below(12))),
+        branch_count: before.branch_count,
+        chunk_size: rng.between(1, 6),
+        source,
+        liar: if rng.chance(0.7) and before.trust.could_blame(liar) { some(liar) } else { none },
+        known: before.trust,
+      }
+
+      book_seed = rng.below(1_000_000)
+      outcome = simulation.run(setup, turn => act(book_seed, turn))
+      expect_promises_kept(outcome)
+      saved = ledger.parse(Ledger { ..before, trust: outcome.trust() }.text())
+      expect saved.branch_count == setup.branch_count and saved.trust == outcome.trust()
+      inquiries += outcome.inquiries().size
+    }
+
+    totals.add(inquiries)
+  }
+
+  expect totals == Set.of([0, 1, 2])
+}

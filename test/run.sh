@@ -120,3 +120,19 @@ cp longest ledger
 "$PROGRAM" chapter --ledger ledger --source 199 --liar 0 --out last > report
 cmp chapter last
 cmp longest ledger
+
+# It can't lose a branch, since each is in a dispute.
+code=0
+"$PROGRAM" line --ledger ledger --source 1 --resize 199 > report 2> errors || code=$?
+[ "$code" = 2 ] && [ ! -s report ] && grep -qF 'closing branch 199' errors ||
+  { echo "closing a disputed branch exited with $code: $(cat errors)"; exit 1; }
+cmp longest ledger
+
+# From the fewest branches to the most, and back.
+printf 'branches 4\ndispute 1-2\n' > ledger
+"$PROGRAM" chapter --ledger ledger --resize 200 --source 199 --out grown > report
+cmp chapter grown
+expect_text 'resized: from 4 to 200 branches'
+"$PROGRAM" chapter --ledger ledger --resize 4 --liar 2 > report
+expect_text 'resized: from 200 to 4 branches'
+printf 'branches 4\ndispute 1-2\ndispute 2-3\nexpelled 2 disputes\n' | cmp - ledger
