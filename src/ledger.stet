@@ -19,6 +19,18 @@ pub CannotClose is Shown {
 // The same findings, among more branches or fewer. None may be dropped along with a branch that
 // closes, since the liar could then force more inquiries.
 pub fn Ledger.resized(self, branch_count: Branches) -> Ledger {
+  claim if succeeds {
+    result.branch_count == branch_count and identical(result.trust, @trust)
+  }
+
+  // It's refused exactly when a finding names a branch that would close.
+  claim succeeds
+    == ((every dispute in @trust.disputes { dispute.high < branch_count })
+      and every branch, _ in @trust.expelled { branch < branch_count })
+
+  // So what it returns meets the rule that the next run applies.
+  claim never panics
+
   named = @trust.disputes.map(dispute => dispute.high) + @trust.expelled.keys()
   if named.max() is some(branch) and branch >= branch_count { fail CannotClose { branch } }
   Ledger { ..self, branch_count }

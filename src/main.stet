@@ -178,6 +178,8 @@ fn broadcast_on_ledger(
           and any Ledger.text(after) returned text {
             result == text.bytes
               and after.branch_count == before.branch_count
+              and after.branch_count == outcome.setup.branch_count
+              and (options.resize is none or options.resize == after.branch_count)
               and outcome.honest.first() is some(branch)
               and identical(after.trust, branch.trust)
           }
