@@ -52,8 +52,8 @@ With at most one liar, whatever it sends or keeps back, from any source and any 
   `--from-chunk` is past the last chunk, the liar never lies.
 - A recording whose size or time changes while it's being read is refused, with exit code 2. One
   that comes through a pipe ends when the pipe does, even if its writer died.
-- A ledger keeps a run's findings, and its new number of branches, even if `--out` or the report then
-  can't be written, and the run exits with 2.
+- A ledger keeps a run's findings, and its new number of branches, even if `--out` or the report
+  then can't be written, and the run exits with 2.
 - A ledger is read just as it's written, with the lower branch first in each pair, and no blank
   lines, carriage returns or leading zeros. Only its last newline may be missing. It has to be a
   plain file, or a link to one, and its number of branches has to be from 4 to 200.
@@ -64,5 +64,5 @@ With at most one liar, whatever it sends or keeps back, from any source and any 
 - A liar that the ledger expels hears nothing, so it never gets past chunk 0. Only `--lie random`
   then sends anything, and only with `--from-chunk 0`. Its bytes are counted and ignored.
 - `--resize` with `--branches` is refused even if their numbers are the same.
-- A ledger keeps no record of the branches that have closed, so a later resize gives their numbers to
-  new branches.
+- A ledger keeps no record of the branches that have closed, so a later resize gives their numbers
+  to new branches.

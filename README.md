@@ -97,6 +97,30 @@ on one ledger take turns. These are refused with exit code 2, and change nothing
 - an expelled source
 - a ledger that's also the recording, `--out` or where the report goes, under any name
 
+## Opening and closing branches
+`--resize N` runs among N branches, from 4 to 200, and saves that number in the ledger for later
+runs. Branches keep their numbers. New ones take the next numbers, and know what the others know.
+With a smaller N, the highest-numbered ones have closed. To go on with the ledger above:
+
+    $ tmp/main tmp/book --ledger tmp/ledger --resize 6
+    known before: dispute 1-2; dispute 2-3; expelled 2
+    resized: from 4 to 6 branches
+    honest branches: 0, 1, 3, 4, 5
+
+    $ tmp/main tmp/book --ledger tmp/ledger --resize 5
+    known before: dispute 1-2; dispute 2-3; expelled 2
+    resized: from 6 to 5 branches
+    honest branches: 0, 1, 3, 4
+
+    $ head -n 1 tmp/ledger
+    branches 5
+
+If N is already the ledger's number, or there's no ledger yet, it's the same as `--branches N`. The
+old ledger is checked against its own number of branches. These are refused too:
+- `--resize` without `--ledger`, or with `--branches`
+- a `--source` or `--liar` that isn't less than N
+- closing a branch that's in a dispute or was expelled, since a ledger never loses a finding
+
 ## How it works
 1. **Exchange** (src/exchange.stet, two rounds). The source codes the chunk as one part for each
    peer, of which one is a check part. The peers relay their parts, and check that they fit together.
@@ -140,6 +164,8 @@ stated in `Outcome.keeps_promises` in src/simulation.stet, and don't rest on any
 - Any ledger and options that it accepts meet the conditions of the promises above.
 - The ledger that it saves has every finding that it read from the old one, and is the honest
   branches' record at the end of the run. Turning a ledger into text and back is only tested.
+- That ledger has the number of branches that the run was among. That's N with `--resize N`, and
+  otherwise the old ledger's, if there was one.
 
 **Of one branch,** whatever arrives:
 - It sends nothing on a disputed link or to an expelled branch, and what arrives there makes no
@@ -161,6 +187,8 @@ stated in `Outcome.keeps_promises` in src/simulation.stet, and don't rest on any
   transcript show.
 - Once the branches agree that one of them raised an alarm, the inquiry finds a new dispute or a new
   violation. A liar's alarm may be outvoted first, and then nothing comes of it.
+- Resizing a ledger fails exactly when a finding names a branch that would close. Otherwise it has
+  the same findings, and one liar among the new number of branches could have left them.
 - The network delivers each message once, unchanged and under its sender's name. It counts each
   packet's bytes once, unless a branch sends it to itself.
 
@@ -173,14 +201,15 @@ its encoding or the total that's sent.
 ## What's tested or checked
 The simulator still checks every run against the spec's promises, and panics if one is broken. The
 tests expect those promises, and so that the run returns, of each lie above, of 4,000 seeded liars,
-of 1,000 series of books, of generated and damaged messages, and of every combination from a small
-menu of lies among four branches. Each ledger is also checked before it's saved, by the rule that
-the next run will apply to it.
+of 1,000 series of books and 1,000 more with resizes, of generated and damaged messages, and of every
+combination from a small menu of lies among four branches. Each ledger is also checked before it's
+saved, by the rule that the next run will apply to it.
 
 These are only tested: what each named lie does; the order of the peers round the ring; that a
 message of the wrong kind, or one that can't be read, counts as silence; that a misshapen part or
 transcript gives the same run as silence, but for the liar's own bytes; that a missing part is a
 mismatch; the totals of bytes sent; the report, including its words for each of the grounds; reading
 the recording; that a good run does exit with 0 and save to `--out`; the ledger's text and its
-order, and what's refused; that it's saved first, and whole despite a kill or a power cut; that runs
-take turns; and the rest of the command line, with its defaults, limits and exit codes.
+order, and what's refused; that the next run accepts a resized ledger; that a ledger is saved first,
+and whole despite a kill or a power cut; that runs take turns; and the rest of the command line,
+with its defaults, limits and exit codes.
