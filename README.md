@@ -148,11 +148,11 @@ each round:
 - Every dispute involves the liar, and only the liar is expelled. If nobody lies, the findings stay
   just as they were.
 - No earlier dispute or expulsion is lost, and its grounds don't change.
-- There are at most two inquiries, one if a dispute was known, and none if a branch was expelled
-  before or nobody lies. A series of runs that each start from the last one's findings has two at
-  most.
+- There are at most two inquiries, even over a series of runs that each start from the last one's
+  findings. A run has at most one if a dispute was known, and none if a branch was expelled before
+  or nobody lies.
 - The run takes at most four rounds for each chunk, and four more if there's a liar.
-- No run reaches a branch's two panics, or fails the simulator's own checks.
+- No run fails the simulator's own checks, or crashes because a branch has no chunk to keep.
 
 These are about the loop that the command runs, with its encoded messages and its network. They're
 stated in `Outcome.keeps_promises` in src/simulation.stet, and don't rest on any check at run time.
@@ -163,11 +163,15 @@ stated in `Outcome.keeps_promises` in src/simulation.stet, and don't rest on any
 - Apart from the ledger, it saves nothing but those bytes, and writes to a file in no other way.
 - Any ledger and options that it accepts meet the conditions of the promises above.
 - The ledger that it saves has every finding that it read from the old one, and is the honest
-  branches' record at the end of the run. Turning a ledger into text and back is only tested.
+  branches' record at the end of the run.
 - That ledger has the number of branches that the run was among. That's N with `--resize N`, and
   otherwise the old ledger's, if there was one.
 
-**Of one branch,** whatever arrives:
+These say what's saved, but not whether or where. It's only tested that the ledger and the copy do
+get saved, that neither overwrites the other or the recording, and that a ledger's text is read and
+written correctly.
+
+**Of one honest branch,** whatever arrives:
 - It sends nothing on a disputed link or to an expelled branch, and what arrives there makes no
   difference to it.
 - It sends no part or transcript that holds more bytes or parts than a true one of that chunk can.
@@ -180,23 +184,24 @@ stated in `Outcome.keeps_promises` in src/simulation.stet, and don't rest on any
   and even with a closed link.
 - Honest branches decide alike on what each branch said, even with a closed link, and the liar can't
   change what an honest one said.
-- A witness drops a transcript from an open link exactly when it has a shape that the rules couldn't
-  have given its speaker.
+- A witness drops a transcript that came on an open link exactly when it's misshapen: of the wrong
+  kind or size for its sender, or with a part that would have had to cross a closed link.
 - A branch is expelled exactly when an inquiry finds it in violation or it has a second dispute, and
-  the grounds on record are the true ones. A violation is one that its own agreed alarm and
-  transcript show.
+  the grounds on record are the true ones.
+- An inquiry finds a violation only if the branch's own agreed alarm and transcript show it. That it
+  finds every such violation is only tested.
 - Once the branches agree that one of them raised an alarm, the inquiry finds a new dispute or a new
   violation. A liar's alarm may be outvoted first, and then nothing comes of it.
 - Resizing a ledger fails exactly when a finding names a branch that would close. Otherwise it has
-  the same findings, and one liar among the new number of branches could have left them.
+  the same findings, and still passes the check that one liar could have left them. That check
+  itself is only tested.
 - The network delivers each message once, unchanged and under its sender's name. It counts each
-  packet's bytes once, unless a branch sends it to itself.
+  message's bytes once, unless a branch sends it to itself.
 
 **Where the proofs stop.** They're about calls that return. They don't rule out running out of
-memory, a failed guard such as an index or an overflow, or a named lie that panics or hangs. The
-prover lists one assumption, that four functions in the claim on `Branch.receive` return.
-`receive` runs those same steps itself. The claim on sizes is about what a message holds, and not
-its encoding or the total that's sent.
+memory, a crash on a bad index or an overflow, or a `--lie` that crashes or hangs. The prover lists
+one assumption, that four functions which a branch runs in each exchange or inquiry do return. The
+limit on sizes is about what a message holds, and not its encoding or the total that's sent.
 
 ## What's tested or checked
 The simulator still checks every run against the spec's promises, and panics if one is broken. The
@@ -205,11 +210,12 @@ of 1,000 series of books and 1,000 more with resizes, of generated and damaged m
 combination from a small menu of lies among four branches. Each ledger is also checked before it's
 saved, by the rule that the next run will apply to it.
 
-These are only tested: what each named lie does; the order of the peers round the ring; that a
-message of the wrong kind, or one that can't be read, counts as silence; that a misshapen part or
-transcript gives the same run as silence, but for the liar's own bytes; that a missing part is a
-mismatch; the totals of bytes sent; the report, including its words for each of the grounds; reading
-the recording; that a good run does exit with 0 and save to `--out`; the ledger's text and its
-order, and what's refused; that the next run accepts a resized ledger; that a ledger is saved first,
-and whole despite a kill or a power cut; that runs take turns; and the rest of the command line,
-with its defaults, limits and exit codes.
+Besides those named above, these are only tested:
+- **The rules:** the order of the peers round the ring; that a missing part is a mismatch; that a
+  message of the wrong kind, or one that can't be read, counts as silence; and that a misshapen part
+  or transcript gives the same run as silence, but for the liar's own bytes.
+- **The ledger:** which ledgers are refused; that the next run accepts a resized one; that it's
+  saved first, and whole despite a kill or a power cut; and that runs take turns.
+- **The command:** reading the recording; what each named lie does; the report, with its totals of
+  bytes sent and its words for each of the grounds; that a good run does exit with 0; and the rest
+  of the command line, with its defaults, limits and exit codes.
