@@ -35,3 +35,38 @@ Each of these follows from README.md or NOTES.md, but could hurt a user.
 6. **Large chunks among many branches take minutes if there's a liar.** 1 MB with
    `--branches 200 --chunk-size 1000000 --liar 2` took 110 s and 3.7 GB, against 30 s and 0.3 GB
    with the default chunks. Nothing limits the chunk size.
+
+## 2027-01-09, of 192a443 (a second look at the same code)
+**No bug found.** This looked where the review above didn't, on the built program:
+- 21,000 runs against a separate model of the branches, written after reading the code. They had 4
+  to 27 branches, every lie but `random`, any source and each kind of ledger. Every line of each
+  report matched, byte counts included, as did the exit code, the ledger and the copy.
+- 1,320 runs in which one real system call failed, trying each file call in six ways. The ledger and
+  the copy were always whole, with the ledger saved first, and exit code 0 meant both were saved.
+- Running out of memory while reading and while sending (102, and nothing changed), limits on file
+  size and open files, and closed standard streams.
+- A pipe that stalled for five minutes, and a resize that waited as long for its turn.
+- Recordings of 4.3 GB (36 s, 17 GB) and of 2.2 GB through a pipe, with a liar in the last two
+  chunks. Both copies and their hashes were right.
+- Files named by way of `/dev/fd`, `/proc/self/cwd`, `..` after a link, 255 bytes or bad UTF-8.
+
+Not tried: a real power cut, a network disk, or two users who share a ledger.
+
+### For the owner to decide
+Points 1 to 6 above are still open. None of these breaks a stated rule, but each could hurt a user.
+
+7. **The report may go to the recording,** though not to the ledger or the copy. `tmp/main book >>
+   book` exits with 0, and adds the report to the master. With `tmp/main book --out copy > book`,
+   the shell empties the master, and the program then empties the good copy too, and exits with 0.
+   A refusal would save the copy.
+8. **`--out` replaces a ledger that the run wasn't given.** With the two names swapped, as in
+   `--ledger copy --out ledger` before there's a `copy`, the run says `known before: nothing` and
+   saves the book over the findings, with no warning.
+9. **A lying source with one dispute can spoil every book, and never be expelled.** With
+   `branches 4` and `dispute 0-1`, each run of `--liar 0` has no inquiry, and leaves the ledger as it
+   was. The closed link uses up the check part. The spec allows this, and the simulator gives exit
+   code 3, but real branches would see nothing wrong.
+10. **A run that waits 10 s for its turn gives risky advice.** It prints "end the run that has it",
+    and that on WASI a file ending in `.saving~` should be removed. Yet a sound run can take minutes.
+    If that hidden file is removed during a run, the run exits with 2, says only that the ledger is
+    "no such file or folder", and saves none of its findings.
