@@ -1,18 +1,7 @@
 # Notes
 
 ## Open questions about the spec
-**May a branch close while the ledger has a finding that names it?** `--resize` is to leave a ledger
-that mentions only the branches that remain, but rule 9 says that no finding is ever lost. Rule 9 is
-kept, so such a resize is refused. Dropping the finding would do harm:
-- With `dispute 1-5`, closing branch 5 would clear branch 1, which may be the liar. It could then
-  force two more inquiries.
-- With `dispute 1-2`, `dispute 2-5` and `expelled 2 disputes`, it would either let branch 2 back in
-  or leave a ledger that the next run refuses.
-- With `expelled 5 false-alarm`, the liar itself would be gone. But a later resize would open a
-  branch 5 with a clean record, and any branch could force two more inquiries.
-
-So today, closing such a branch takes a new ledger. To allow it, the owner has to say which findings
-may be forgotten, or how a ledger is to record those about closed branches.
+None.
 
 ## Rules that must always hold
 With at most one liar, whatever it sends or keeps back, from any source and any accepted ledger:
@@ -27,8 +16,8 @@ With at most one liar, whatever it sends or keeps back, from any source and any 
 7. An honest branch passes on nothing larger than a true part or a true transcript of that chunk.
 8. Exit code 0 means that the agreed contents are the recording, byte for byte, and `--out` never
    saves anything else.
-9. A ledger never loses a finding. Over all the runs that it records, there are at most two
-   inquiries.
+9. A ledger never loses a finding, so a branch can't close while a finding names it. Over all the
+   runs that a ledger records, there are at most two inquiries.
 10. A ledger that `--resize N` has saved is accepted by the next run, which is then among N branches.
 
 ## Other rules

@@ -119,7 +119,9 @@ If N is already the ledger's number, or there's no ledger yet, it's the same as 
 old ledger is checked against its own number of branches. These are refused too:
 - `--resize` without `--ledger`, or with `--branches`
 - a `--source` or `--liar` that isn't less than N
-- closing a branch that's in a dispute or was expelled, since a ledger never loses a finding
+- closing a branch that's in a dispute or was expelled
+
+No finding is ever forgotten, so closing such a branch takes a new ledger.
 
 ## How it works
 1. **Exchange** (src/exchange.stet, two rounds). The source codes the chunk as one part for each
