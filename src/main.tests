@@ -873,3 +873,31 @@ test "however a resize is cut short, its number and its findings are saved toget
     scenarios.check_all_or_nothing("book --ledger ledger --resize {count} --liar 2")
   })
 }
+
+const looks_like_ledger = "--out looks like a ledger, which a copy may not replace (see --help)"
+
+test "swapping the names of the ledger and the copy is refused, and loses no finding"
+    with scenarios {
+  expected = """
+    recording: 25 bytes in 1 chunk
+    known before: dispute 1-2; dispute 2-3; expelled 2
+    rounds: 4 of at most 8
+    disputes: 1-2, 2-3
+    expelled: branch 2, for disputing more peers than could be lying
+    bytes sent: 134
+      parts: 68
+      alarms: 66
+      transcripts: 0
+    honest branches: 0, 1, 3
+    agreed contents: 25 bytes, the same as the source's recording
+      sha256: 4bd90e39fc50b9ac0ba0ced173d7b4a4f1eb42dc67d71f30377d2e6081ed384c
+
+    """
+
+  with_tool(() => {
+    write_file("ledger", two_disputes)
+    expect_refusal("book --ledger copy --out ledger", looks_like_ledger)
+    expect read_file("ledger") == two_disputes and read_file("copy") is none
+    expect run_command("book --ledger ledger") == CommandResult { stdout: expected }
+  })
+}
