@@ -1,8 +1,9 @@
 // These tests run the real main on a simulated machine.
 import codec
+import file_details
 import sha256
 import sim
-import server/scenarios { CommandResult, read_file, run_command, write_file }
+import server/scenarios { CommandResult, main_host, read_file, run_command, write_file }
 
 const recording = "It was the best of times."
 
@@ -899,5 +900,37 @@ test "swapping the names of the ledger and the copy is refused, and loses no fin
     expect_refusal("book --ledger copy --out ledger", looks_like_ledger)
     expect read_file("ledger") == two_disputes and read_file("copy") is none
     expect run_command("book --ledger ledger") == CommandResult { stdout: expected }
+  })
+}
+
+fn make_link(target: Path, at: Path) {
+  main_host().run_function(() => file_details.make_symlink(target, at) catch e { panic("{e}") })
+}
+
+type FileName = book | ledger | spare | link
+
+// A command that may give any file for any purpose.
+data Slip { recording: FileName, ledger: FileName?, out: FileName?, has_liar: Bool }
+
+fn Slip.arguments(self) -> Text {
+  var arguments = "{@recording.name}"
+  if @ledger is some(file) { arguments.add(" --ledger {file.name}") }
+  if @out is some(file) { arguments.add(" --out {file.name}") }
+  if @has_liar { arguments.add(" --liar 2") }
+  arguments
+}
+
+test "whichever files a series of runs names, a ledger is only ever added to" (slips: [Slip])
+    with scenarios {
+  with_tool(() => {
+    write_file("ledger", "branches 4\ndispute 1-2\n")
+    make_link("ledger", at: "link")
+    for slip in slips {
+      before = ["book", "ledger", "spare"].map(name => (name, read_file(name) else ""))
+      _ = run_command(slip.arguments())
+      for (name, text) in before {
+        if text.starts_with("branches 4\n") { expect (read_file(name) else "").starts_with(text) }
+      }
+    }
   })
 }
