@@ -20,6 +20,10 @@ With at most one liar, whatever it sends or keeps back, from any source and any 
    runs that a ledger records, there are at most two inquiries.
 10. A ledger that `--resize N` has saved is accepted by the next run, which is then among N branches.
 
+Whichever files a run is given:
+
+11. A copy never replaces a ledger that was there to read when the run began.
+
 ## Other rules
 - The branches know the recording's size beforehand, as from a catalogue, along with the chunk size
   and the number of branches. That's what bounds the rounds even when the source lies.
@@ -37,6 +41,8 @@ With at most one liar, whatever it sends or keeps back, from any source and any 
 - "Bytes sent" counts each encoded message once for each link that it crosses, the liar's included.
 - `--out` may not name the recording itself, or the file or pipe that the report goes to. It
   can't be any other pipe either, which is found only after the run.
+- An `--out` that holds just `branches N`, with no newline, looks like a ledger too. One whose first
+  line ends in a carriage return doesn't.
 - `--lie` and `--from-chunk` are refused without `--liar`, and `--seed` without `--lie random`. If
   `--from-chunk` is past the last chunk, the liar never lies.
 - A recording whose size or time changes while it's being read is refused, with exit code 2. One

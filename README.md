@@ -123,6 +123,13 @@ old ledger is checked against its own number of branches. These are refused too:
 
 No finding is ever forgotten, so closing such a branch takes a new ledger.
 
+## Slips with files
+These are refused before the run, with or without `--ledger`. Each exits with 2, prints no report and
+changes no file:
+- An `--out` that looks like a ledger, as after swapping the two names. That's a plain file, or a
+  link to one, whose first line is `branches N`, with N from 4 to 200. So an old copy of a recording
+  that begins with such a line has to be removed by hand. A file that can't be read isn't protected.
+
 ## How it works
 1. **Exchange** (src/exchange.stet, two rounds). The source codes the chunk as one part for each
    peer, of which one is a check part. The peers relay their parts, and check that they fit together.

@@ -112,6 +112,14 @@ pub fn parse(saved: [u8]) -> Ledger {
   Ledger { branch_count, trust: Trust().after(Findings { disputes: disputes.keys(), violations }) }
 }
 
+pub const max_first_line_size = "branches 200\n".size
+
+// Says whether a file that begins with these bytes has a ledger's first line. Whatever follows may
+// be damaged, and still hold findings that are worth keeping.
+pub fn has_first_line(start: [u8]) -> Bool {
+  branch_count_in(start.cut('\n').0.utf8_lossy()) is not none
+}
+
 fn at_line(index: Size, problem: LogLine) -> Invalid {
   Invalid { reason: "line {index + 1} {problem}" }
 }

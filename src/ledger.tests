@@ -157,3 +157,10 @@ test "a resize changes just the number of branches, down to the highest that a f
     }
   }
 }
+
+test "a ledger is known by its first bytes, whatever follows its first line" (rest: [u8]) {
+  for branch_count in 4..=200 {
+    saved = concat([Ledger { branch_count }.text(), rest])
+    expect has_first_line(saved.first_items(max_first_line_size))
+  }
+}

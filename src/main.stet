@@ -32,6 +32,9 @@ claim before io.save(_, saved, _) {
   last read_recording(_) returned recording and saved == recording
 }
 
+// Nor is it saved over a file that was seen to be a ledger, or that wasn't looked at.
+claim before io.save(path, _, _) { last begins_like_ledger(path) returned false }
+
 claim never uses files except [files.read, io.save, io.update]
 claim never uses io.update except [broadcast_on_ledger]
 
@@ -113,6 +116,13 @@ fn is_same_place(target: Path, other: Path) -> Bool {
   has_name = io.stat(other)?.kind is none | some(:file)
   (has_name and io.is_within(target, other) and io.is_within(other, target))
     or io.is_same_file(target, other)
+}
+
+// A file that can't be read isn't known to be a ledger, and may still be saved over.
+fn begins_like_ledger(path: Path) -> Bool {
+  var start = [u8(0); ledger.max_first_line_size]
+  size = (file_details.open_regular_file(path).read_at(0, edit start)) catch _ { return false }
+  ledger.has_first_line(start[..size])
 }
 
 // A file that changes meanwhile is refused, since what was read may be half of each version. A pipe
@@ -215,6 +225,10 @@ fn run(options: Options) -> u8 {
 
   if options.other_use_of_ledger() is some(other) {
     return cli.report(cli.invalid(program, "--ledger is {other}"))
+  }
+
+  if options.out is some(out) and begins_like_ledger(out.path()) {
+    fail cli.invalid(program, "--out looks like a ledger, which a copy may not replace")
   }
 
   master = Frozen.of(read_recording(options.recording.path()))

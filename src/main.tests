@@ -934,3 +934,61 @@ test "whichever files a series of runs names, a ledger is only ever added to" (s
     }
   })
 }
+
+test "a copy replaces any file but one whose first line is a ledger's" with scenarios {
+  out = each("notes", "link")
+  with_tool(() => {
+    make_link("notes", at: "link")
+    for text in [
+      "branches 200\ndispute 1-2",
+      "branches 4\n",
+      "branches 4",
+      "branches 200",
+      "branches 30\n\r{"not a finding".repeat(1000)}",
+    ] {
+      write_file("notes", text)
+      expect_refusal("book --out {out}", looks_like_ledger)
+      expect_refusal("book --out {out} --liar 0 --lie silent --ledger new", looks_like_ledger)
+      expect read_file("notes") == text and read_file("new") is none
+    }
+
+    for text in [
+      "branches 3\nof the old oak\n",
+      "",
+      "branches 201\n",
+      "branches 2000\n",
+      "branches 04\n",
+      "branches 4\r\n",
+      "branches 200 strong\n",
+      "\nbranches 4\n",
+    ] {
+      write_file("notes", text)
+      expect run_command("book --out {out}") == run_command("book")
+      expect read_file("notes") == recording
+    }
+  })
+}
+
+test "a recording that begins like a ledger is copied once, and that copy then stays"
+    with scenarios {
+  with_tool(() => {
+    write_file("oak", "branches 12\nof the old oak\n")
+    expect run_command("oak --out copy").exit_code == 0 and read_file("copy") == read_file("oak")
+    expect_refusal("oak --out copy", looks_like_ledger)
+  })
+}
+
+test "a copy still replaces a file that may be written but not read" with scenarios {
+  with_tool(() => {
+    write_file("copy", "branches 4\n")
+    main_host().run_function(() => file_details.chmod("copy", 0o200) catch e { panic("{e}") })
+    expect run_command("book --out copy").exit_code == 0 and read_file("copy") == recording
+  })
+}
+
+test "a ledger isn't saved over, even as another run replaces it" with scenarios {
+  with_tool(() => {
+    write_file("ledger", "branches 4\n")
+    scenarios.check_concurrent("book --out ledger", "book --ledger ledger --liar 2")
+  })
+}
