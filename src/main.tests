@@ -992,3 +992,14 @@ test "a ledger isn't saved over, even as another run replaces it" with scenarios
     scenarios.check_concurrent("book --out ledger", "book --ledger ledger --liar 2")
   })
 }
+
+test "a ledger whose last dispute was cut short is refused, and blames nobody" with scenarios {
+  with_tool(() => {
+    write_file("ledger", "branches 30\ndispute 1-2")
+    expect_refusal(
+      "book --ledger ledger --out copy",
+      "can't use the ledger: its last line has no newline, so it may be cut short",
+    )
+    expect read_file("ledger") == "branches 30\ndispute 1-2" and read_file("copy") is none
+  })
+}
