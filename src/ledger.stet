@@ -82,6 +82,9 @@ pub fn Ledger.text(self) -> Text {
 
 // Reads just what `text` writes, though the last newline may be missing.
 pub fn parse(saved: [u8]) -> Ledger {
+  // What's left of a line may name another branch, so a ledger never ends in the middle of one.
+  claim if succeeds { saved.last() == '\n' }
+
   if saved.is_empty() { fail Invalid { reason: "it's empty" } }
   text = saved.utf8_lossy()
   lines = text.trim_suffix("\n").split('\n').list()

@@ -164,3 +164,23 @@ test "a ledger is known by its first bytes, whatever follows its first line" (re
     expect has_first_line(saved.first_items(max_first_line_size))
   }
 }
+
+test "wherever a ledger is cut, it's refused or has just its first lines" (
+  branch_count: Branches,
+  drawn_liar: u8,
+  drawn_peers: [u8],
+) {
+  liar = Int(drawn_liar) % branch_count
+  peers = drawn_peers.map(peer => Int(peer) % branch_count).filter(peer => peer != liar)
+  findings = Findings { disputes: peers.map(peer => Dispute.between(liar, peer)) }
+  whole = Ledger { branch_count, trust: Trust().after(findings) }.text()
+  expect parse(whole).text() == whole
+  for size in 1..whole.size {
+    start = whole[..size]
+    if refusal_of(start) is some(reason) {
+      expect reason.contains("cut short") == not start.ends_with("\n")
+    } else {
+      expect whole.starts_with(parse(start).text())
+    }
+  }
+}
