@@ -23,6 +23,7 @@ With at most one liar, whatever it sends or keeps back, from any source and any 
 Whichever files a run is given:
 
 11. A copy never replaces a ledger that was there to read when the run began.
+12. A saved ledger that's cut off in the middle of a line is never accepted.
 
 ## Other rules
 - The branches know the recording's size beforehand, as from a catalogue, along with the chunk size
@@ -50,8 +51,8 @@ Whichever files a run is given:
 - A ledger keeps a run's findings, and its new number of branches, even if `--out` or the report
   then can't be written, and the run exits with 2.
 - A ledger is read just as it's written, with the lower branch first in each pair, and no blank
-  lines, carriage returns or leading zeros. Only its last newline may be missing. It has to be a
-  plain file, or a link to one, and its number of branches has to be from 4 to 200.
+  lines, carriage returns or leading zeros. It has to be a plain file, or a link to one, and its
+  number of branches has to be from 4 to 200.
 - A run's turn on a ledger lasts from reading it to saving it. The recording is read before that,
   and `--out` and the report are written after.
 - Without `--liar`, both ends of a ledger's one dispute count as honest, since nobody knows which of

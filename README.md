@@ -91,6 +91,8 @@ A run that ends with 0, 1 or 3 saves the ledger, before `--out` and the report. 
 exits with 2 and writes neither. A run that's killed leaves the old ledger or the new one, and runs
 on one ledger take turns. These are refused with exit code 2, and change nothing:
 - a ledger that's empty, isn't in that form, repeats a dispute or names a branch that doesn't exist
+- a ledger whose last line has no newline, since it may be cut short. A cut between lines can't be
+  seen, and the findings after it are lost
 - a ledger that one liar couldn't have left
 - a `--branches` that differs from the ledger's
 - a `--liar` that isn't in every dispute, or isn't the branch that was expelled
@@ -204,6 +206,7 @@ written correctly.
 - Resizing a ledger fails exactly when a finding names a branch that would close. Otherwise it has
   the same findings, and still passes the check that one liar could have left them. That check
   itself is only tested.
+- A ledger that doesn't end with a newline is never accepted.
 - The network delivers each message once, unchanged and under its sender's name. It counts each
   message's bytes once, unless a branch sends it to itself.
 

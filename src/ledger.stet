@@ -80,12 +80,16 @@ pub fn Ledger.text(self) -> Text {
   text
 }
 
-// Reads just what `text` writes, though the last newline may be missing.
+// Reads just what `text` writes.
 pub fn parse(saved: [u8]) -> Ledger {
   // What's left of a line may name another branch, so a ledger never ends in the middle of one.
   claim if succeeds { saved.last() == '\n' }
 
   if saved.is_empty() { fail Invalid { reason: "it's empty" } }
+  if saved.last() != '\n' {
+    fail Invalid { reason: "its last line has no newline, so it may be cut short" }
+  }
+
   text = saved.utf8_lossy()
   lines = text.trim_suffix("\n").split('\n').list()
   branch_count = branch_count_in(lines[0])

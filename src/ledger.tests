@@ -17,7 +17,8 @@ test "each violation has its word" {
   }
 }
 
-expect parse("branches 200").text() == "branches 200\n"
+expect parse("branches 200\n").text() == "branches 200\n"
+expect parse("branches 200") fails Invalid { .. }
 
 fn refusal_of(saved: [u8]) -> Text? {
   _ = parse(saved) catch e { return "{e.reason}" }
