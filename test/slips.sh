@@ -24,3 +24,15 @@ for out in ledger "$PWD/ledger" here/ledger twin link /dev/fd/3 /dev/stdin; do
   expect_refusal 'looks like a ledger'
   cmp findings "$out" < ledger 3< ledger
 done
+
+# The report isn't added to the master. If the shell has emptied that, the good copy stays.
+cp book master
+cp book copy
+: > report
+run master >> master 2> errors
+expect_refusal 'where the report goes'
+cmp book master
+run master --out copy > master 2> errors
+expect_refusal 'where the report goes'
+cmp book copy
+[ ! -s master ]
