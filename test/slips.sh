@@ -36,3 +36,28 @@ run master --out copy > master 2> errors
 expect_refusal 'where the report goes'
 cmp book copy
 [ ! -s master ]
+
+# Whatever a run's files are called, one that takes the report has no other use.
+cp book master
+ln master master-twin
+ln -s master master-link
+expect_untouched() {
+  [ "$(cat code)" = 2 ] && cmp book master && cmp book copy && cmp findings ledger ||
+    { echo "$1 exited with $(cat code)"; exit 1; }
+}
+
+for target in master master-twin master-link copy link; do
+  for recording in master "$PWD/master" here/master master-twin master-link /dev/stdin /dev/fd/3; do
+    set -- "$recording" --ledger ledger --out copy --liar 2
+    run "$@" < master 3< master >> "$target" 2> errors
+    expect_untouched "$recording >> $target"
+    run "$@" < master 3< master 1<> "$target" 2> errors
+    expect_untouched "$recording 1<> $target"
+  done
+done
+
+run /dev/stdout >> master 2> errors
+expect_untouched '/dev/stdout >> master'
+cp book gone
+{ rm gone; run /dev/fd/3 >&3 2> errors; cmp book /dev/fd/3; } 3<> gone
+expect_untouched 'a recording with no name left'
