@@ -22,7 +22,8 @@ With at most one liar, whatever it sends or keeps back, from any source and any 
 
 Whichever files a run is given:
 
-11. A copy never replaces a ledger that was there to read when the run began.
+11. A copy never replaces a ledger that was there to read when the run began, and a report never
+    lands in the recording.
 12. A saved ledger that's cut off in the middle of a line is never accepted.
 
 ## Other rules

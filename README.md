@@ -131,6 +131,9 @@ changes no file:
 - An `--out` that looks like a ledger, as after swapping the two names. That's a plain file, or a
   link to one, whose first line is `branches N`, with N from 4 to 200. So an old copy of a recording
   that begins with such a line has to be removed by hand. A file that can't be read isn't protected.
+- A report that would go to the plain file that's the recording, under any name, as in
+  `book >> book`. If errors go there too, as with `2>&1`, no message is printed, since it would spoil
+  the recording. With `> book`, the shell has already emptied the master, but `--out` is left alone.
 
 ## How it works
 1. **Exchange** (src/exchange.stet, two rounds). The source codes the chunk as one part for each

@@ -95,6 +95,11 @@ fn Options.collides_with_report(self) -> Bool {
     and io.stat(out.path())?.kind != :char_device
 }
 
+// A pipe or a terminal keeps nothing, so it may both give the recording and take the output.
+fn Options.is_recording(self, stream: Path) -> Bool {
+  io.is_same_file(stream, @recording.path()) and io.stat(stream)?.kind == :file
+}
+
 // Says what else the ledger's file would be used for, if anything.
 fn Options.other_use_of_ledger(self) -> LogLine? {
   path = (try @ledger).path()
@@ -225,6 +230,12 @@ fn run(options: Options) -> u8 {
 
   if options.other_use_of_ledger() is some(other) {
     return cli.report(cli.invalid(program, "--ledger is {other}"))
+  }
+
+  if options.is_recording("/dev/stdout") {
+    // After `>> book 2>&1`, the refusal's own message would spoil the recording.
+    if options.is_recording("/dev/stderr") { return 2 }
+    fail cli.invalid(program, "the recording is standard output, where the report goes")
   }
 
   if options.out is some(out) and begins_like_ledger(out.path()) {

@@ -61,3 +61,10 @@ expect_untouched '/dev/stdout >> master'
 cp book gone
 { rm gone; run /dev/fd/3 >&3 2> errors; cmp book /dev/fd/3; } 3<> gone
 expect_untouched 'a recording with no name left'
+
+# Nor does the refusal itself go into the master.
+run master >> master 2>&1
+expect_untouched 'master >> master 2>&1'
+
+# A device keeps nothing, so it may be both.
+"$PROGRAM" /dev/null > /dev/null
