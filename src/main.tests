@@ -1003,3 +1003,31 @@ test "a ledger whose last dispute was cut short is refused, and blames nobody" w
     expect read_file("ledger") == "branches 30\ndispute 1-2" and read_file("copy") is none
   })
 }
+
+test "a copy with no folder to go in is refused before the ledger is resized" with scenarios {
+  expected = """
+    recording: 25 bytes in 1 chunk
+    known before: nothing
+    rounds: 4 of at most 8
+    disputes: none
+    expelled: none
+    bytes sent: 557
+      parts: 275
+      alarms: 282
+      transcripts: 0
+    honest branches: 0, 1, 2, 3, 4, 5
+    agreed contents: 25 bytes, the same as the source's recording
+      sha256: 4bd90e39fc50b9ac0ba0ced173d7b4a4f1eb42dc67d71f30377d2e6081ed384c
+
+    """
+
+  with_tool(() => {
+    write_file("ledger", "branches 6\n")
+    expect_refusal(
+      "book --ledger ledger --resize 4 --liar 2 --out nodir/x",
+      `"nodir/x": no such file or folder`,
+    )
+    expect read_file("ledger") == "branches 6\n"
+    expect run_command("book --ledger ledger") == CommandResult { stdout: expected }
+  })
+}
