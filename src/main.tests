@@ -1031,3 +1031,30 @@ test "a copy with no folder to go in is refused before the ledger is resized" wi
     expect run_command("book --ledger ledger") == CommandResult { stdout: expected }
   })
 }
+
+test "however a run would end, it doesn't begin unless its copy has a place" with scenarios {
+  options = each("", "--liar 2", "--liar 0 --lie silent", "--liar 0 --chunk-size 6")
+  on_ledger = each("", "--ledger new", "--ledger ledger --resize 4")
+  with_tool(() => {
+    write_file("ledger", "branches 6\n")
+    write_file("shelf/other", "another book")
+    make_link("shelf", at: "to-shelf")
+    make_link("nodir/x", at: "to-nodir")
+    make_link("shelf/copy", at: "to-copy")
+    command = "book {options} {on_ledger} --out"
+    for out in [
+      "shelf", "shelf/", ".", "to-shelf", "nodir/x", "nodir/", "nodir/../x", "shelf/nodir/x",
+      "book/x", "empty/", "to-nodir",
+    ] {
+      result = run_command("{command} {out}")
+      expect result.exit_code == 2 and result.stdout == "" and result.stderr.contains("\"{out}\"")
+      expect read_file("ledger") == "branches 6\n" and read_file("new") is none
+    }
+
+    for out in ["copy", "to-copy", "shelf/new", "to-shelf/newer", "shelf/../newest", "/dev/null"] {
+      expect run_command("{command} {out}").stdout.contains("\nagreed contents: ")
+      write_file("ledger", "branches 6\n")
+      if read_file("new") is not none { scenarios.remove_file("new") }
+    }
+  })
+}

@@ -68,3 +68,16 @@ expect_untouched 'master >> master 2>&1'
 
 # A device keeps nothing, so it may be both.
 "$PROGRAM" /dev/null > /dev/null
+
+# A copy that has no place is refused before the run, however that would have ended.
+mkdir shelf
+mkfifo pipe
+ln -s pipe pipe-link
+ln -s nodir/x stray-link
+for out in shelf pipe pipe-link /dev/stdin nodir/x nodir/ book/x stray-link; do
+  for options in '--ledger ledger --resize 5' '--liar 0 --lie silent' '--liar 0 --chunk-size 6'; do
+    : | run book $options --out "$out" > report 2> errors
+    expect_refusal "\"$out\""
+    cmp findings ledger
+  done
+done
