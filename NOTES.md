@@ -41,8 +41,9 @@ Whichever files a run is given:
   nothing.
 - A branch that's found in violation gains no disputes in that inquiry.
 - "Bytes sent" counts each encoded message once for each link that it crosses, the liar's included.
-- `--out` may not name the recording itself, or the file or pipe that the report goes to. It
-  can't be any other pipe either, which is found only after the run.
+- `--out` may not name the recording itself, or the file or pipe that the report goes to.
+- An `--out` that can't be saved for a reason that README.md doesn't list, such as a lack of
+  permission, is found only after the run.
 - An `--out` that holds just `branches N`, with no newline, looks like a ledger too. One whose first
   line ends in a carriage return doesn't.
 - `--lie` and `--from-chunk` are refused without `--liar`, and `--seed` without `--lie random`. If

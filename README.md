@@ -134,6 +134,8 @@ changes no file:
 - A report that would go to the plain file that's the recording, under any name, as in
   `book >> book`. If errors go there too, as with `2>&1`, no message is printed, since it would spoil
   the recording. With `> book`, the shell has already emptied the master, but `--out` is left alone.
+- An `--out` that's a folder or a pipe, or isn't in a folder that exists, even if the run would have
+  saved no copy. `/dev/null` works.
 
 ## How it works
 1. **Exchange** (src/exchange.stet, two rounds). The source codes the chunk as one part for each

@@ -123,6 +123,29 @@ fn is_same_place(target: Path, other: Path) -> Bool {
     or io.is_same_file(target, other)
 }
 
+// Fails if the copy would be a folder or a pipe, or has no folder to go in. Any other trouble is
+// left for the save to find.
+fn check_place_for_copy(path: Path) {
+  if io.stat(path) is some(found) {
+    if found.kind == :folder { fail io.error(path, :is_folder) }
+    if found.kind == :pipe { fail io.error(path, :not_file) }
+    return
+  }
+
+  // The limits deny a link that leads into a missing folder.
+  target = file_details.resolve_link(path) catch io.Error { reason: :denied, .. } {
+    fail io.error(path, :missing)
+  }
+
+  // A name that ends in a slash can only be a folder's, and there's none.
+  if target.display().ends_with("/") { fail io.error(path, :missing) }
+
+  // Unlike a `stat` of the folder, this doesn't need the limits to list it.
+  if FileInfo.open_parent(target, :read) is :failed(reason) and reason is :missing | :not_folder {
+    fail io.error(path, reason)
+  }
+}
+
 // A file that can't be read isn't known to be a ledger, and may still be saved over.
 fn begins_like_ledger(path: Path) -> Bool {
   var start = [u8(0); ledger.max_first_line_size]
@@ -238,8 +261,11 @@ fn run(options: Options) -> u8 {
     fail cli.invalid(program, "the recording is standard output, where the report goes")
   }
 
-  if options.out is some(out) and begins_like_ledger(out.path()) {
-    fail cli.invalid(program, "--out looks like a ledger, which a copy may not replace")
+  if options.out is some(out) {
+    check_place_for_copy(out.path())
+    if begins_like_ledger(out.path()) {
+      fail cli.invalid(program, "--out looks like a ledger, which a copy may not replace")
+    }
   }
 
   master = Frozen.of(read_recording(options.recording.path()))

@@ -621,9 +621,11 @@ test "the ledger is saved first, and if it can't be, nothing else is written" wi
       `"nowhere/ledger": no such file or folder`,
     )
     expect read_file("copy") is none
+    write_file("locked/other", "another book")
+    set_mode("locked", 0o555)
     expect_refusal(
-      "book --ledger ledger --liar 2 -o nowhere/copy",
-      `"nowhere/copy": no such file or folder`,
+      "book --ledger ledger --liar 2 -o locked/copy",
+      `"locked/copy": access is denied`,
     )
     expect read_file("ledger") == "branches 4\ndispute 1-2\n"
   })
@@ -907,6 +909,10 @@ fn make_link(target: Path, at: Path) {
   main_host().run_function(() => file_details.make_symlink(target, at) catch e { panic("{e}") })
 }
 
+fn set_mode(path: Path, mode: Int) {
+  main_host().run_function(() => file_details.chmod(path, mode) catch e { panic("{e}") })
+}
+
 type FileName = book | ledger | spare | link
 
 // A command that may give any file for any purpose.
@@ -981,7 +987,7 @@ test "a recording that begins like a ledger is copied once, and that copy then s
 test "a copy still replaces a file that may be written but not read" with scenarios {
   with_tool(() => {
     write_file("copy", "branches 4\n")
-    main_host().run_function(() => file_details.chmod("copy", 0o200) catch e { panic("{e}") })
+    set_mode("copy", 0o200)
     expect run_command("book --out copy").exit_code == 0 and read_file("copy") == recording
   })
 }
@@ -1056,5 +1062,14 @@ test "however a run would end, it doesn't begin unless its copy has a place" wit
       write_file("ledger", "branches 6\n")
       if read_file("new") is not none { scenarios.remove_file("new") }
     }
+  })
+}
+
+test "a copy may go in a folder that can't be listed" with scenarios {
+  with_tool(() => {
+    write_file("inbox/other", "another book")
+    set_mode("inbox", 0o300)
+    expect run_command("book --out inbox/copy").exit_code == 0
+    expect read_file("inbox/copy") == recording
   })
 }
