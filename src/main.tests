@@ -1073,3 +1073,18 @@ test "a copy may go in a folder that can't be listed" with scenarios {
     expect read_file("inbox/copy") == recording
   })
 }
+
+test "if the disk is too full for the copy, the message says that the ledger was saved"
+    with scenarios {
+  with_tool(() => {
+    write_file("long", "x".repeat(100_000))
+    write_file("ledger", "branches 6\n")
+    main_host().edit_disk(disk => { disk.free_bytes = 50_000 })
+    expect_refusal("long --out copy", `"copy": the disk is full`)
+    expect_refusal(
+      "long --ledger ledger --resize 4 --out copy",
+      `"copy": the disk is full; the ledger was saved`,
+    )
+    expect read_file("ledger") == "branches 4\n" and read_file("copy") is none
+  })
+}

@@ -81,3 +81,11 @@ for out in shelf pipe pipe-link /dev/stdin nodir/x nodir/ book/x stray-link; do
     cmp findings ledger
   done
 done
+
+# A report that can't be written leaves the ledger saved, and says so only if there is one.
+run book --ledger ledger --resize 5 > /dev/full 2> errors
+expect_refusal 'the disk is full; the ledger was saved'
+printf 'branches 5\ndispute 1-2\n' | cmp - ledger
+run book > /dev/full 2> errors
+expect_refusal 'the disk is full'
+[ "$(grep -c ledger errors)" = 0 ]
