@@ -1088,3 +1088,24 @@ test "if the disk is too full for the copy, the message says that the ledger was
     expect read_file("ledger") == "branches 4\n" and read_file("copy") is none
   })
 }
+
+test "whichever file call fails, a run that exits with 2 says whether it changed the ledger"
+    with scenarios {
+  last_call = 80
+  call = each(0..=last_call)
+  before: Text? = each(none, "branches 6\n")
+  with_tool(() => {
+    if before is some(text) { write_file("ledger", text) }
+    main_host().edit_disk(disk => { disk.failing_calls = [call] })
+    result = run_command("book --ledger ledger --resize 4 --liar 2 --out copy")
+    has_failed = main_host().edit_disk(disk => replace(edit disk.failing_calls, []).is_empty())
+    if call == last_call { expect not has_failed }  // So no call was left out.
+
+    expect result.exit_code == 0 or (result.exit_code == 2 and has_failed)
+    if result.exit_code == 0 or result.stderr.contains("the ledger was saved") {
+      expect read_file("ledger") == "branches 4\ndispute 1-2\n"
+    } else {
+      expect read_file("ledger") == before
+    }
+  })
+}
