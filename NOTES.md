@@ -25,6 +25,7 @@ Whichever files a run is given:
 11. A copy never replaces a ledger that was there to read when the run began, and a report never
     lands in the recording.
 12. A saved ledger that's cut off in the middle of a line is never accepted.
+13. A run that exits with 2 after saving the ledger says so.
 
 ## Other rules
 - The branches know the recording's size beforehand, as from a catalogue, along with the chunk size
@@ -50,8 +51,11 @@ Whichever files a run is given:
   `--from-chunk` is past the last chunk, the liar never lies.
 - A recording whose size or time changes while it's being read is refused, with exit code 2. One
   that comes through a pipe ends when the pipe does, even if its writer died.
-- A ledger keeps a run's findings, and its new number of branches, even if `--out` or the report
-  then can't be written, and the run exits with 2.
+- A failing disk can report an error after the new ledger has taken the old one's place. The run then
+  reads it back, and adds "the ledger was saved", though a power cut could still undo that. If it
+  can't tell, it adds "the ledger may have been saved".
+- A report whose reader has gone, as after `| head`, ends the run quietly with 141. The ledger and
+  the copy are saved by then.
 - A ledger is read just as it's written, with the lower branch first in each pair, and no blank
   lines, carriage returns or leading zeros. It has to be a plain file, or a link to one, and its
   number of branches has to be from 4 to 200.

@@ -88,8 +88,11 @@ Disputes are in the order found, and any expulsion comes last. Its grounds are `
 old findings and then new, while its inquiries, rounds and bytes are this run's alone.
 
 A run that ends with 0, 1 or 3 saves the ledger, before `--out` and the report. If it can't, it
-exits with 2 and writes neither. A run that's killed leaves the old ledger or the new one, and runs
-on one ledger take turns. These are refused with exit code 2, and change nothing:
+exits with 2 and writes neither. If the copy or the report then fails, as on a full disk, it exits
+with 2 and the message adds "the ledger was saved". A run that's killed leaves the old ledger or the
+new one, and runs on one ledger take turns.
+
+These are refused with exit code 2, and change nothing:
 - a ledger that's empty, isn't in that form, repeats a dispute or names a branch that doesn't exist
 - a ledger whose last line has no newline, since it may be cut short. A cut between lines can't be
   seen, and the findings after it are lost

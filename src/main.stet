@@ -194,6 +194,32 @@ fn broadcast(options: Options, master: Frozen<List<u8>>, known: Ledger) -> Outco
   simulation.run(options.setup(master, known), turn => liar.act(turn))
 }
 
+// A failure that came too late to leave the ledger as it was, or may have.
+data LateFailure { cause: io.Error, is_ledger_surely_saved: Bool = true }
+
+LateFailure is Shown {
+  fn text(self) -> LogLine {
+    if @is_ledger_surely_saved {
+      "{@cause}; the ledger was saved"
+    } else {
+      "{@cause}; the ledger may have been saved"
+    }
+  }
+}
+
+// A save can fail after the new ledger has taken the old one's place, so this looks at what's
+// there.
+fn check_unchanged(path: Path, old_text: [u8]?, new_text: [u8], cause: io.Error) {
+  found = some(io.read(path)) catch e {
+    if e.reason != :missing { fail LateFailure { cause, is_ledger_surely_saved: false } }
+    none
+  }
+
+  if found != old_text {
+    fail LateFailure { cause, is_ledger_surely_saved: found == new_text }
+  }
+}
+
 // Other runs on this ledger wait from when it's read until it's saved. The recording is read
 // beforehand, since `update` may start again, and a pipe can be read only once. This also returns
 // the number of branches that the ledger had, if the run changed it.
@@ -203,6 +229,7 @@ fn broadcast_on_ledger(
   path: Path,
 ) -> (Outcome, Branches?) {
   var latest: (Outcome, Branches?)? = none
+  var texts: (List<u8>?, Text)? = none
   io.update(path, saved => {
     // What's saved is the record of a run that started from what was read. Only --resize changes
     // the number of branches.
@@ -235,13 +262,34 @@ fn broadcast_on_ledger(
     }
 
     latest = (outcome, resized_from)
+    texts = (saved, text)
     text.into_bytes()
-  })
+  }) catch io.Error(cause) {
+    if texts is some((old_text, new_text)) { check_unchanged(path, old_text, new_text, cause) }
+    fail cause
+  }
 
   latest else panic("an update that succeeds has run its closure")
 }
 
+fn write_copy_and_report(options: Options, outcome: Outcome, resized_from: Branches?) {
+  if outcome.is_intact() and options.out is some(out) { io.save(out.path(), outcome.contents()) }
+  text = report.describe(
+    outcome,
+    shows_source: options.source is not none,
+    shows_known: options.ledger is not none,
+    resized_from,
+  )
+
+  io.with_stdout(print => print(text))
+}
+
 fn run(options: Options) -> u8 {
+  // Once the ledger has been saved, any failure says so.
+  claim if io.update returned _ {
+    (succeeds and result != 2) or fails LateFailure { is_ledger_surely_saved: true, .. }
+  }
+
   if options.conflict() is some(problem) { return cli.report(cli.invalid(program, problem)) }
   if options.overwrites_recording() {
     return cli.report(cli.invalid(program, "--out is the recording itself"))
@@ -275,15 +323,11 @@ fn run(options: Options) -> u8 {
     (broadcast(options, master, options.blank_ledger()), none)
   }
 
-  if outcome.is_intact() and options.out is some(out) { io.save(out.path(), outcome.contents()) }
-  text = report.describe(
-    outcome,
-    shows_source: options.source is not none,
-    shows_known: options.ledger is not none,
-    resized_from,
-  )
+  write_copy_and_report(options, outcome, resized_from) catch cause {
+    if options.ledger is not none { fail LateFailure { cause } }
+    fail cause
+  }
 
-  io.with_stdout(print => print(text))
   if outcome.is_intact() { 0 } else if outcome.is_complete() { 3 } else { 1 }
 }
 
@@ -309,6 +353,7 @@ fn main() -> u8 {
       ledger.Invalid(invalid) => io.report(2, "broadcast: can't use the ledger: {invalid.reason}")
       ledger.CannotClose(problem) => io.report(2, "broadcast: --resize is too small: {problem}")
       io.Error(problem) => io.report(2, "broadcast: {problem}")
+      LateFailure(problem) => io.report(2, "broadcast: {problem}")
     }
   }
 }

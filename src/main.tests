@@ -625,7 +625,7 @@ test "the ledger is saved first, and if it can't be, nothing else is written" wi
     set_mode("locked", 0o555)
     expect_refusal(
       "book --ledger ledger --liar 2 -o locked/copy",
-      `"locked/copy": access is denied`,
+      `"locked/copy": access is denied; the ledger was saved`,
     )
     expect read_file("ledger") == "branches 4\ndispute 1-2\n"
   })
@@ -1108,4 +1108,24 @@ test "whichever file call fails, a run that exits with 2 says whether it changed
       expect read_file("ledger") == before
     }
   })
+}
+
+test "if the disk fails for good, a run that changed the ledger still doesn't look refused"
+    with scenarios {
+  var is_ever_unsure = false
+  with_tool(() => {
+    for call in 0..80 {
+      write_file("ledger", "branches 6\n")
+      main_host().edit_disk(disk => { disk.failing_calls = [call] + List.filled(100, 0) })
+      result = run_command("book --ledger ledger --resize 4")
+      main_host().edit_disk(disk => { disk.failing_calls = [] })
+      if result.exit_code != 0 and read_file("ledger") != "branches 6\n" {
+        expect result.exit_code == 2
+        expect result.stderr.ends_with("; the ledger may have been saved\n")
+        is_ever_unsure = true
+      }
+    }
+  })
+
+  expect is_ever_unsure
 }
