@@ -1129,3 +1129,25 @@ test "if the disk fails for good, a run that changed the ledger still doesn't lo
 
   expect is_ever_unsure
 }
+
+const waiting_notice = "broadcast: waiting for another run on this ledger\n"
+
+test "a run that waits for a slow one says just that, once, and then runs as usual" with scenarios {
+  with_tool(() => {
+    write_file("model", "branches 4\ndispute 1-2\n")
+    usual = run_command("book --ledger model --liar 2")
+
+    scenarios.set_disk_fault(:slow(1m))
+    first = scenarios.start_command("book --ledger ledger --liar 2")
+    scenarios.wait(1s)
+    second = scenarios.start_command("book --ledger ledger --liar 2")
+    scenarios.wait(9s)
+    expect second.stderr() == ""
+    scenarios.wait(2s)
+    expect second.stderr() == waiting_notice
+
+    expect first.wait_for_exit(10m) == 0 and first.stderr() == ""
+    expect second.wait_for_exit(10m) == 0 and second.stderr() == waiting_notice
+    expect second.stdout() == usual.stdout and read_file("ledger") == two_disputes
+  })
+}
