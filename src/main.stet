@@ -35,6 +35,9 @@ claim before io.save(_, saved, _) {
 // Nor is it saved over a file that was seen to be a ledger, or that wasn't looked at.
 claim before io.save(path, _, _) { last begins_like_ledger(path) returned false }
 
+// A wait with no end makes the library advise ending the other run, which may be sound.
+claim before io.update(_, _, wait, _) { wait < forever }
+
 claim never uses files except [files.read, io.save, io.update]
 claim never uses io.update except [broadcast_on_ledger]
 

@@ -1151,3 +1151,32 @@ test "a run that waits for a slow one says just that, once, and then runs as usu
     expect second.stdout() == usual.stdout and read_file("ledger") == two_disputes
   })
 }
+
+test "wherever a run stalls, the others wait their turn, and say only that" with scenarios {
+  last_operation = 60
+  operation = each(1..=last_operation)
+  stall = each(9s, 11s, 25s)  // After 30 s in one read, the stalled run itself would give up.
+  command = "book --ledger ledger --liar 2"
+  with_tool(() => {
+    (first, others) = sim.pause_at_file_operation(
+      operation,
+      1h,
+      () => run_command(command),
+      _ => {
+        runs = [scenarios.start_command(command), scenarios.start_command(command)]
+        scenarios.wait(stall)
+        runs.map(process => (process, process.exit_code() is none))
+      },
+    )
+
+    if operation == last_operation { expect others is none }  // So no operation was left out.
+
+    expect first.exit_code == 0 and first.stderr == ""
+    for (process, has_waited) in others else [] {
+      expect process.wait_for_exit(1s) == 0
+      expect process.stderr() == if has_waited and stall > 10s { waiting_notice } else { "" }
+    }
+
+    if others is not none { expect read_file("ledger") == two_disputes }
+  })
+}
