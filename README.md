@@ -90,7 +90,11 @@ old findings and then new, while its inquiries, rounds and bytes are this run's 
 A run that ends with 0, 1 or 3 saves the ledger, before `--out` and the report. If it can't, it
 exits with 2 and writes neither. If the copy or the report then fails, as on a full disk, it exits
 with 2 and the message adds "the ledger was saved". A run that's killed leaves the old ledger or the
-new one, and runs on one ledger take turns.
+new one.
+
+Runs on one ledger take turns. One that has waited 10 seconds prints
+`broadcast: waiting for another run on this ledger` once, on standard error, and goes on waiting for
+as long as it takes.
 
 These are refused with exit code 2, and change nothing:
 - a ledger that's empty, isn't in that form, repeats a dispute or names a branch that doesn't exist

@@ -223,6 +223,9 @@ fn check_unchanged(path: Path, old_text: [u8]?, new_text: [u8], cause: io.Error)
   }
 }
 
+// The wait for a turn on the ledger ended before the run could begin.
+data NoTurn { cause: io.Error }
+
 // Other runs on this ledger wait from when it's read until it's saved. The recording is read
 // beforehand, since `update` may start again, and a pipe can be read only once. This also returns
 // the number of branches that the ledger had, if the run changed it.
@@ -230,10 +233,11 @@ fn broadcast_on_ledger(
   options: Options,
   master: Frozen<List<u8>>,
   path: Path,
+  wait: Duration,
 ) -> (Outcome, Branches?) {
   var latest: (Outcome, Branches?)? = none
   var texts: (List<u8>?, Text)? = none
-  io.update(path, saved => {
+  io.update(path, wait: wait, saved => {
     // What's saved is the record of a run that started from what was read. Only --resize changes
     // the number of branches.
     claim if succeeds {
@@ -268,11 +272,30 @@ fn broadcast_on_ledger(
     texts = (saved, text)
     text.into_bytes()
   }) catch io.Error(cause) {
-    if texts is some((old_text, new_text)) { check_unchanged(path, old_text, new_text, cause) }
+    if texts is some((old_text, new_text)) {
+      check_unchanged(path, old_text, new_text, cause)
+    } else if cause.reason == :busy {
+      fail NoTurn { cause }
+    }
+
     fail cause
   }
 
   latest else panic("an update that succeeds has run its closure")
+}
+
+// A Duration's `forever` is 31 years, so the second wait is as good as endless.
+fn broadcast_in_turn(
+  options: Options,
+  master: Frozen<List<u8>>,
+  path: Path,
+) -> (Outcome, Branches?) {
+  broadcast_on_ledger(options, master, path, wait: 10s) catch NoTurn(_) {
+    Log.line("broadcast: waiting for another run on this ledger")
+    broadcast_on_ledger(options, master, path, wait: forever - 1s) catch NoTurn(problem) {
+      fail problem.cause
+    }
+  }
 }
 
 fn write_copy_and_report(options: Options, outcome: Outcome, resized_from: Branches?) {
@@ -321,7 +344,7 @@ fn run(options: Options) -> u8 {
 
   master = Frozen.of(read_recording(options.recording.path()))
   (outcome, resized_from) = if options.ledger is some(file) {
-    broadcast_on_ledger(options, master, file.path())
+    broadcast_in_turn(options, master, file.path())
   } else {
     (broadcast(options, master, options.blank_ledger()), none)
   }

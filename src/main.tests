@@ -1137,7 +1137,7 @@ test "a run that waits for a slow one says just that, once, and then runs as usu
     write_file("model", "branches 4\ndispute 1-2\n")
     usual = run_command("book --ledger model --liar 2")
 
-    scenarios.set_disk_fault(:slow(1m))
+    scenarios.set_disk_fault(:slow(10m))
     first = scenarios.start_command("book --ledger ledger --liar 2")
     scenarios.wait(1s)
     second = scenarios.start_command("book --ledger ledger --liar 2")
@@ -1146,8 +1146,8 @@ test "a run that waits for a slow one says just that, once, and then runs as usu
     scenarios.wait(2s)
     expect second.stderr() == waiting_notice
 
-    expect first.wait_for_exit(10m) == 0 and first.stderr() == ""
-    expect second.wait_for_exit(10m) == 0 and second.stderr() == waiting_notice
+    expect first.wait_for_exit(1h) == 0 and first.stderr() == ""
+    expect second.wait_for_exit(1h) == 0 and second.stderr() == waiting_notice
     expect second.stdout() == usual.stdout and read_file("ledger") == two_disputes
   })
 }
