@@ -1180,3 +1180,23 @@ test "wherever a run stalls, the others wait their turn, and say only that" with
     if others is not none { expect read_file("ledger") == two_disputes }
   })
 }
+
+test "a run that's suspended for minutes still sees that --out is a ledger" with scenarios {
+  last_operation = 20
+  operation = each(1..=last_operation)
+  with_tool(() => {
+    write_file("ledger", two_disputes)
+    (_, pause) = sim.pause_at_file_operation(
+      operation,
+      1h,
+      () => expect_refusal("book --out ledger", looks_like_ledger),
+      _ => {
+        scenarios.wait(5m)
+        true
+      },
+    )
+
+    if operation == last_operation { expect pause is none }  // So no operation was left out.
+    expect read_file("ledger") == two_disputes
+  })
+}
