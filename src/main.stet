@@ -149,11 +149,16 @@ fn check_place_for_copy(path: Path) {
   }
 }
 
-// A file that can't be read isn't known to be a ledger, and may still be saved over.
+// A file that can't be read isn't known to be a ledger, and may still be saved over. So this uses
+// `read_exact`, which can't time out on one that can.
 fn begins_like_ledger(path: Path) -> Bool {
-  var start = [u8(0); ledger.max_first_line_size]
-  size = (file_details.open_regular_file(path).read_at(0, edit start)) catch _ { return false }
-  ledger.has_first_line(start[..size])
+  {
+    file = file_details.open_regular_file(path)
+    file.read_exact(0, min(file.size(), ledger.max_first_line_size)) is some(start)
+      and ledger.has_first_line(start)
+  } catch _ {
+    false
+  }
 }
 
 // A file that changes meanwhile is refused, since what was read may be half of each version. A pipe
