@@ -1,7 +1,9 @@
 # Notes
 
 ## Open questions about the spec
-None.
+**Should `book >> book 2>&1` say why it's refused?** A refusal is to say why and to change no file,
+but here its message would be added to the master. The master is kept, so the run exits with 2 and
+prints nothing. Any other error still goes wherever standard error leads.
 
 ## Rules that must always hold
 With at most one liar, whatever it sends or keeps back, from any source and any accepted ledger:

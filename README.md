@@ -189,10 +189,14 @@ stated in `Outcome.keeps_promises` in src/simulation.stet, and don't rest on any
   branches' record at the end of the run.
 - That ledger has the number of branches that the run was among. That's N with `--resize N`, and
   otherwise the old ledger's, if there was one.
+- It saves a copy only where it has looked for a ledger and seen none. Recognizing one is only
+  tested.
+- Once the ledger's save has succeeded, it exits with 2 only by the failure that says so. That
+  failure's words, and a save of the ledger that fails at its last step, are only tested.
 
-These say what's saved, but not whether or where. It's only tested that the ledger and the copy do
-get saved, that neither overwrites the other or the recording, and that a ledger's text is read and
-written correctly.
+It's only tested that the ledger and the copy do get saved, that neither overwrites the other or the
+recording, that the report stays out of the recording, and that a ledger's text is read and written
+correctly.
 
 **Of one honest branch,** whatever arrives:
 - It sends nothing on a disputed link or to an expelled branch, and what arrives there makes no
@@ -239,7 +243,9 @@ Besides those named above, these are only tested:
   message of the wrong kind, or one that can't be read, counts as silence; and that a misshapen part
   or transcript gives the same run as silence, but for the liar's own bytes.
 - **The ledger:** which ledgers are refused; that the next run accepts a resized one; that it's
-  saved first, and whole despite a kill or a power cut; and that runs take turns.
+  saved first, and whole despite a kill or a power cut; that runs take turns; and what a waiting
+  run prints.
 - **The command:** reading the recording; what each named lie does; the report, with its totals of
-  bytes sent and its words for each of the grounds; that a good run does exit with 0; and the rest
-  of the command line, with its defaults, limits and exit codes.
+  bytes sent and its words for each of the grounds; that a good run does exit with 0; that an
+  `--out` with no place is refused before the run; and the rest of the command line, with its
+  defaults, limits and exit codes.

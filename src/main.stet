@@ -32,7 +32,7 @@ claim before io.save(_, saved, _) {
   last read_recording(_) returned recording and saved == recording
 }
 
-// Nor is it saved over a file that was seen to be a ledger, or that wasn't looked at.
+// A copy is only saved where no ledger was seen.
 claim before io.save(path, _, _) { last begins_like_ledger(path) returned false }
 
 // A wait with no end makes the library advise ending the other run, which may be sound.
