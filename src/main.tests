@@ -1153,6 +1153,7 @@ test "a run that waits for a slow one says just that, once, and then runs as usu
 }
 
 test "wherever a run stalls, the others wait their turn, and say only that" with scenarios {
+  set_time_limit(120s)
   last_operation = 60
   operation = each(1..=last_operation)
   stall = each(9s, 11s, 25s)  // After 30 s in one read, the stalled run itself would give up.
