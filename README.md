@@ -44,6 +44,7 @@ which parts are dealt and victims picked. `--lie` chooses what the `--liar` does
 | 1 | the source was expelled before every chunk was agreed |
 | 2 | an option is wrong, the ledger is refused, or a file can't be read or saved |
 | 3 | every chunk was agreed, but a lying source made the contents differ from the recording |
+| 141 | the report's reader had gone, as after `\| head`; the ledger and the copy are saved by then |
 
 With 1 or 3, no copy is saved, and a file that's already at `--out` stays as it was.
 
@@ -88,9 +89,9 @@ Disputes are in the order found, and any expulsion comes last. Its grounds are `
 old findings and then new, while its inquiries, rounds and bytes are this run's alone.
 
 A run that ends with 0, 1 or 3 saves the ledger, before `--out` and the report. If it can't, it
-exits with 2 and writes neither. If the copy or the report then fails, as on a full disk, it exits
-with 2 and the message adds "the ledger was saved". A run that's killed leaves the old ledger or the
-new one.
+exits with 2 and writes neither. If the copy or the report then fails, as on a full disk or for lack
+of permission, it exits with 2 and the message adds "the ledger was saved". A run that's killed
+leaves the old ledger or the new one.
 
 Runs on one ledger take turns. One that has waited 10 seconds prints
 `broadcast: waiting for another run on this ledger` once, on standard error, and goes on waiting for
@@ -126,7 +127,7 @@ With a smaller N, the highest-numbered ones have closed. To go on with the ledge
 
 If N is already the ledger's number, or there's no ledger yet, it's the same as `--branches N`. The
 old ledger is checked against its own number of branches. These are refused too:
-- `--resize` without `--ledger`, or with `--branches`
+- `--resize` without `--ledger`, or with `--branches`, even if their numbers are the same
 - a `--source` or `--liar` that isn't less than N
 - closing a branch that's in a dispute or was expelled
 
@@ -135,6 +136,7 @@ No finding is ever forgotten, so closing such a branch takes a new ledger.
 ## Slips with files
 These are refused before the run, with or without `--ledger`. Each exits with 2, prints no report and
 changes no file:
+- An `--out` that's the recording itself, or the file or pipe that the report goes to.
 - An `--out` that looks like a ledger, as after swapping the two names. That's a plain file, or a
   link to one, whose first line is `branches N`, with N from 4 to 200. So an old copy of a recording
   that begins with such a line has to be removed by hand. A file that can't be read isn't protected.
@@ -143,6 +145,13 @@ changes no file:
   the recording. With `> book`, the shell has already emptied the master, but `--out` is left alone.
 - An `--out` that's a folder or a pipe, or isn't in a folder that exists, even if the run would have
   saved no copy. `/dev/null` works.
+
+## Limits
+- A pipe that ends early is taken for the whole recording, and that can replace a good copy. The run
+  can't tell that the writer died, so it exits with 0. Give the recording as a file where you can.
+- Two hard links to a ledger become two ledgers once one is saved. Symbolic links stay one ledger.
+- A lying source with one dispute can spoil every book and stay in, because its closed link uses up
+  the check part. Each such run exits with 3, so send from another branch with `--source`.
 
 ## How it works
 1. **Exchange** (src/exchange.stet, two rounds). The source codes the chunk as one part for each
@@ -155,8 +164,9 @@ changes no file:
    transcript, or for an alarm or a lack of one that its own transcript contradicts. Unless the
    source is expelled, the chunk in its transcript is kept.
 
-A dealt part of the wrong size isn't relayed, and a transcript that isn't valid isn't echoed. Each
-counts as silence, though what the liar itself sent still counts in "bytes sent".
+A part that's due and doesn't come is a mismatch, even where it could be rebuilt. A message that
+can't be read, or is of the wrong kind for its round, counts as silence. So does a dealt part of the
+wrong size, which isn't relayed, and a transcript that isn't valid, which isn't echoed.
 
 src/branch.stet puts these together as the rules of one branch, which know nothing of the simulator.
 src/proofs/ says what's true of all the branches between rounds, and why each round keeps it true.
