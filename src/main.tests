@@ -106,6 +106,30 @@ test "an empty recording takes no rounds" with scenarios {
   })
 }
 
+test "an empty recording replaces an older copy, even if its source is silent" with scenarios {
+  expected = """
+    recording: 0 bytes in 0 chunks
+    rounds: 0 of at most 4
+    disputes: none
+    expelled: none
+    bytes sent: 0
+      parts: 0
+      alarms: 0
+      transcripts: 0
+    honest branches: 1, 2, 3
+    agreed contents: 0 bytes, the same as the source's recording
+      sha256: e3b0c44298fc1c149afbf4c8996fb92427ae41e4649b934ca495991b7852b855
+
+    """
+
+  with_tool(() => {
+    write_file("copy", "an older copy")
+    expect run_command("empty --liar 0 --lie silent --out copy")
+      == CommandResult { stdout: expected }
+    expect read_file("copy") == ""
+  })
+}
+
 test "an incomplete recording exits with 1, and isn't saved" with scenarios {
   with_tool(() => {
     result = run_command("book --chunk-size 6 --liar 0 --lie silent --from-chunk 2 -o copy")
@@ -277,12 +301,49 @@ test "a chosen source is named on the second line, even if it's branch 0" with s
 }
 
 test "victims are picked round the ring, and reported by their own numbers" with scenarios {
+  expected = """
+    recording: 25 bytes in 5 chunks
+    source: branch 2
+    rounds: 24 of at most 24
+    inquiry in chunk 0: alarm from 0; dispute 0-3
+    inquiry in chunk 1: alarm from 0; dispute 0-1
+    disputes: 0-3, 0-1
+    expelled: branch 0, for disputing more peers than could be lying
+    bytes sent: 1,890
+      parts: 188
+      alarms: 440
+      transcripts: 1,262
+    honest branches: 1, 2, 3
+    agreed contents: 25 bytes, the same as the source's recording
+      sha256: 4bd90e39fc50b9ac0ba0ced173d7b4a4f1eb42dc67d71f30377d2e6081ed384c
+
+    """
+
   with_tool(() => {
-    lines = run_command("book --chunk-size 6 --source 2 --liar 0 --lie slander").stdout.lines()
-    expect lines[3] == "inquiry in chunk 0: alarm from 0; dispute 0-3"
-    expect lines[4] == "inquiry in chunk 1: alarm from 0; dispute 0-1"
-    expect lines[5] == "disputes: 0-3, 0-1"
-    expect lines.has("honest branches: 1, 2, 3")
+    expect run_command("book --chunk-size 6 --source 2 --liar 0 --lie slander")
+      == CommandResult { stdout: expected }
+  })
+}
+
+test "a two-faced branch is outvoted, and the report shows no finding" with scenarios {
+  expected = """
+    recording: 25 bytes in 3 chunks
+    rounds: 12 of at most 16
+    disputes: none
+    expelled: none
+    bytes sent: 952
+      parts: 352
+      alarms: 600
+      transcripts: 0
+    honest branches: 0, 1, 2, 4
+    agreed contents: 25 bytes, the same as the source's recording
+      sha256: 4bd90e39fc50b9ac0ba0ced173d7b4a4f1eb42dc67d71f30377d2e6081ed384c
+
+    """
+
+  with_tool(() => {
+    expect run_command("book --branches 5 --chunk-size 10 --liar 3 --lie two-faced")
+      == CommandResult { stdout: expected }
   })
 }
 
@@ -295,6 +356,7 @@ test "options that make no sense are refused" with scenarios {
     for (options, message) in [
       ("--branches 3", "--branches: has to be at least 4, to outvote a liar"),
       ("--branches 9223372036854775807", "--branches: has to be at most 200"),
+      ("--branches 99999999999999999999", "--branches: has to be at least 4 and at most 200"),
       ("--chunk-size 0", "--chunk-size must be at least 1"),
       ("--liar 4", "--liar has to be less than the number of branches"),
       ("--lie silent", "--lie and --from-chunk need --liar"),
@@ -310,6 +372,31 @@ test "options that make no sense are refused" with scenarios {
     }
 
     expect read_file("book") == recording
+  })
+}
+
+test "where several refusals apply, the earliest check gives its own" with scenarios {
+  saved = "branches 6\ndispute 1-2\n"
+  too_high = "has to be less than the number of branches (see --help)"
+  with_tool(() => {
+    write_file("ledger", saved)
+    for (arguments, message) in [
+      ("book --source 4 --liar 4 --out book", "--source {too_high}"),
+      ("book --ledger book --out book", "--out is the recording itself (see --help)"),
+      ("book --ledger ledger --out ./ledger", "--ledger is the same file as --out (see --help)"),
+      ("missing --out ledger", looks_like_ledger),
+      ("book --ledger ledger --liar 6", "--liar {too_high}"),
+      // With --resize, the number of branches is known before any file is read.
+      ("missing --ledger ledger --resize 5 --source 5", "--source {too_high}"),
+      ("missing --ledger ledger --branches 5 --source 5", `"missing": no such file or folder`),
+      (
+        "book --ledger ledger --branches 5 --source 6",
+        "--branches is 5, but the ledger has 6 (see --help)",
+      ),
+    ] {
+      expect_refusal(arguments, message)
+      expect read_file("ledger") == saved and read_file("book") == recording
+    }
   })
 }
 
@@ -821,6 +908,36 @@ test "a resize that's refused leaves the ledger and the copy as they were" with 
       expect_refusal("book --ledger ledger --out copy --resize {options}", message)
       expect read_file("ledger") == before and read_file("copy") == "an older copy"
     }
+  })
+}
+
+test "a branch that a run has expelled can't then be closed" with scenarios {
+  expected = """
+    recording: 25 bytes in 3 chunks
+    known before: nothing
+    rounds: 14 of at most 16
+    inquiry in chunk 1: alarm from 4; violation by 4
+    disputes: none
+    expelled: branch 4, for an alarm that its own transcript doesn't bear out
+    bytes sent: 2,605
+      parts: 310
+      alarms: 520
+      transcripts: 1,775
+    honest branches: 0, 1, 2, 3
+    agreed contents: 25 bytes, the same as the source's recording
+      sha256: 4bd90e39fc50b9ac0ba0ced173d7b4a4f1eb42dc67d71f30377d2e6081ed384c
+
+    """
+
+  with_tool(() => {
+    expect run_command(
+      "book --ledger ledger --branches 5 --chunk-size 10 --liar 4 --lie false-alarm --from-chunk 1"
+    ) == CommandResult { stdout: expected }
+    expect_refusal(
+      "book --ledger ledger --resize 4",
+      "--resize is too small: closing branch 4 would lose the ledger's findings about it",
+    )
+    expect read_file("ledger") == "branches 5\nexpelled 4 false-alarm\n"
   })
 }
 
