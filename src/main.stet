@@ -3,29 +3,10 @@ import cli
 import file_details
 import io
 import ./ledger { Ledger }
-import ./liar { Liar, Lie }
-import ./plan { BranchId, Branches, ChunkSize }
+import ./command_line { Options, read_options, refusal }
+import ./plan { Branches }
 import ./report
-import ./simulation { Outcome, Setup }
-
-// Simulates the broadcast of a recording from one branch to the others, of which one may lie.
-data Options {
-  recording: cli.File,
-  branches: Branches?,            // how many branches, by default the ledger's number or 4
-  chunk_size: ChunkSize = 65536,  // how many bytes they agree on at a time
-  source: BranchId?,              // the branch that sends, 0 by default
-  liar: BranchId?,                // the branch that lies, counting from 0
-  lie: Lie?,                      // how it lies, corrupt by default
-  from_chunk: Size?,              // the chunk where it starts to lie, 0 by default
-  seed: Int?,                     // the seed for --lie random, 0 by default
-  ledger: cli.File?,              // where to keep disputes and expulsions from run to run
-  resize: Branches?,              // the ledger's new number of branches, from this run on
-  out: cli.File?,                 // where to save the agreed contents, if they're the recording
-}
-
-Options is cli.Cli { recording as "FILE", lie as "--lie", out as "-o --out" }
-
-const program = "broadcast"
+import ./simulation { Outcome }
 
 // Apart from the ledger, nothing is ever saved but the recording that was read, byte for byte.
 claim before io.save(_, saved, _) {
@@ -41,77 +22,32 @@ claim before io.update(_, _, wait, _) { wait < forever }
 claim never uses files except [files.read, io.save, io.update]
 claim never uses io.update except [broadcast_on_ledger]
 
-fn Options.sender(self) -> BranchId { @source else 0 }
-
-fn Options.blank_ledger(self) -> Ledger { Ledger { branch_count: @branches else @resize else 4 } }
-
-// Says what's wrong if the options don't go together.
-fn Options.conflict(self) -> LogLine? {
-  if @seed is not none and @lie != :random { return "--seed needs --lie random" }
-  if @liar is none and (@lie is not none or @from_chunk is not none) {
-    return "--lie and --from-chunk need --liar"
-  }
-
-  if @liar is some(liar) and @lie is some(lie) and not lie.suits(liar, @sender()) {
-    return "the source gets no parts to slander"
-  }
-
-  if @resize is not none {
-    if @ledger is none { return "--resize needs --ledger" }
-    if @branches is not none { return "--resize can't be given with --branches" }
-  }
-
-  // If the number of branches is up to the ledger, the rest has to wait for this run's turn.
-  if @ledger is none or @resize is not none { @conflict_with(@blank_ledger()) } else { none }
-}
-
-fn Options.conflict_with(self, known: Ledger) -> LogLine? {
-  count = known.branch_count
-  if @branches is some(given) and given != count {
-    return "--branches is {given}, but the ledger has {count}"
-  }
-
-  if @sender() >= count { return "--source has to be less than the number of branches" }
-  if @liar is some(liar) {
-    if liar >= count { return "--liar has to be less than the number of branches" }
-    if not known.trust.could_blame(liar) {
-      return "--liar {liar} would be a second liar, since the ledger blames another branch"
-    }
-  }
-
-  if known.trust.is_expelled(@sender()) {
-    return "branch {@sender()} was expelled, so choose another to send with --source"
-  }
-
-  none
-}
-
 // A copy has to be a file of its own.
-fn Options.overwrites_recording(self) -> Bool {
-  @out is some(out) and io.is_same_file(@recording.path(), out.path())
+fn overwrites_recording(options: Options) -> Bool {
+  options.out is some(out) and io.is_same_file(options.recording.path(), out.path())
 }
 
 // The report would end up in the copy, or be replaced by it. A terminal or /dev/null keeps neither.
-fn Options.collides_with_report(self) -> Bool {
-  @out is some(out)
+fn collides_with_report(options: Options) -> Bool {
+  options.out is some(out)
     and io.is_same_file("/dev/stdout", out.path())
     and io.stat(out.path())?.kind != :char_device
 }
 
 // A pipe or a terminal keeps nothing, so it may both give the recording and take the output.
-fn Options.is_recording(self, stream: Path) -> Bool {
-  io.is_same_file(stream, @recording.path()) and io.stat(stream)?.kind == :file
+fn is_recording(options: Options, stream: Path) -> Bool {
+  io.is_same_file(stream, options.recording.path()) and io.stat(stream)?.kind == :file
 }
 
 // Says what else the ledger's file would be used for, if anything.
-fn Options.other_use_of_ledger(self) -> LogLine? {
-  path = (try @ledger).path()
+fn other_use_of_ledger(options: Options) -> LogLine? {
+  path = (try options.ledger).path()
   if io.is_same_file(path, "/dev/stdout") { return "standard output, where the report goes" }
 
   // Saving through a link creates the file that it leads to.
   target = file_details.resolve_link(path)
-  if is_same_place(target, @recording.path()) { return "the recording itself" }
-  if @out is some(out) and is_same_place(target, file_details.resolve_link(out.path())) {
+  if is_same_place(target, options.recording.path()) { return "the recording itself" }
+  if options.out is some(out) and is_same_place(target, file_details.resolve_link(out.path())) {
     return "the same file as --out"
   }
 
@@ -171,21 +107,6 @@ fn read_recording(path: Path) -> List<u8> {
   recording
 }
 
-// The promises are proved of every setup, and whatever is accepted makes one.
-fn Options.setup(self, master: Frozen<List<u8>>, known: Ledger) -> Setup {
-  claim never panics
-
-  if @conflict_with(known) is some(problem) { fail cli.invalid(program, problem) }
-  Setup {
-    master,
-    branch_count: known.branch_count,
-    chunk_size: @chunk_size,
-    source: @sender(),
-    liar: @liar,
-    known: known.trust,
-  }
-}
-
 fn broadcast(options: Options, master: Frozen<List<u8>>, known: Ledger) -> Outcome {
   // No finding is lost. Each inquiry adds a strike, and a ledger can have only two.
   claim if succeeds {
@@ -193,12 +114,7 @@ fn broadcast(options: Options, master: Frozen<List<u8>>, known: Ledger) -> Outco
       and known.trust.strikes() + result.inquiries().size <= result.trust().strikes() <= 2
   }
 
-  liar = Liar {
-    lie: options.lie else :corrupt,
-    from_chunk: options.from_chunk else 0,
-    seed: options.seed else 0,
-  }
-
+  liar = options.lying()
   simulation.run(options.setup(master, known), turn => liar.act(turn))
 }
 
@@ -263,7 +179,12 @@ fn broadcast_on_ledger(
       }
     }
 
-    found = if saved is some(text) { ledger.parse(text) } else { options.blank_ledger() }
+    found = if saved is some(text) {
+      ledger.parse(text)
+    } else {
+      Ledger { branch_count: options.branch_count() }
+    }
+
     known = found.resized(options.resize else found.branch_count)
     outcome = broadcast(options, master, known)
     text = Ledger { ..known, trust: outcome.trust() }.text()
@@ -321,29 +242,24 @@ fn run(options: Options) -> u8 {
     (succeeds and result != 2) or fails LateFailure { is_ledger_surely_saved: true, .. }
   }
 
-  if options.conflict() is some(problem) { return cli.report(cli.invalid(program, problem)) }
-  if options.overwrites_recording() {
-    return cli.report(cli.invalid(program, "--out is the recording itself"))
+  if overwrites_recording(options) { fail refusal("--out is the recording itself") }
+
+  if collides_with_report(options) {
+    fail refusal("--out is standard output, where the report goes")
   }
 
-  if options.collides_with_report() {
-    return cli.report(cli.invalid(program, "--out is standard output, where the report goes"))
-  }
+  if other_use_of_ledger(options) is some(other) { fail refusal("--ledger is {other}") }
 
-  if options.other_use_of_ledger() is some(other) {
-    return cli.report(cli.invalid(program, "--ledger is {other}"))
-  }
-
-  if options.is_recording("/dev/stdout") {
+  if is_recording(options, "/dev/stdout") {
     // After `>> book 2>&1`, the refusal's own message would spoil the recording.
-    if options.is_recording("/dev/stderr") { return 2 }
-    fail cli.invalid(program, "the recording is standard output, where the report goes")
+    if is_recording(options, "/dev/stderr") { return 2 }
+    fail refusal("the recording is standard output, where the report goes")
   }
 
   if options.out is some(out) {
     check_place_for_copy(out.path())
     if begins_like_ledger(out.path()) {
-      fail cli.invalid(program, "--out looks like a ledger, which a copy may not replace")
+      fail refusal("--out looks like a ledger, which a copy may not replace")
     }
   }
 
@@ -351,7 +267,7 @@ fn run(options: Options) -> u8 {
   (outcome, resized_from) = if options.ledger is some(file) {
     broadcast_in_turn(options, master, file.path())
   } else {
-    (broadcast(options, master, options.blank_ledger()), none)
+    (broadcast(options, master, Ledger { branch_count: options.branch_count() }), none)
   }
 
   write_copy_and_report(options, outcome, resized_from) catch cause {
@@ -362,13 +278,6 @@ fn run(options: Options) -> u8 {
   if outcome.is_intact() { 0 } else if outcome.is_complete() { 3 } else { 1 }
 }
 
-// A number that's too long for an Int never reaches its type's rule, so cli gives no limit for it.
-fn with_branch_limit(take problem: cli.Error) -> cli.Error {
-  counts_branches = "{problem.name}" is "--branches" | "--resize"
-  if not (counts_branches and "{problem}".contains(" is out of range")) { return problem }
-  cli.invalid(program, "{problem.name}: has to be at least 4 and at most 200")
-}
-
 fn main() -> u8 {
   // Apart from --help, exit code 0 means that every honest branch holds the recording.
   claim if result == 0 {
@@ -377,8 +286,7 @@ fn main() -> u8 {
     }
   }
 
-  options = cli.read<Options>(program) catch e { return cli.report(with_branch_limit(e)) }
-  run(options) catch e {
+  run(read_options()) catch e {
     match e {
       cli.Error(problem) => cli.report(problem)
       ledger.Invalid(invalid) => io.report(2, "broadcast: can't use the ledger: {invalid.reason}")
