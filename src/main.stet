@@ -1,4 +1,7 @@
-// The command, which reads a recording, simulates its broadcast and prints a report.
+// The command, which reads a recording, simulates its broadcast and prints a report. Only this
+// module may use files, so the code that does is in its parts.
+part file_checks
+
 import cli
 import file_details
 import io
@@ -21,91 +24,6 @@ claim before io.update(_, _, wait, _) { wait < forever }
 
 claim never uses files except [files.read, io.save, io.update]
 claim never uses io.update except [broadcast_on_ledger]
-
-// A copy has to be a file of its own.
-fn overwrites_recording(options: Options) -> Bool {
-  options.out is some(out) and io.is_same_file(options.recording.path(), out.path())
-}
-
-// The report would end up in the copy, or be replaced by it. A terminal or /dev/null keeps neither.
-fn collides_with_report(options: Options) -> Bool {
-  options.out is some(out)
-    and io.is_same_file("/dev/stdout", out.path())
-    and io.stat(out.path())?.kind != :char_device
-}
-
-// A pipe or a terminal keeps nothing, so it may both give the recording and take the output.
-fn is_recording(options: Options, stream: Path) -> Bool {
-  io.is_same_file(stream, options.recording.path()) and io.stat(stream)?.kind == :file
-}
-
-// Says what else the ledger's file would be used for, if anything.
-fn other_use_of_ledger(options: Options) -> LogLine? {
-  path = (try options.ledger).path()
-  if io.is_same_file(path, "/dev/stdout") { return "standard output, where the report goes" }
-
-  // Saving through a link creates the file that it leads to.
-  target = file_details.resolve_link(path)
-  if is_same_place(target, options.recording.path()) { return "the recording itself" }
-  if options.out is some(out) and is_same_place(target, file_details.resolve_link(out.path())) {
-    return "the same file as --out"
-  }
-
-  none
-}
-
-// Names are compared as well as files, since the ledger may not exist yet, or another run may be
-// replacing it. A pipe has no name to compare.
-fn is_same_place(target: Path, other: Path) -> Bool {
-  has_name = io.stat(other)?.kind is none | some(:file)
-  (has_name and io.is_within(target, other) and io.is_within(other, target))
-    or io.is_same_file(target, other)
-}
-
-// Fails if the copy would be a folder or a pipe, or has no folder to go in. Any other trouble is
-// left for the save to find.
-fn check_place_for_copy(path: Path) {
-  if io.stat(path) is some(found) {
-    if found.kind == :folder { fail io.error(path, :is_folder) }
-    if found.kind == :pipe { fail io.error(path, :not_file) }
-    return
-  }
-
-  // The limits deny a link that leads into a missing folder.
-  target = file_details.resolve_link(path) catch io.Error { reason: :denied, .. } {
-    fail io.error(path, :missing)
-  }
-
-  // A name that ends in a slash can only be a folder's, and there's none.
-  if target.display().ends_with("/") { fail io.error(path, :missing) }
-
-  // Unlike a `stat` of the folder, this doesn't need the limits to list it.
-  if FileInfo.open_parent(target, :read) is :failed(reason) and reason is :missing | :not_folder {
-    fail io.error(path, reason)
-  }
-}
-
-// A file that can't be read isn't known to be a ledger, and may still be saved over. So this uses
-// `read_exact`, which can't time out on one that can.
-fn begins_like_ledger(path: Path) -> Bool {
-  {
-    file = file_details.open_regular_file(path)
-    file.read_exact(0, min(file.size(), ledger.max_first_line_size)) is some(start)
-      and ledger.has_first_line(start)
-  } catch _ {
-    false
-  }
-}
-
-// A file that changes meanwhile is refused, since what was read may be half of each version. A pipe
-// changes whenever it's written to, and can only be read as it comes.
-fn read_recording(path: Path) -> List<u8> {
-  file = io.open(path)
-  before = file.stat()
-  recording = file.read_all()
-  if before.kind == :file and file.stat() != before { fail file.error(:changed) }
-  recording
-}
 
 fn broadcast(options: Options, master: Frozen<List<u8>>, known: Ledger) -> Outcome {
   // No finding is lost. Each inquiry adds a strike, and a ledger can have only two.
@@ -242,27 +160,7 @@ fn run(options: Options) -> u8 {
     (succeeds and result != 2) or fails LateFailure { is_ledger_surely_saved: true, .. }
   }
 
-  if overwrites_recording(options) { fail refusal("--out is the recording itself") }
-
-  if collides_with_report(options) {
-    fail refusal("--out is standard output, where the report goes")
-  }
-
-  if other_use_of_ledger(options) is some(other) { fail refusal("--ledger is {other}") }
-
-  if is_recording(options, "/dev/stdout") {
-    // After `>> book 2>&1`, the refusal's own message would spoil the recording.
-    if is_recording(options, "/dev/stderr") { return 2 }
-    fail refusal("the recording is standard output, where the report goes")
-  }
-
-  if options.out is some(out) {
-    check_place_for_copy(out.path())
-    if begins_like_ledger(out.path()) {
-      fail refusal("--out looks like a ledger, which a copy may not replace")
-    }
-  }
-
+  check_files(options)
   master = Frozen.of(read_recording(options.recording.path()))
   (outcome, resized_from) = if options.ledger is some(file) {
     broadcast_in_turn(options, master, file.path())
@@ -289,6 +187,7 @@ fn main() -> u8 {
   run(read_options()) catch e {
     match e {
       cli.Error(problem) => cli.report(problem)
+      SilentRefusal(_) => 2
       ledger.Invalid(invalid) => io.report(2, "broadcast: can't use the ledger: {invalid.reason}")
       ledger.CannotClose(problem) => io.report(2, "broadcast: --resize is too small: {problem}")
       io.Error(problem) => io.report(2, "broadcast: {problem}")
