@@ -1,6 +1,6 @@
 // The command, which reads a recording, simulates its broadcast and prints a report. Only this
 // module may use files, so the code that does is in its parts.
-part file_checks
+part file_checks, ledger_turn
 
 import cli
 import file_details
@@ -23,157 +23,71 @@ claim before io.save(path, _, _) { last begins_like_ledger(path) returned false 
 claim before io.update(_, _, wait, _) { wait < forever }
 
 claim never uses files except [files.read, io.save, io.update]
-claim never uses io.update except [broadcast_on_ledger]
+claim never uses io.update except [take_turn]
 
-fn broadcast(options: Options, master: Frozen<List<u8>>, known: Ledger) -> Outcome {
+// A broadcast that has ended.
+data Run {
+  outcome: Outcome,
+  resized_from: Branches? = none,  // the ledger's old number of branches, if the run changed it
+}
+
+// The outcome is one that the simulator gave for this recording.
+spec fn is_run_of(master: Frozen<List<u8>>, outcome: Outcome) -> Bool {
+  outcome.setup.master == master
+    and any simulation.run(_, _) returned simulated { identical(simulated, outcome) }
+}
+
+// What a run starts from if it has no ledger, or its ledger doesn't exist yet.
+fn new_ledger(options: Options) -> Ledger { Ledger { branch_count: options.branch_count() } }
+
+fn broadcast(options: Options, master: Frozen<List<u8>>, before: Ledger) -> Outcome {
+  claim if succeeds { is_run_of(master, result) }
+
   // No finding is lost. Each inquiry adds a strike, and a ledger can have only two.
   claim if succeeds {
-    result.trust().remembers(known.trust)
-      and known.trust.strikes() + result.inquiries().size <= result.trust().strikes() <= 2
+    result.trust().remembers(before.trust)
+      and before.trust.strikes() + result.inquiries().size <= result.trust().strikes() <= 2
   }
 
   liar = options.lying()
-  simulation.run(options.setup(master, known), turn => liar.act(turn))
+  simulation.run(options.setup(master, before), turn => liar.act(turn))
 }
 
-// A failure that came too late to leave the ledger as it was, or may have.
-data LateFailure { cause: io.Error, is_ledger_surely_saved: Bool = true }
-
-LateFailure is Shown {
-  fn text(self) -> LogLine {
-    if @is_ledger_surely_saved {
-      "{@cause}; the ledger was saved"
-    } else {
-      "{@cause}; the ledger may have been saved"
-    }
-  }
-}
-
-// A save can fail after the new ledger has taken the old one's place, so this looks at what's
-// there.
-fn check_unchanged(path: Path, old_text: [u8]?, new_text: [u8], cause: io.Error) {
-  found = some(io.read(path)) catch e {
-    if e.reason != :missing { fail LateFailure { cause, is_ledger_surely_saved: false } }
-    none
+fn write_copy_and_report(options: Options, run: Run) {
+  if run.outcome.is_intact() and options.out is some(out) {
+    io.save(out.path(), run.outcome.contents())
   }
 
-  if found != old_text {
-    fail LateFailure { cause, is_ledger_surely_saved: found == new_text }
-  }
-}
-
-// The wait for a turn on the ledger ended before the run could begin.
-data NoTurn { cause: io.Error }
-
-// Other runs on this ledger wait from when it's read until it's saved. The recording is read
-// beforehand, since `update` may start again, and a pipe can be read only once. This also returns
-// the number of branches that the ledger had, if the run changed it.
-fn broadcast_on_ledger(
-  options: Options,
-  master: Frozen<List<u8>>,
-  path: Path,
-  wait: Duration,
-) -> (Outcome, Branches?) {
-  var latest: (Outcome, Branches?)? = none
-  var texts: (List<u8>?, Text)? = none
-  io.update(path, wait: wait, saved => {
-    // What's saved is the record of a run that started from what was read. Only --resize changes
-    // the number of branches.
-    claim if succeeds {
-      any broadcast(_, _, before) returned outcome {
-        (saved is none or any ledger.parse(read) returned parsed {
-          read == saved
-            and identical(parsed.trust, before.trust)
-            and before.branch_count == (options.resize else parsed.branch_count)
-        })
-          and any Ledger.text(after) returned text {
-            result == text.bytes
-              and after.branch_count == before.branch_count
-              and after.branch_count == outcome.setup.branch_count
-              and (options.resize is none or options.resize == after.branch_count)
-              and outcome.honest.first() is some(branch)
-              and identical(after.trust, branch.trust)
-          }
-      }
-    }
-
-    found = if saved is some(text) {
-      ledger.parse(text)
-    } else {
-      Ledger { branch_count: options.branch_count() }
-    }
-
-    known = found.resized(options.resize else found.branch_count)
-    outcome = broadcast(options, master, known)
-    text = Ledger { ..known, trust: outcome.trust() }.text()
-    resized_from = if known.branch_count != found.branch_count {
-      some(found.branch_count)
-    } else {
-      none
-    }
-
-    latest = (outcome, resized_from)
-    texts = (saved, text)
-    text.into_bytes()
-  }) catch io.Error(cause) {
-    if texts is some((old_text, new_text)) {
-      check_unchanged(path, old_text, new_text, cause)
-    } else if cause.reason == :busy {
-      fail NoTurn { cause }
-    }
-
-    fail cause
-  }
-
-  latest else panic("an update that succeeds has run its closure")
-}
-
-// A Duration's `forever` is 31 years, so the second wait is as good as endless.
-fn broadcast_in_turn(
-  options: Options,
-  master: Frozen<List<u8>>,
-  path: Path,
-) -> (Outcome, Branches?) {
-  broadcast_on_ledger(options, master, path, wait: 10s) catch NoTurn(_) {
-    Log.line("broadcast: waiting for another run on this ledger")
-    broadcast_on_ledger(options, master, path, wait: forever - 1s) catch NoTurn(problem) {
-      fail problem.cause
-    }
-  }
-}
-
-fn write_copy_and_report(options: Options, outcome: Outcome, resized_from: Branches?) {
-  if outcome.is_intact() and options.out is some(out) { io.save(out.path(), outcome.contents()) }
   text = report.describe(
-    outcome,
+    run.outcome,
     shows_source: options.source is not none,
     shows_known: options.ledger is not none,
-    resized_from,
+    resized_from: run.resized_from,
   )
 
   io.with_stdout(print => print(text))
 }
 
-fn run(options: Options) -> u8 {
+// Returns the exit code of a broadcast that ends. Whatever exits with 2 is a failure.
+fn carry_out(options: Options) -> u8 {
   // Once the ledger has been saved, any failure says so.
   claim if io.update returned _ {
-    (succeeds and result != 2) or fails LateFailure { is_ledger_surely_saved: true, .. }
+    (succeeds and result != 2) or fails WriteFailure { ledger: :saved, .. }
   }
 
   check_files(options)
   master = Frozen.of(read_recording(options.recording.path()))
-  (outcome, resized_from) = if options.ledger is some(file) {
-    broadcast_in_turn(options, master, file.path())
+  run = if options.ledger is some(file) {
+    broadcast_on_ledger(options, master, file.path())
   } else {
-    (broadcast(options, master, Ledger { branch_count: options.branch_count() }), none)
+    Run { outcome: broadcast(options, master, new_ledger(options)) }
   }
 
-  write_copy_and_report(options, outcome, resized_from) catch cause {
-    if options.ledger is not none { fail LateFailure { cause } }
-    fail cause
+  write_copy_and_report(options, run) catch cause {
+    fail WriteFailure { cause, ledger: if options.ledger is none { :unchanged } else { :saved } }
   }
 
-  if outcome.is_intact() { 0 } else if outcome.is_complete() { 3 } else { 1 }
+  if run.outcome.is_intact() { 0 } else if run.outcome.is_complete() { 3 } else { 1 }
 }
 
 fn main() -> u8 {
@@ -184,14 +98,14 @@ fn main() -> u8 {
     }
   }
 
-  run(read_options()) catch e {
+  carry_out(read_options()) catch e {
     match e {
       cli.Error(problem) => cli.report(problem)
       SilentRefusal(_) => 2
       ledger.Invalid(invalid) => io.report(2, "broadcast: can't use the ledger: {invalid.reason}")
       ledger.CannotClose(problem) => io.report(2, "broadcast: --resize is too small: {problem}")
       io.Error(problem) => io.report(2, "broadcast: {problem}")
-      LateFailure(problem) => io.report(2, "broadcast: {problem}")
+      WriteFailure(problem) => io.report(2, "broadcast: {problem}")
     }
   }
 }
