@@ -1,14 +1,11 @@
 // These tests run the real main on a simulated machine.
 import codec
-import file_details
 import sha256
 import sim
 import server/scenarios { CommandResult, main_host, read_file, run_command, write_file }
-
-const recording = "It was the best of times."
-
-fn with_tool(scene: fn()) {
-  scenarios.run(main, autostart: false, files: [("book", recording), ("empty", "")], scene)
+import ./command/helpers {
+  empty_hash, expect_refusal, looks_like_ledger, make_link, recording, recording_hash, set_mode,
+  two_disputes, with_tool,
 }
 
 test "the report shows each inquiry, the bytes sent and what was agreed" with scenarios {
@@ -25,7 +22,7 @@ test "the report shows each inquiry, the bytes sent and what was agreed" with sc
       transcripts: 1,322
     honest branches: 0, 1, 3
     agreed contents: 25 bytes, the same as the source's recording
-      sha256: 4bd90e39fc50b9ac0ba0ced173d7b4a4f1eb42dc67d71f30377d2e6081ed384c
+      sha256: {recording_hash}
 
     """
 
@@ -48,7 +45,7 @@ test "with no options, four branches agree and nobody lies" with scenarios {
       transcripts: 0
     honest branches: 0, 1, 2, 3
     agreed contents: 25 bytes, the same as the source's recording
-      sha256: 4bd90e39fc50b9ac0ba0ced173d7b4a4f1eb42dc67d71f30377d2e6081ed384c
+      sha256: {recording_hash}
 
     """
 
@@ -118,7 +115,7 @@ test "an empty recording replaces an older copy, even if its source is silent" w
       transcripts: 0
     honest branches: 1, 2, 3
     agreed contents: 0 bytes, the same as the source's recording
-      sha256: e3b0c44298fc1c149afbf4c8996fb92427ae41e4649b934ca495991b7852b855
+      sha256: {empty_hash}
 
     """
 
@@ -191,7 +188,7 @@ test "a lying source that leaves the recording as it is exits with 0, and saves 
       transcripts: 780
     honest branches: 1, 2, 3
     agreed contents: 25 bytes, the same as the source's recording
-      sha256: 4bd90e39fc50b9ac0ba0ced173d7b4a4f1eb42dc67d71f30377d2e6081ed384c
+      sha256: {recording_hash}
 
     """
 
@@ -205,7 +202,6 @@ test "a lying source that leaves the recording as it is exits with 0, and saves 
 
 // The report's digest says what was agreed, so this doesn't rely on the command's own comparison.
 test "whatever the lie, only the recording itself is saved, or exits with 0" with scenarios {
-  digest = codec.hex(sha256.sha256(recording))
   named = ["corrupt", "grudge", "false-alarm", "two-faced", "silent"].map(lie => "--lie {lie}")
   seeded = List.filled_by(20, seed => "--lie random --seed {seed}")
   older: Text? = each(none, "an older copy")
@@ -219,7 +215,7 @@ test "whatever the lie, only the recording itself is saved, or exits with 0" wit
         command = "book --liar {liar} --chunk-size {chunk_size} {lie}"
         result = run_command("{command} --out {out}")
         expect result == run_command(command)
-        if result.stdout.ends_with("  sha256: {digest}\n") {
+        if result.stdout.ends_with("  sha256: {recording_hash}\n") {
           expect result.exit_code == 0 and read_file(out) == recording
         } else {
           is_whole = result.stdout.contains("\nagreed contents: 25 bytes")
@@ -256,7 +252,7 @@ test "a dealt part that's a byte too long isn't relayed" with scenarios {
       transcripts: 1,632
     honest branches: 1, 2, 3
     agreed contents: 25 bytes, the same as the source's recording
-      sha256: 4bd90e39fc50b9ac0ba0ced173d7b4a4f1eb42dc67d71f30377d2e6081ed384c
+      sha256: {recording_hash}
 
     """
 
@@ -279,7 +275,7 @@ test "a transcript that's a byte too long isn't echoed" with scenarios {
       transcripts: 1,374
     honest branches: 1, 2, 3
     agreed contents: 0 bytes, incomplete because the source was expelled
-      sha256: e3b0c44298fc1c149afbf4c8996fb92427ae41e4649b934ca495991b7852b855
+      sha256: {empty_hash}
 
     """
 
@@ -315,7 +311,7 @@ test "victims are picked round the ring, and reported by their own numbers" with
       transcripts: 1,262
     honest branches: 1, 2, 3
     agreed contents: 25 bytes, the same as the source's recording
-      sha256: 4bd90e39fc50b9ac0ba0ced173d7b4a4f1eb42dc67d71f30377d2e6081ed384c
+      sha256: {recording_hash}
 
     """
 
@@ -337,7 +333,7 @@ test "a two-faced branch is outvoted, and the report shows no finding" with scen
       transcripts: 0
     honest branches: 0, 1, 2, 4
     agreed contents: 25 bytes, the same as the source's recording
-      sha256: 4bd90e39fc50b9ac0ba0ced173d7b4a4f1eb42dc67d71f30377d2e6081ed384c
+      sha256: {recording_hash}
 
     """
 
@@ -345,10 +341,6 @@ test "a two-faced branch is outvoted, and the report shows no finding" with scen
     expect run_command("book --branches 5 --chunk-size 10 --liar 3 --lie two-faced")
       == CommandResult { stdout: expected }
   })
-}
-
-fn expect_refusal(arguments: Str, message: Str) {
-  expect run_command(arguments) == CommandResult { exit_code: 2, stderr: "broadcast: {message}\n" }
 }
 
 test "options that make no sense are refused" with scenarios {
@@ -412,7 +404,7 @@ test "200 branches agree, and 201 are refused" with scenarios {
       transcripts: 0
     honest branches: {List.filled_by(200, id => "{id}").join(", ")}
     agreed contents: 25 bytes, the same as the source's recording
-      sha256: 4bd90e39fc50b9ac0ba0ced173d7b4a4f1eb42dc67d71f30377d2e6081ed384c
+      sha256: {recording_hash}
 
     """
 
@@ -495,8 +487,6 @@ test "the help gives the least number that each option takes" with scenarios {
   })
 }
 
-const two_disputes = "branches 4\ndispute 1-2\ndispute 2-3\nexpelled 2 disputes\n"
-
 test "a ledger carries a dispute to the next book, and an expulsion to the one after"
     with scenarios {
   first = """
@@ -512,7 +502,7 @@ test "a ledger carries a dispute to the next book, and an expulsion to the one a
       transcripts: 2,100
     honest branches: 0, 1, 3
     agreed contents: 25 bytes, the same as the source's recording
-      sha256: 4bd90e39fc50b9ac0ba0ced173d7b4a4f1eb42dc67d71f30377d2e6081ed384c
+      sha256: {recording_hash}
 
     """
 
@@ -529,7 +519,7 @@ test "a ledger carries a dispute to the next book, and an expulsion to the one a
       transcripts: 542
     honest branches: 0, 1, 3
     agreed contents: 25 bytes, the same as the source's recording
-      sha256: 4bd90e39fc50b9ac0ba0ced173d7b4a4f1eb42dc67d71f30377d2e6081ed384c
+      sha256: {recording_hash}
 
     """
 
@@ -546,7 +536,7 @@ test "a ledger carries a dispute to the next book, and an expulsion to the one a
       transcripts: 0
     honest branches: 0, 1, 3
     agreed contents: 25 bytes, the same as the source's recording
-      sha256: 4bd90e39fc50b9ac0ba0ced173d7b4a4f1eb42dc67d71f30377d2e6081ed384c
+      sha256: {recording_hash}
 
     """
 
@@ -628,7 +618,7 @@ test "once branch 0 is expelled, another has to send the book" with scenarios {
       transcripts: 0
     honest branches: 1, 2, 3
     agreed contents: 25 bytes, the same as the source's recording
-      sha256: 4bd90e39fc50b9ac0ba0ced173d7b4a4f1eb42dc67d71f30377d2e6081ed384c
+      sha256: {recording_hash}
 
     """
 
@@ -770,7 +760,7 @@ test "a ledger keeps its findings as branches open and close" with scenarios {
       transcripts: 4,001
     honest branches: 0, 1, 3, 4, 5
     agreed contents: 25 bytes, the same as the source's recording
-      sha256: 4bd90e39fc50b9ac0ba0ced173d7b4a4f1eb42dc67d71f30377d2e6081ed384c
+      sha256: {recording_hash}
 
     """
 
@@ -787,7 +777,7 @@ test "a ledger keeps its findings as branches open and close" with scenarios {
       transcripts: 0
     honest branches: 0, 1, 3, 4, 5
     agreed contents: 25 bytes, the same as the source's recording
-      sha256: 4bd90e39fc50b9ac0ba0ced173d7b4a4f1eb42dc67d71f30377d2e6081ed384c
+      sha256: {recording_hash}
 
     """
 
@@ -805,7 +795,7 @@ test "a ledger keeps its findings as branches open and close" with scenarios {
       transcripts: 0
     honest branches: 0, 1, 3, 4
     agreed contents: 25 bytes, the same as the source's recording
-      sha256: 4bd90e39fc50b9ac0ba0ced173d7b4a4f1eb42dc67d71f30377d2e6081ed384c
+      sha256: {recording_hash}
 
     """
 
@@ -821,7 +811,7 @@ test "a ledger keeps its findings as branches open and close" with scenarios {
       transcripts: 0
     honest branches: 0, 1, 3, 4
     agreed contents: 25 bytes, the same as the source's recording
-      sha256: 4bd90e39fc50b9ac0ba0ced173d7b4a4f1eb42dc67d71f30377d2e6081ed384c
+      sha256: {recording_hash}
 
     """
 
@@ -858,7 +848,7 @@ test "with no ledger yet, --resize starts one, and reports no resize" with scena
       transcripts: 0
     honest branches: 0, 1, 2, 3, 4
     agreed contents: 25 bytes, the same as the source's recording
-      sha256: 4bd90e39fc50b9ac0ba0ced173d7b4a4f1eb42dc67d71f30377d2e6081ed384c
+      sha256: {recording_hash}
 
     """
 
@@ -925,7 +915,7 @@ test "a branch that a run has expelled can't then be closed" with scenarios {
       transcripts: 1,775
     honest branches: 0, 1, 2, 3
     agreed contents: 25 bytes, the same as the source's recording
-      sha256: 4bd90e39fc50b9ac0ba0ced173d7b4a4f1eb42dc67d71f30377d2e6081ed384c
+      sha256: {recording_hash}
 
     """
 
@@ -994,8 +984,6 @@ test "however a resize is cut short, its number and its findings are saved toget
   })
 }
 
-const looks_like_ledger = "--out looks like a ledger, which a copy may not replace (see --help)"
-
 test "swapping the names of the ledger and the copy is refused, and loses no finding"
     with scenarios {
   expected = """
@@ -1010,7 +998,7 @@ test "swapping the names of the ledger and the copy is refused, and loses no fin
       transcripts: 0
     honest branches: 0, 1, 3
     agreed contents: 25 bytes, the same as the source's recording
-      sha256: 4bd90e39fc50b9ac0ba0ced173d7b4a4f1eb42dc67d71f30377d2e6081ed384c
+      sha256: {recording_hash}
 
     """
 
@@ -1020,14 +1008,6 @@ test "swapping the names of the ledger and the copy is refused, and loses no fin
     expect read_file("ledger") == two_disputes and read_file("copy") is none
     expect run_command("book --ledger ledger") == CommandResult { stdout: expected }
   })
-}
-
-fn make_link(target: Path, at: Path) {
-  main_host().run_function(() => file_details.make_symlink(target, at) catch e { panic("{e}") })
-}
-
-fn set_mode(path: Path, mode: Int) {
-  main_host().run_function(() => file_details.chmod(path, mode) catch e { panic("{e}") })
 }
 
 type FileName = book | ledger | spare | link
@@ -1140,7 +1120,7 @@ test "a copy with no folder to go in is refused before the ledger is resized" wi
       transcripts: 0
     honest branches: 0, 1, 2, 3, 4, 5
     agreed contents: 25 bytes, the same as the source's recording
-      sha256: 4bd90e39fc50b9ac0ba0ced173d7b4a4f1eb42dc67d71f30377d2e6081ed384c
+      sha256: {recording_hash}
 
     """
 
