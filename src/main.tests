@@ -1,4 +1,5 @@
-// These tests run the real main on a simulated machine.
+// How a run ends: its exit code, and whether it saves a copy. The other tests of the whole command
+// are in command/, by topic.
 import codec
 import sha256
 import sim
@@ -6,101 +7,6 @@ import server/scenarios { CommandResult, main_host, read_file, run_command, writ
 import ./command/helpers {
   empty_hash, expect_refusal, looks_like_ledger, make_link, recording, recording_hash, set_mode,
   two_disputes, with_tool,
-}
-
-test "the report shows each inquiry, the bytes sent and what was agreed" with scenarios {
-  expected = """
-    recording: 25 bytes in 5 chunks
-    rounds: 24 of at most 24
-    inquiry in chunk 1: alarm from 1; dispute 1-2
-    inquiry in chunk 2: alarm from 3; dispute 2-3
-    disputes: 1-2, 2-3
-    expelled: branch 2, for disputing more peers than could be lying
-    bytes sent: 2,051
-      parts: 223
-      alarms: 506
-      transcripts: 1,322
-    honest branches: 0, 1, 3
-    agreed contents: 25 bytes, the same as the source's recording
-      sha256: {recording_hash}
-
-    """
-
-  with_tool(() => {
-    expect run_command("book --chunk-size 6 --liar 2 --from-chunk 1 --out copy")
-      == CommandResult { stdout: expected }
-    expect read_file("copy") == recording
-  })
-}
-
-test "with no options, four branches agree and nobody lies" with scenarios {
-  expected = """
-    recording: 25 bytes in 1 chunk
-    rounds: 4 of at most 8
-    disputes: none
-    expelled: none
-    bytes sent: 285
-      parts: 153
-      alarms: 132
-      transcripts: 0
-    honest branches: 0, 1, 2, 3
-    agreed contents: 25 bytes, the same as the source's recording
-      sha256: {recording_hash}
-
-    """
-
-  with_tool(() => {
-    expect run_command("book") == CommandResult { stdout: expected }
-  })
-}
-
-test "by default, a chunk has 65,536 bytes" with scenarios {
-  with_tool(() => {
-    write_file("full", "x".repeat(65_536))
-    write_file("over", "x".repeat(65_537))
-    expect run_command("full").stdout.lines()[0] == "recording: 65,536 bytes in 1 chunk"
-    expect run_command("over").stdout.lines()[0] == "recording: 65,537 bytes in 2 chunks"
-  })
-}
-
-test "by default, a liar corrupts parts from the first chunk, and its seed is 0" with scenarios {
-  with_tool(() => {
-    command = "book --chunk-size 2 --liar 2"
-    expect run_command(command) == run_command("{command} --lie corrupt --from-chunk 0")
-    expect run_command("{command} --lie random") == run_command("{command} --lie random --seed 0")
-  })
-}
-
-test "the report gives the grounds for each kind of expulsion" with scenarios {
-  with_tool(() => {
-    for (lie, grounds) in [
-      ("corrupt", "for disputing more peers than could be lying"),
-      ("silent", "for giving no valid transcript"),
-      ("false-alarm", "for an alarm that its own transcript doesn't bear out"),
-      // No named lie hides a mismatch, but this seed does.
-      ("random --seed 14", "for keeping quiet about a mismatch in its own transcript"),
-    ] {
-      result = run_command("book --chunk-size 6 --liar 2 --lie {lie}")
-      expect result.stdout.contains("\nexpelled: branch 2, {grounds}\n")
-    }
-  })
-}
-
-test "a long run among more branches lists them all, and counts its rounds" with scenarios {
-  with_tool(() => {
-    write_file("long", "x".repeat(250))
-    lines = run_command("long --branches 6 --chunk-size 1 --liar 2").stdout.lines()
-    expect lines.has("honest branches: 0, 1, 3, 4, 5")
-    expect lines.has("rounds: 1,004 of at most 1,004")
-  })
-}
-
-test "an empty recording takes no rounds" with scenarios {
-  with_tool(() => {
-    result = run_command("empty --liar 0 -o copy")
-    expect result.exit_code == 0 and result.stdout.contains("rounds: 0 of")
-    expect read_file("copy") == ""
-  })
 }
 
 test "an empty recording replaces an older copy, even if its source is silent" with scenarios {
@@ -231,209 +137,6 @@ test "whatever the lie, only the recording itself is saved, or exits with 0" wit
   expect exit_codes == Set.of([0, 1, 3])
 }
 
-test "a seed repeats its run, and another seed gives another" with scenarios {
-  with_tool(() => {
-    command = "book --branches 5 --chunk-size 2 --liar 3 --lie random --seed"
-    expect run_command("{command} 1") == run_command("{command} 1")
-    expect run_command("{command} 1") != run_command("{command} 2")
-  })
-}
-
-test "a dealt part that's a byte too long isn't relayed" with scenarios {
-  expected = """
-    recording: 25 bytes in 1 chunk
-    rounds: 6 of at most 8
-    inquiry in chunk 0: alarm from 1, 2, 3; dispute 0-1
-    disputes: 0-1
-    expelled: none
-    bytes sent: 1,884
-      parts: 120
-      alarms: 132
-      transcripts: 1,632
-    honest branches: 1, 2, 3
-    agreed contents: 25 bytes, the same as the source's recording
-      sha256: {recording_hash}
-
-    """
-
-  with_tool(() => {
-    expect run_command("book --liar 0 --lie random --seed 972")
-      == CommandResult { stdout: expected }
-  })
-}
-
-test "a transcript that's a byte too long isn't echoed" with scenarios {
-  expected = """
-    recording: 25 bytes in 1 chunk
-    rounds: 6 of at most 8
-    inquiry in chunk 0: alarm from 1, 2, 3; violation by 0
-    disputes: none
-    expelled: branch 0, for giving no valid transcript
-    bytes sent: 1,608
-      parts: 102
-      alarms: 132
-      transcripts: 1,374
-    honest branches: 1, 2, 3
-    agreed contents: 0 bytes, incomplete because the source was expelled
-      sha256: {empty_hash}
-
-    """
-
-  with_tool(() => {
-    expect run_command("book --liar 0 --lie random --seed 518")
-      == CommandResult { exit_code: 1, stdout: expected }
-  })
-}
-
-test "a chosen source is named on the second line, even if it's branch 0" with scenarios {
-  source = each(0..4)
-  with_tool(() => {
-    var expected = run_command("book").stdout.lines().map(line => "{line}\n")
-    expected.insert(1, "source: branch {source}\n")
-    expect run_command("book --source {source} -o copy")
-      == CommandResult { stdout: expected.join("") }
-    expect read_file("copy") == recording
-  })
-}
-
-test "victims are picked round the ring, and reported by their own numbers" with scenarios {
-  expected = """
-    recording: 25 bytes in 5 chunks
-    source: branch 2
-    rounds: 24 of at most 24
-    inquiry in chunk 0: alarm from 0; dispute 0-3
-    inquiry in chunk 1: alarm from 0; dispute 0-1
-    disputes: 0-3, 0-1
-    expelled: branch 0, for disputing more peers than could be lying
-    bytes sent: 1,890
-      parts: 188
-      alarms: 440
-      transcripts: 1,262
-    honest branches: 1, 2, 3
-    agreed contents: 25 bytes, the same as the source's recording
-      sha256: {recording_hash}
-
-    """
-
-  with_tool(() => {
-    expect run_command("book --chunk-size 6 --source 2 --liar 0 --lie slander")
-      == CommandResult { stdout: expected }
-  })
-}
-
-test "a two-faced branch is outvoted, and the report shows no finding" with scenarios {
-  expected = """
-    recording: 25 bytes in 3 chunks
-    rounds: 12 of at most 16
-    disputes: none
-    expelled: none
-    bytes sent: 952
-      parts: 352
-      alarms: 600
-      transcripts: 0
-    honest branches: 0, 1, 2, 4
-    agreed contents: 25 bytes, the same as the source's recording
-      sha256: {recording_hash}
-
-    """
-
-  with_tool(() => {
-    expect run_command("book --branches 5 --chunk-size 10 --liar 3 --lie two-faced")
-      == CommandResult { stdout: expected }
-  })
-}
-
-test "options that make no sense are refused" with scenarios {
-  with_tool(() => {
-    for (options, message) in [
-      ("--branches 3", "--branches: has to be at least 4, to outvote a liar"),
-      ("--branches 9223372036854775807", "--branches: has to be at most 200"),
-      ("--branches 99999999999999999999", "--branches: has to be at least 4 and at most 200"),
-      ("--chunk-size 0", "--chunk-size must be at least 1"),
-      ("--liar 4", "--liar has to be less than the number of branches"),
-      ("--lie silent", "--lie and --from-chunk need --liar"),
-      ("--from-chunk 1", "--lie and --from-chunk need --liar"),
-      ("--liar 1 --seed 1", "--seed needs --lie random"),
-      ("--liar 1 --lie silent --seed 1", "--seed needs --lie random"),
-      ("--liar 0 --lie slander", "the source gets no parts to slander"),
-      ("--source 2 --liar 2 --lie slander", "the source gets no parts to slander"),
-      ("--source 4", "--source has to be less than the number of branches"),
-      ("--liar 0 --out ./book", "--out is the recording itself"),
-    ] {
-      expect_refusal("book {options}", "{message} (see --help)")
-    }
-
-    expect read_file("book") == recording
-  })
-}
-
-test "where several refusals apply, the earliest check gives its own" with scenarios {
-  saved = "branches 6\ndispute 1-2\n"
-  too_high = "has to be less than the number of branches (see --help)"
-  with_tool(() => {
-    write_file("ledger", saved)
-    for (arguments, message) in [
-      ("book --source 4 --liar 4 --out book", "--source {too_high}"),
-      ("book --ledger book --out book", "--out is the recording itself (see --help)"),
-      ("book --ledger ledger --out ./ledger", "--ledger is the same file as --out (see --help)"),
-      ("missing --out ledger", looks_like_ledger),
-      ("book --ledger ledger --liar 6", "--liar {too_high}"),
-      // With --resize, the number of branches is known before any file is read.
-      ("missing --ledger ledger --resize 5 --source 5", "--source {too_high}"),
-      ("missing --ledger ledger --branches 5 --source 5", `"missing": no such file or folder`),
-      (
-        "book --ledger ledger --branches 5 --source 6",
-        "--branches is 5, but the ledger has 6 (see --help)",
-      ),
-    ] {
-      expect_refusal(arguments, message)
-      expect read_file("ledger") == saved and read_file("book") == recording
-    }
-  })
-}
-
-test "200 branches agree, and 201 are refused" with scenarios {
-  expected = """
-    recording: 25 bytes in 1 chunk
-    rounds: 4 of at most 8
-    disputes: none
-    expelled: none
-    bytes sent: 479,005
-      parts: 198,005
-      alarms: 281,000
-      transcripts: 0
-    honest branches: {List.filled_by(200, id => "{id}").join(", ")}
-    agreed contents: 25 bytes, the same as the source's recording
-      sha256: {recording_hash}
-
-    """
-
-  with_tool(() => {
-    expect run_command("book --branches 200") == CommandResult { stdout: expected }
-    expect_refusal("book --branches 201", "--branches: has to be at most 200 (see --help)")
-  })
-}
-
-// The recording is missing, so a number that's accepted gets as far as that, and no further.
-test "any number of branches over 200 is refused before the recording is read" (drawn: i128)
-    with scenarios {
-  with_tool(() => {
-    for count in [drawn, drawn % 400, 4, 200, 201, 100_000, Int.max_value(), i128.max_value()] {
-      result = run_command("missing --branches {count}")
-      expect result.exit_code == 2 and result.stdout == ""
-      expect result.stderr.contains("no such file") == (4 <= count <= 200)
-      if count > 200 { expect result.stderr.contains(" 200 ") }
-    }
-  })
-}
-
-test "the help gives both ends of the range of branches" with scenarios {
-  with_tool(() => {
-    help = run_command("--help").stdout.lines()
-    expect help.any(line => line.starts_with("  --branches ") and line.contains("(4 to 200)"))
-  })
-}
-
 test "a file that can't be read or saved is reported" with scenarios {
   with_tool(() => {
     expect_refusal("missing", `"missing": no such file or folder`)
@@ -464,25 +167,6 @@ test "however a recording changes during a run, it's sent whole or refused" with
     } else {
       expect change is not none and result.exit_code == 2 and result.stdout == ""
       expect read_file("copy") is none
-    }
-  })
-}
-
-test "the help gives the least number that each option takes" with scenarios {
-  with_tool(() => {
-    option = each("--branches", "--chunk-size", "--source", "--liar", "--from-chunk")
-    help = run_command("--help").stdout.lines().first_where(line => line.contains("  {option} "))
-    (_, some(rest)) = (help else "").cut('(') else panic("no range in the help")
-
-    // The range is "at least N" or "N to M".
-    range = rest.cut(')').0.trim_prefix("at least ")
-    least = range.cut(' ').0.to_int() else panic("no number in the help")
-
-    command = "book --liar 1 {option}"
-    expect run_command("{command} {least}").exit_code == 0
-    for too_few in [least - 1, -1] {
-      result = run_command("{command} {too_few}")
-      expect result.exit_code == 2 and result.stderr.contains("at least {least}")
     }
   })
 }
