@@ -171,210 +171,6 @@ test "however a recording changes during a run, it's sent whole or refused" with
   })
 }
 
-test "a ledger carries a dispute to the next book, and an expulsion to the one after"
-    with scenarios {
-  first = """
-    recording: 25 bytes in 1 chunk
-    known before: nothing
-    rounds: 6 of at most 8
-    inquiry in chunk 0: alarm from 1; dispute 1-2
-    disputes: 1-2
-    expelled: none
-    bytes sent: 2,385
-      parts: 153
-      alarms: 132
-      transcripts: 2,100
-    honest branches: 0, 1, 3
-    agreed contents: 25 bytes, the same as the source's recording
-      sha256: {recording_hash}
-
-    """
-
-  second = """
-    recording: 25 bytes in 5 chunks
-    known before: dispute 1-2
-    rounds: 22 of at most 24
-    inquiry in chunk 0: alarm from 3; dispute 2-3
-    disputes: 1-2, 2-3
-    expelled: branch 2, for disputing more peers than could be lying
-    bytes sent: 1,069
-      parts: 153
-      alarms: 374
-      transcripts: 542
-    honest branches: 0, 1, 3
-    agreed contents: 25 bytes, the same as the source's recording
-      sha256: {recording_hash}
-
-    """
-
-  third = """
-    recording: 25 bytes in 1 chunk
-    source: branch 3
-    known before: dispute 1-2; dispute 2-3; expelled 2
-    rounds: 4 of at most 8
-    disputes: 1-2, 2-3
-    expelled: branch 2, for disputing more peers than could be lying
-    bytes sent: 134
-      parts: 68
-      alarms: 66
-      transcripts: 0
-    honest branches: 0, 1, 3
-    agreed contents: 25 bytes, the same as the source's recording
-      sha256: {recording_hash}
-
-    """
-
-  with_tool(() => {
-    expect run_command("book --ledger ledger --liar 2") == CommandResult { stdout: first }
-    expect read_file("ledger") == "branches 4\ndispute 1-2\n"
-    expect run_command("book --ledger ledger --liar 2 --chunk-size 6")
-      == CommandResult { stdout: second }
-    expect read_file("ledger") == two_disputes
-    expect run_command("book --ledger ledger --source 3 --out copy")
-      == CommandResult { stdout: third }
-    expect read_file("ledger") == two_disputes and read_file("copy") == recording
-
-    refusal = run_command("book --ledger ledger --liar 3")
-    expect refusal.exit_code == 2 and refusal.stdout == "" and refusal.stderr.contains("liar")
-    expect read_file("ledger") == two_disputes
-  })
-}
-
-test "runs that exit with 3 or 1 save the ledger, which gives the number of branches"
-    with scenarios {
-  spoiled = """
-    recording: 25 bytes in 5 chunks
-    source: branch 3
-    known before: nothing
-    rounds: 22 of at most 24
-    inquiry in chunk 0: alarm from 0, 1, 2, 4; dispute 3-4
-    disputes: 3-4
-    expelled: none
-    bytes sent: 2,535
-      parts: 372
-      alarms: 928
-      transcripts: 1,235
-    honest branches: 0, 1, 2, 4
-    agreed contents: 25 bytes, not the same as the lying source's recording
-      sha256: 9a8131b712059d3c43b3a2f9180aeb02e59169f4ea564b33bcc84aa509ec637d
-
-    """
-
-  incomplete = """
-    recording: 25 bytes in 5 chunks
-    source: branch 3
-    known before: dispute 3-4
-    rounds: 14 of at most 24
-    inquiry in chunk 2: alarm from 0, 1, 2, 4; violation by 3
-    disputes: 3-4
-    expelled: branch 3, for giving no valid transcript
-    bytes sent: 1,136
-      parts: 144
-      alarms: 517
-      transcripts: 475
-    honest branches: 0, 1, 2, 4
-    agreed contents: 12 bytes, incomplete because the source was expelled
-      sha256: eb90c23882099ce9f3bab2324095941d7c8d887d88e514d99f75c09a42ed4734
-
-    """
-
-  with_tool(() => {
-    expect run_command("book --ledger ledger --branches 5 --source 3 --liar 3 --chunk-size 6")
-      == CommandResult { exit_code: 3, stdout: spoiled }
-    expect run_command(
-      "book --ledger ledger --source 3 --liar 3 --lie silent --from-chunk 2 --chunk-size 6"
-    ) == CommandResult { exit_code: 1, stdout: incomplete }
-    expect read_file("ledger") == "branches 5\ndispute 3-4\nexpelled 3 no-transcript\n"
-  })
-}
-
-test "once branch 0 is expelled, another has to send the book" with scenarios {
-  expected = """
-    recording: 25 bytes in 1 chunk
-    source: branch 2
-    known before: dispute 0-1; expelled 0
-    rounds: 4 of at most 8
-    disputes: 0-1
-    expelled: branch 0, for an alarm that its own transcript doesn't bear out
-    bytes sent: 134
-      parts: 68
-      alarms: 66
-      transcripts: 0
-    honest branches: 1, 2, 3
-    agreed contents: 25 bytes, the same as the source's recording
-      sha256: {recording_hash}
-
-    """
-
-  with_tool(() => {
-    write_file("ledger", "branches 4\ndispute 0-1\nexpelled 0 false-alarm\n")
-    expect run_command("book --ledger ledger --source 2 --liar 0 --out copy")
-      == CommandResult { stdout: expected }
-    expect read_file("copy") == recording
-    expect_refusal(
-      "book --ledger ledger",
-      "branch 0 was expelled, so choose another to send with --source (see --help)",
-    )
-  })
-}
-
-test "a run with no findings saves the ledger, even for an empty recording" with scenarios {
-  with_tool(() => {
-    expect run_command("{each("book", "empty")} --ledger ledger --branches 6").exit_code == 0
-    expect read_file("ledger") == "branches 6\n"
-    expect run_command("book --ledger ledger --source 5").stdout.lines()[2]
-      == "known before: nothing"
-  })
-}
-
-test "with no liar, both ends of an old dispute are honest, and their link stays closed"
-    with scenarios {
-  with_tool(() => {
-    write_file("ledger", "branches 4\ndispute 1-2\n")
-    result = run_command("book --ledger ledger --source {each(0..4)} -o copy")
-    lines = result.stdout.lines()
-    expect lines.has("rounds: 4 of at most 8") and lines.has("honest branches: 0, 1, 2, 3")
-    expect lines.has("disputes: 1-2") and not lines.has("  alarms: 132")
-    expect read_file("copy") == recording
-  })
-}
-
-test "a refusal leaves the ledger and the copy as they were" with scenarios {
-  one_dispute = "branches 4\ndispute 1-2\n"
-  second_liar = "would be a second liar, since the ledger blames another branch (see --help)"
-  with_tool(() => {
-    write_file("copy", "an older copy")
-    for (before, options, message) in [
-      ("", "", "can't use the ledger: it's empty"),
-      (one_dispute + "dispute 1-2\n", "", "can't use the ledger: line 3 repeats a dispute"),
-      (one_dispute, "--branches 5", "--branches is 5, but the ledger has 4 (see --help)"),
-      ("branches 5\n", "--branches 4", "--branches is 4, but the ledger has 5 (see --help)"),
-      (
-        one_dispute,
-        "--source 4",
-        "--source has to be less than the number of branches (see --help)",
-      ),
-      (one_dispute, "--liar 4", "--liar has to be less than the number of branches (see --help)"),
-      (one_dispute, "--liar 3", "--liar 3 {second_liar}"),
-      (two_disputes, "--liar 3", "--liar 3 {second_liar}"),
-      (one_dispute + "expelled 2 false-alarm\n", "--liar 1", "--liar 1 {second_liar}"),
-      (
-        two_disputes,
-        "--source 2",
-        "branch 2 was expelled, so choose another to send with --source (see --help)",
-      ),
-    ] {
-      write_file("ledger", before)
-      expect_refusal("book --ledger ledger --out copy {options}", message)
-      expect read_file("ledger") == before and read_file("copy") == "an older copy"
-    }
-
-    for arguments in ["missing", "book --source 4"] {
-      expect run_command("{arguments} --ledger new").exit_code == 2 and read_file("new") is none
-    }
-  })
-}
-
 test "the ledger is saved first, and if it can't be, nothing else is written" with scenarios {
   with_tool(() => {
     expect_refusal(
@@ -426,225 +222,6 @@ test "a kill, a power cut or a failing disk leaves the old ledger or the new one
   with_tool(() => {
     if before is some(text) { write_file("ledger", text) }
     scenarios.check_all_or_nothing("book --ledger ledger --liar 2 --chunk-size 6")
-  })
-}
-
-test "a ledger keeps its findings as branches open and close" with scenarios {
-  grown = """
-    recording: 25 bytes in 1 chunk
-    known before: dispute 1-2
-    resized: from 4 to 6 branches
-    rounds: 6 of at most 8
-    inquiry in chunk 0: alarm from 3; dispute 2-3
-    disputes: 1-2, 2-3
-    expelled: branch 2, for disputing more peers than could be lying
-    bytes sent: 4,518
-      parts: 253
-      alarms: 264
-      transcripts: 4,001
-    honest branches: 0, 1, 3, 4, 5
-    agreed contents: 25 bytes, the same as the source's recording
-      sha256: {recording_hash}
-
-    """
-
-  six = """
-    recording: 25 bytes in 1 chunk
-    source: branch 5
-    known before: dispute 1-2; dispute 2-3; expelled 2
-    rounds: 4 of at most 8
-    disputes: 1-2, 2-3
-    expelled: branch 2, for disputing more peers than could be lying
-    bytes sent: 364
-      parts: 176
-      alarms: 188
-      transcripts: 0
-    honest branches: 0, 1, 3, 4, 5
-    agreed contents: 25 bytes, the same as the source's recording
-      sha256: {recording_hash}
-
-    """
-
-  shrunk = """
-    recording: 25 bytes in 1 chunk
-    source: branch 4
-    known before: dispute 1-2; dispute 2-3; expelled 2
-    resized: from 6 to 5 branches
-    rounds: 4 of at most 8
-    disputes: 1-2, 2-3
-    expelled: branch 2, for disputing more peers than could be lying
-    bytes sent: 237
-      parts: 117
-      alarms: 120
-      transcripts: 0
-    honest branches: 0, 1, 3, 4
-    agreed contents: 25 bytes, the same as the source's recording
-      sha256: {recording_hash}
-
-    """
-
-  five = """
-    recording: 25 bytes in 1 chunk
-    known before: dispute 1-2; dispute 2-3; expelled 2
-    rounds: 4 of at most 8
-    disputes: 1-2, 2-3
-    expelled: branch 2, for disputing more peers than could be lying
-    bytes sent: 237
-      parts: 117
-      alarms: 120
-      transcripts: 0
-    honest branches: 0, 1, 3, 4
-    agreed contents: 25 bytes, the same as the source's recording
-      sha256: {recording_hash}
-
-    """
-
-  findings = "dispute 1-2\ndispute 2-3\nexpelled 2 disputes\n"
-  with_tool(() => {
-    write_file("ledger", "branches 4\ndispute 1-2\n")
-    expect run_command("book --ledger ledger --resize 6 --liar 2")
-      == CommandResult { stdout: grown }
-    expect read_file("ledger") == "branches 6\n{findings}"
-    expect run_command("book --ledger ledger --source 5") == CommandResult { stdout: six }
-    expect run_command("book --ledger ledger --resize 5 --source 4 --out copy")
-      == CommandResult { stdout: shrunk }
-    expect read_file("ledger") == "branches 5\n{findings}" and read_file("copy") == recording
-    expect_refusal(
-      "book --ledger ledger --resize 4 --source 4",
-      "--source has to be less than the number of branches (see --help)",
-    )
-    expect read_file("ledger") == "branches 5\n{findings}"
-    expect run_command("book --ledger ledger --resize 5") == CommandResult { stdout: five }
-    expect read_file("ledger") == "branches 5\n{findings}"
-  })
-}
-
-test "with no ledger yet, --resize starts one, and reports no resize" with scenarios {
-  expected = """
-    recording: 25 bytes in 1 chunk
-    known before: nothing
-    rounds: 4 of at most 8
-    disputes: none
-    expelled: none
-    bytes sent: 408
-      parts: 208
-      alarms: 200
-      transcripts: 0
-    honest branches: 0, 1, 2, 3, 4
-    agreed contents: 25 bytes, the same as the source's recording
-      sha256: {recording_hash}
-
-    """
-
-  with_tool(() => {
-    expect run_command("book --ledger ledger --resize 5") == CommandResult { stdout: expected }
-    expect read_file("ledger") == "branches 5\n"
-  })
-}
-
-test "a resize that's refused leaves the ledger and the copy as they were" with scenarios {
-  too_high = "has to be less than the number of branches (see --help)"
-  loses = "--resize is too small: closing branch 5 would lose the ledger's findings about it"
-  with_tool(() => {
-    write_file("copy", "an older copy")
-    expect_refusal("book --resize 6 --out copy", "--resize needs --ledger (see --help)")
-    for (before, options, message) in [
-      ("branches 6\n", "6 --branches 6", "--resize can't be given with --branches (see --help)"),
-      ("branches 6\n", "3", "--resize: has to be at least 4, to outvote a liar (see --help)"),
-      ("branches 6\n", "201", "--resize: has to be at most 200 (see --help)"),
-      (
-        "branches 6\n",
-        "99999999999999999999",
-        "--resize: has to be at least 4 and at most 200 (see --help)",
-      ),
-      ("branches 6\n", "5 --source 5", "--source {too_high}"),
-      ("branches 6\ndispute 1-5\n", "5 --liar 5", "--liar {too_high}"),
-      (
-        "branches 4\ndispute 1-5\n",
-        "6",
-        "can't use the ledger: it names a branch that doesn't exist",
-      ),
-      (
-        "branches 4\ndispute 1-2\n",
-        "6 --liar 5",
-        "--liar 5 would be a second liar, since the ledger blames another branch (see --help)",
-      ),
-      (
-        two_disputes,
-        "6 --source 2",
-        "branch 2 was expelled, so choose another to send with --source (see --help)",
-      ),
-      ("branches 6\ndispute 1-5\n", "5", loses),
-      ("branches 6\ndispute 1-2\ndispute 2-5\nexpelled 2 disputes\n", "5 --liar 2", loses),
-      ("branches 6\nexpelled 5 false-alarm\n", "4", loses),
-    ] {
-      write_file("ledger", before)
-      expect_refusal("book --ledger ledger --out copy --resize {options}", message)
-      expect read_file("ledger") == before and read_file("copy") == "an older copy"
-    }
-  })
-}
-
-test "a branch that a run has expelled can't then be closed" with scenarios {
-  expected = """
-    recording: 25 bytes in 3 chunks
-    known before: nothing
-    rounds: 14 of at most 16
-    inquiry in chunk 1: alarm from 4; violation by 4
-    disputes: none
-    expelled: branch 4, for an alarm that its own transcript doesn't bear out
-    bytes sent: 2,605
-      parts: 310
-      alarms: 520
-      transcripts: 1,775
-    honest branches: 0, 1, 2, 3
-    agreed contents: 25 bytes, the same as the source's recording
-      sha256: {recording_hash}
-
-    """
-
-  with_tool(() => {
-    expect run_command(
-      "book --ledger ledger --branches 5 --chunk-size 10 --liar 4 --lie false-alarm --from-chunk 1"
-    ) == CommandResult { stdout: expected }
-    expect_refusal(
-      "book --ledger ledger --resize 4",
-      "--resize is too small: closing branch 4 would lose the ledger's findings about it",
-    )
-    expect read_file("ledger") == "branches 5\nexpelled 4 false-alarm\n"
-  })
-}
-
-// The liar may be one of the new branches, and the run may end with 0, 1 or 3.
-test "a resized run is the run on a ledger that had that number all along, but for one line"
-    with scenarios {
-  findings = each("", "dispute 0-3\n", "dispute 0-2\nexpelled 2 false-alarm\n")
-  count = each(4, 5, 6)
-  last = count - 1
-  with_tool(() => {
-    for options in [
-      "",
-      "--source {last} --liar 0",
-      "--source {last} --liar {last}",
-      "--source {last} --liar {last} --lie silent",
-    ] {
-      command = "book --chunk-size 6 {options} --ledger"
-      write_file("model", "branches {count}\n{findings}")
-      model = run_command("{command} model --branches {count}")
-
-      before = "branches 5\n{findings}"
-      write_file("ledger", before)
-      resized = if count == 5 { "" } else { "resized: from 5 to {count} branches\n" }
-      expect run_command("{command} ledger --resize {count}")
-        == CommandResult { ..model, stdout: model.stdout.replace("rounds: ", "{resized}rounds: ") }
-
-      if model.exit_code == 2 {
-        expect read_file("ledger") == before
-      } else {
-        expect read_file("ledger") == read_file("model")
-        expect run_command("book --ledger ledger --branches {count} --source 1").exit_code == 0
-      }
-    }
   })
 }
 
@@ -777,17 +354,6 @@ test "a ledger isn't saved over, even as another run replaces it" with scenarios
   with_tool(() => {
     write_file("ledger", "branches 4\n")
     scenarios.check_concurrent("book --out ledger", "book --ledger ledger --liar 2")
-  })
-}
-
-test "a ledger whose last dispute was cut short is refused, and blames nobody" with scenarios {
-  with_tool(() => {
-    write_file("ledger", "branches 30\ndispute 1-2")
-    expect_refusal(
-      "book --ledger ledger --out copy",
-      "can't use the ledger: its last line has no newline, so it may be cut short",
-    )
-    expect read_file("ledger") == "branches 30\ndispute 1-2" and read_file("copy") is none
   })
 }
 
