@@ -80,7 +80,9 @@ test "a ledger that one liar couldn't have left is refused, with the reason" {
   }
 }
 
-// The ticket's rule, for four branches.
+// Whether one liar among four branches could have left these findings. No dispute is repeated, and
+// some branch is in them all. Only that branch may be expelled, and it's expelled for its disputes
+// exactly when it has two or more. This is a model, so it shares no code with `parse`.
 fn is_acceptable(pairs: [(Int, Int)], expulsions: [(Int, Text)]) -> Bool {
   suspects = [0, 1, 2, 3].filter(id => pairs.all(((low, high)) => id == low or id == high))
   Set.of(pairs).size == pairs.size

@@ -1,18 +1,11 @@
 import ./ledger { Ledger }
 import ./promises { expect_promises_kept }
+import ./setups { draw_setup }
 import ./simulation { Outcome, Setup }
 
-// A small broadcast, with the liar and the source in any place.
 fn setup_from(seed: Int) -> Setup {
   var rng = random.new(seed)
-  branch_count = rng.between(4, 7)
-  Setup {
-    master: Frozen.of(rng.bytes(rng.below(40))),
-    branch_count,
-    chunk_size: rng.between(1, 9),
-    liar: rng.below(branch_count),
-    source: rng.below(branch_count),
-  }
+  draw_setup(edit rng, min_size: 0, max_size: 39, max_chunk_size: 9)
 }
 
 fn play(seed: Int) -> Outcome { simulation.run(setup_from(seed), turn => act(seed, turn)) }
@@ -65,66 +58,66 @@ test "what the liar sends on a closed link changes nothing" (first_seed: i32) {
   }
 }
 
+// The books that have been sent on one ledger so far.
+data Series { saved: Ledger, inquiries: Int = 0 }
+
+// Sends one more, and reads its ledger back as the next run would.
+fn Series.send(edit self, setup: Setup, seed: Int) {
+  outcome = simulation.run(setup, turn => act(seed, turn))
+  expect_promises_kept(outcome)
+  @saved = ledger.parse(Ledger { branch_count: setup.branch_count, trust: outcome.trust() }.text())
+  expect @saved.branch_count == setup.branch_count and @saved.trust == outcome.trust()
+  @inquiries += outcome.inquiries().size
+}
+
 // Each book has its own source, and the liar sits some of them out.
-test "over a series of books, no promise is broken, and there are two inquiries at most" {
-  var totals = Set<Int>()
-  for seed in 0..1000 {
-    var rng = random.new(seed)
-    first = setup_from(seed)
-    var known = first.known, inquiries = 0
-    for _ in 0..6 {
-      source = rng.below(first.branch_count)
-      if known.is_expelled(source) { continue }
+fn series_with_one_liar(seed: Int) -> Series {
+  var rng = random.new(seed)
+  first = setup_from(seed)
+  var series = Series { saved: Ledger { branch_count: first.branch_count } }
+  for _ in 0..6 {
+    known = series.saved.trust
+    source = rng.below(first.branch_count)
+    if known.is_expelled(source) { continue }
 
-      liar = if rng.chance(0.7) { first.liar } else { none }
-      master = Frozen.of(rng.bytes(rng.below(12)))
-      book_seed = rng.below(1_000_000)
-      outcome =
-        simulation.run(Setup { ..first, master, source, liar, known }, turn => act(book_seed, turn))
-      expect_promises_kept(outcome)
-      known = ledger.parse(
-        Ledger { branch_count: first.branch_count, trust: outcome.trust() }.text()
-      ).trust
-      expect known == outcome.trust()
-      inquiries += outcome.inquiries().size
-    }
-
-    totals.add(inquiries)
+    liar = if rng.chance(0.7) { first.liar } else { none }
+    master = Frozen.of(rng.bytes(rng.below(12)))
+    series.send(Setup { ..first, master, source, liar, known }, seed: rng.below(1_000_000))
   }
 
-  expect totals == Set.of([0, 1, 2])
+  series
+}
+
+test "over a series of books, no promise is broken, and there are two inquiries at most" {
+  totals = List.filled_by(1000, seed => series_with_one_liar(seed).inquiries)
+  expect Set.of(totals) == Set.of([0, 1, 2])
 }
 
 // Before each book, the library tries another size. Any branch that the ledger allows may lie.
-test "however a ledger is resized, it's accepted again, and there are two inquiries at most" {
-  var totals = Set<Int>()
-  for seed in 0..1000 {
-    var rng = random.new(seed)
-    var saved = Ledger { branch_count: 6 }, inquiries = 0
-    for _ in 0..8 {
-      before = saved.resized(rng.between(4, 8)) catch _ { continue }
-      (source, liar) = (rng.below(before.branch_count), rng.below(before.branch_count))
-      if before.trust.is_expelled(source) { continue }
+fn series_with_resizes(seed: Int) -> Series {
+  var rng = random.new(seed)
+  var series = Series { saved: Ledger { branch_count: 6 } }
+  for _ in 0..8 {
+    before = series.saved.resized(rng.between(4, 8)) catch _ { continue }
+    (source, liar) = (rng.below(before.branch_count), rng.below(before.branch_count))
+    if before.trust.is_expelled(source) { continue }
 
-      setup = Setup {
-        master: Frozen.of(rng.bytes(rng.below(12))),
-        branch_count: before.branch_count,
-        chunk_size: rng.between(1, 6),
-        source,
-        liar: if rng.chance(0.7) and before.trust.could_blame(liar) { some(liar) } else { none },
-        known: before.trust,
-      }
-
-      book_seed = rng.below(1_000_000)
-      outcome = simulation.run(setup, turn => act(book_seed, turn))
-      expect_promises_kept(outcome)
-      saved = ledger.parse(Ledger { ..before, trust: outcome.trust() }.text())
-      expect saved.branch_count == setup.branch_count and saved.trust == outcome.trust()
-      inquiries += outcome.inquiries().size
+    setup = Setup {
+      master: Frozen.of(rng.bytes(rng.below(12))),
+      branch_count: before.branch_count,
+      chunk_size: rng.between(1, 6),
+      source,
+      liar: if rng.chance(0.7) and before.trust.could_blame(liar) { some(liar) } else { none },
+      known: before.trust,
     }
 
-    totals.add(inquiries)
+    series.send(setup, seed: rng.below(1_000_000))
   }
 
-  expect totals == Set.of([0, 1, 2])
+  series
+}
+
+test "however a ledger is resized, it's accepted again, and there are two inquiries at most" {
+  totals = List.filled_by(1000, seed => series_with_resizes(seed).inquiries)
+  expect Set.of(totals) == Set.of([0, 1, 2])
 }

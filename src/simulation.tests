@@ -4,6 +4,7 @@ import ./inquiry { Transcript }
 import ./mischief
 import ./parity
 import ./promises { expect_promises_kept }
+import ./setups { draw_setup }
 
 type FewBranches = Int where 4 <= it <= 7
 type SmallChunk = Int where 1 <= it <= 12
@@ -50,17 +51,10 @@ test "a liar that sends any messages at all breaks no promise" (
 test "a liar that now and then damages a message, or misshapes its transcript, breaks no promise" {
   for seed in 0..5000 {
     var rng = random.new(seed)
-    branch_count = rng.between(4, 7)
-    setup = Setup {
-      master: Frozen.of(rng.bytes(rng.between(1, 14))),
-      branch_count,
-      chunk_size: rng.between(1, 5),
-      liar: rng.below(branch_count),
-      source: rng.below(branch_count),
-    }
+    setup = draw_setup(edit rng, min_size: 1, max_size: 14, max_chunk_size: 5)
 
     // Its witnesses have to hear the same transcript, or it's agreed to have given none.
-    story = misshapen_transcript(edit rng, branch_count)
+    story = misshapen_transcript(edit rng, setup.branch_count)
     tells_story = rng.chance(0.5)
     expect_promises_kept(run(setup, turn => {
       if tells_story and turn.round == :transcript { return Message.transcript(story).encode() }
@@ -95,14 +89,7 @@ fn misshapen_transcript(edit rng: random.Rng, branch_count: Int) -> Transcript {
 test "a misshapen part or transcript is the same as silence, but for the liar's own bytes" {
   for seed in 0..3000 {
     var rng = random.new(seed)
-    branch_count = rng.between(4, 7)
-    setup = Setup {
-      master: Frozen.of(rng.bytes(rng.between(1, 30))),
-      branch_count,
-      chunk_size: rng.between(1, 9),
-      liar: rng.below(branch_count),
-      source: rng.below(branch_count),
-    }
+    setup = draw_setup(edit rng, min_size: 1, max_size: 30, max_chunk_size: 9)
 
     var wasted = 0
     noisy = run(setup, turn => {
