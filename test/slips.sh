@@ -1,24 +1,67 @@
 #!/bin/sh
-# Tries slips with real files, links and streams on the built program, $PROGRAM. It runs in an empty
-# folder.
+# Tries slips with real files, links and streams on the built program.
 set -eu
-
-# Runs the program with the caller's streams, and keeps its exit code.
-run() { "$PROGRAM" "$@" && echo 0 > code || echo $? > code; }
-
-expect_refusal() {
-  [ "$(cat code)" = 2 ] && [ ! -s report ] && grep -qF -- "$1" errors ||
-    { echo "expected '$1', but it exited with $(cat code): $(cat errors)"; exit 1; }
-}
+. "$(dirname "$0")/helpers.sh"
 
 printf 'It was the best of times.' > book
-ln -s . here
+name_the_ledger
+
+# The copy and the report can't share a file or a pipe, by any name. One would spoil the other.
+: > report
+ln report report-twin
+ln -s report report-link
+report_names='/dev/stdout /dev/fd/1 report report-twin report-link'
+for out in $report_names; do
+  run book --out "$out" > report 2> errors
+  expect_refusal '--out is standard output, where the report goes'
+done
+
+for out in /dev/stdout /dev/fd/1; do
+  run book --out "$out" 2> errors | cat > report
+  expect_refusal '--out is standard output, where the report goes'
+done
+
+# Both may be thrown away.
+"$PROGRAM" book --out /dev/null > /dev/null
+
+# Nor can the ledger share a file with the report.
+for ledger in $report_names; do
+  run book --ledger "$ledger" > report 2> errors
+  expect_refusal '--ledger is standard output, where the report goes'
+done
+
+# It can't be the copy, even before it exists.
+for one in $ledger_names; do
+  for other in $ledger_names; do
+    run book --ledger "$one" --out "$other" > report 2> errors
+    expect_refusal '--ledger is the same file as --out'
+  done
+done
+[ ! -e ledger ]
+
+# Once it exists, it can't be the copy or the recording, even by a hard link.
+"$PROGRAM" book --ledger folder/link > report
+ln ledger twin
+for name in $ledger_names twin; do
+  run book --ledger ledger --out "$name" > report 2> errors
+  expect_refusal '--ledger is the same file as --out'
+  run "$name" --ledger ledger > report 2> errors
+  expect_refusal '--ledger is the recording itself'
+done
+run /dev/stdin --ledger ledger < ledger > report 2> errors
+expect_refusal '--ledger is the recording itself'
+[ "$(cat ledger)" = 'branches 4' ]
+
+# A recording with no name of its own is no clash, and nor is a copy that's thrown away.
+cat book | "$PROGRAM" /dev/stdin --ledger ledger --out /dev/null > report
+cat book | "$PROGRAM" /dev/fd/3 --ledger ledger 3<&0 > report
+cp book gone
+{ rm gone; "$PROGRAM" /dev/stdin --ledger ledger > report; } < gone
 
 # A ledger isn't saved over, by any name.
 printf 'branches 4\ndispute 1-2\n' > ledger
 cp ledger findings
-ln ledger twin
-ln -s ledger link
+ln -f ledger twin
 for out in ledger "$PWD/ledger" here/ledger twin link /dev/fd/3 /dev/stdin; do
   run book --out "$out" < ledger 3>> ledger > report 2> errors
   expect_refusal 'looks like a ledger'
