@@ -4,10 +4,11 @@ part proofs/step, proofs/world, proofs/rounds
 
 import ./agreement { Echoes }
 import ./exchange
+import ./impossible { impossible }
 import ./inquiry { Testimony, Transcript }
 import ./message { Message, Round }
 import ./parity { Part, PartCount }
-import ./plan { BranchId, Plan, Ring, impossible }
+import ./plan { BranchId, Plan, Ring }
 import ./trust { Findings, Trust }
 
 // One message, and everyone that it goes to. That may include the sender.

@@ -2,14 +2,14 @@
 import cli
 import ./ledger { Ledger }
 import ./liar { Liar, Lie }
-import ./plan { BranchId, Branches, ChunkSize }
+import ./plan { BranchId, CappedBranchCount, ChunkSize }
 import ./simulation { Setup }
 import ./trust { Trust }
 
 // Simulates the broadcast of a recording from one branch to the others, of which one may lie.
 pub data Options {
   recording: cli.File,
-  branches: Branches?,            // how many branches, by default the ledger's number or 4
+  branches: CappedBranchCount?,   // how many branches, by default the ledger's number or 4
   chunk_size: ChunkSize = 65536,  // how many bytes they agree on at a time
   source: BranchId?,              // the branch that sends, 0 by default
   liar: BranchId?,                // the branch that lies, counting from 0
@@ -17,7 +17,7 @@ pub data Options {
   from_chunk: Size?,              // the chunk where it starts to lie, 0 by default
   seed: Int?,                     // the seed for --lie random, 0 by default
   ledger: cli.File?,              // where to keep disputes and expulsions from run to run
-  resize: Branches?,              // the ledger's new number of branches, from this run on
+  resize: CappedBranchCount?,     // the ledger's new number of branches, from this run on
   out: cli.File?,                 // where to save the agreed contents, if they're the recording
 }
 
@@ -47,7 +47,7 @@ fn with_branch_limit(take problem: cli.Error) -> cli.Error {
 fn Options.sender(self) -> BranchId { @source else 0 }
 
 // The number of branches, unless a ledger gives it.
-pub fn Options.branch_count(self) -> Branches { @branches else @resize else 4 }
+pub fn Options.branch_count(self) -> CappedBranchCount { @branches else @resize else 4 }
 
 // How the liar acts, if there is one.
 pub fn Options.lying(self) -> Liar {
@@ -89,7 +89,7 @@ fn Options.check_together(self) {
   if @ledger is none or @resize is not none { @check_against_count(@branch_count()) }
 }
 
-fn Options.check_against_count(self, count: Branches) {
+fn Options.check_against_count(self, count: CappedBranchCount) {
   if @branches is some(given) and given != count {
     fail refusal("--branches is {given}, but the ledger has {count}")
   }

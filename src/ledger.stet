@@ -1,9 +1,9 @@
 // The disputes and expulsions that are kept from one run to the next, and their form as text.
-import ./plan { BranchId, Branches }
+import ./plan { BranchId, CappedBranchCount }
 import ./trust { Dispute, Findings, Grounds, Trust, Violation }
 
 // The rule holds of a ledger that's about to be saved too, so the next run never refuses it.
-pub data Ledger { branch_count: Branches, trust: Trust = Trust() }
+pub data Ledger { branch_count: CappedBranchCount, trust: Trust = Trust() }
   where flaw(branch_count, trust.disputes, trust.expelled) is none
 
 pub data Invalid { reason: LogLine }
@@ -18,7 +18,7 @@ pub CannotClose is Shown {
 
 // The same findings, among more branches or fewer. None may be dropped along with a branch that
 // closes, since the liar could then force more inquiries.
-pub fn Ledger.resized(self, branch_count: Branches) -> Ledger {
+pub fn Ledger.resized(self, branch_count: CappedBranchCount) -> Ledger {
   claim if succeeds {
     result.branch_count == branch_count and identical(result.trust, @trust)
   }
@@ -131,8 +131,8 @@ fn at_line(index: Size, problem: LogLine) -> Invalid {
   Invalid { reason: "line {index + 1} {problem}" }
 }
 
-fn branch_count_in(line: Str) -> Branches? {
-  Branches.of(try number(try line.strip_prefix("branches ")))
+fn branch_count_in(line: Str) -> CappedBranchCount? {
+  CappedBranchCount.of(try number(try line.strip_prefix("branches ")))
 }
 
 fn dispute_in(line: Str) -> Dispute? {

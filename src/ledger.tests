@@ -169,7 +169,7 @@ test "a ledger is known by its first bytes, whatever follows its first line" (re
 }
 
 test "wherever a ledger is cut, it's refused or has just its first lines" (
-  branch_count: Branches,
+  branch_count: CappedBranchCount,
   drawn_liar: u8,
   drawn_peers: [u8],
 ) {

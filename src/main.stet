@@ -7,7 +7,7 @@ import file_details
 import io
 import ./ledger { Ledger }
 import ./command_line { Options, read_options, refusal }
-import ./plan { Branches }
+import ./plan { CappedBranchCount }
 import ./report
 import ./simulation { Outcome }
 
@@ -28,7 +28,8 @@ claim never uses io.update except [take_turn]
 // A broadcast that has ended.
 data Run {
   outcome: Outcome,
-  resized_from: Branches? = none,  // the ledger's old number of branches, if the run changed it
+  // the ledger's old number of branches, if the run changed it
+  resized_from: CappedBranchCount? = none,
 }
 
 // The outcome is one that the simulator gave for this recording.

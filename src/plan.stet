@@ -10,7 +10,7 @@ pub type BranchCount = Size where it > 3 * max_liars
 
 // The number that a command or a ledger may ask for. The rules work for any number, but an
 // inquiry's cost grows with its cube.
-pub type Branches = Int
+pub type CappedBranchCount = Int
   where it > 3 * max_liars, "has to be at least 4, to outvote a liar",
     it <= 200, "has to be at most 200"
 
@@ -56,10 +56,3 @@ pub const max_inquiries = max_liars + 1
 
 // Each chunk takes four rounds, and each inquiry two more.
 pub fn Plan.max_rounds(self) -> Int { 4 * @chunk_count() + 2 * max_inquiries }
-
-// Marks a line that no run can reach, which each caller has to prove.
-pub fn impossible(why: Str) -> never {
-  proved require false
-
-  panic("{why}")
-}

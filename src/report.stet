@@ -2,7 +2,7 @@
 import codec
 import sha256
 import ./branch { Inquiry }
-import ./plan { BranchId, Branches }
+import ./plan { BranchId, CappedBranchCount }
 import ./simulation { Outcome }
 import ./trust { Dispute, Grounds, Trust }
 
@@ -10,7 +10,7 @@ pub fn describe(
   outcome: Outcome,
   shows_source: Bool,
   shows_known: Bool,
-  resized_from: Branches?,
+  resized_from: CappedBranchCount?,
 ) -> Text {
   plan = outcome.honest[0].plan
   trust = outcome.trust()

@@ -1,8 +1,9 @@
 // Runs a broadcast: every branch in step, round by round, over the simulated network.
 import ./branch { Branch, Inquiry, World }
+import ./impossible { impossible }
 import ./message { Message, Purpose, Round }
 import ./network { Network }
-import ./plan { BranchCount, BranchId, ChunkSize, Plan, impossible }
+import ./plan { BranchCount, BranchId, ChunkSize, Plan }
 import ./trust { Trust }
 
 pub data Setup {
