@@ -67,8 +67,12 @@ pub type Branch {
   master: Frozen<List<u8>>?,  // only the source has this
   stage: Stage = :deal,
 }
-  claim @id < @plan.branch_count
-  claim if @id == @plan.source { @master?.size == @plan.recording_size } else { @master is none }
+  claim @id < @plan.ring.branch_count
+  claim if @id == @plan.ring.source {
+    @master?.size == @plan.recording_size
+  } else {
+    @master is none
+  }
 
   // It keeps whole chunks, and no more of them than the recording has.
   claim @contents.size <= @plan.recording_size
@@ -78,12 +82,12 @@ pub type Branch {
   }
 
   claim if @stage is :transcript(_, alarms) | :transcript_echo(_, alarms) {
-    alarms.size == @plan.branch_count
+    alarms.size == @plan.ring.branch_count
   }
 
   claim @stage.fits(
     min(@plan.chunk_size, @plan.recording_size - @contents.size),
-    @plan.branch_count - 1,
+    @plan.ring.peer_count(),
   )
 
   // Whatever arrives, and however many lie, nothing that was agreed or found is ever taken back.
@@ -96,11 +100,11 @@ pub type Branch {
 pub fn Branch.new_source(plan: Plan, known: Trust, master: Frozen<List<u8>>) -> Branch {
   require master.size == plan.recording_size
 
-  Branch { id: plan.source, plan, trust: known, master }
+  Branch { id: plan.ring.source, plan, trust: known, master }
 }
 
 pub fn Branch.new_peer(plan: Plan, known: Trust, id: BranchId) -> Branch {
-  require plan.ring().is_peer(id)
+  require plan.ring.is_peer(id)
 
   Branch { id, plan, trust: known, master: none }
 }
@@ -112,13 +116,14 @@ pub spec fn Branch.has_master(self, recording: [u8]) -> Bool {
 // The round that this branch takes part in next, or none if it has finished.
 pub fn Branch.round(self) -> Round? {
   is_complete = @contents.size == @plan.recording_size
-  if is_complete or @trust.is_expelled(@plan.source) or @trust.is_expelled(@id) { return none }
+  if is_complete or @trust.is_expelled(@plan.ring.source) or @trust.is_expelled(@id) { return none }
   @stage.round()
 }
 
 // A branch doesn't count its rounds, but they follow from how far it has got.
 pub spec fn Branch.rounds_played(self) -> Int {
-  chunks_tried = @contents.size.ceil_div(@plan.chunk_size) + Int(@trust.is_expelled(@plan.source))
+  chunks_tried =
+    @contents.size.ceil_div(@plan.chunk_size) + Int(@trust.is_expelled(@plan.ring.source))
   4 * chunks_tried + 2 * @inquiries.size + Int(@stage.round())
 }
 
@@ -140,14 +145,16 @@ pub fn Branch.posts(self) -> List<Post> {
   }
 
   // Whatever has arrived, nothing that's sent is larger than a true part or a true transcript.
-  claim every post in result { post.message.fits(@chunk_size(), @plan.branch_count - 1) }
+  claim every post in result { post.message.fits(@chunk_size(), @plan.ring.peer_count()) }
 
   // Each branch is sent the message that it's due, and no other.
   claim every post in result {
-    every to in post.recipients { to < @plan.branch_count and @message_for(to) == post.message }
+    every to in post.recipients {
+      to < @plan.ring.branch_count and @message_for(to) == post.message
+    }
   }
 
-  claim every to in 0..@plan.branch_count {
+  claim every to in 0..@plan.ring.branch_count {
     @message_for(to) is none or any post in result { post.recipients.has(to) }
   }
 
@@ -167,11 +174,11 @@ pub spec fn Branch.message_for(self, to: BranchId) -> Message? {
 }
 
 spec fn Branch.draft_for(self, to: BranchId) -> Message? {
-  is_witness = agreement.witnesses(@id, @plan.branch_count).has(to)
+  is_witness = agreement.witnesses(@id, @plan.ring.branch_count).has(to)
   match @stage {
-    :deal if @plan.ring().is_peer(to) =>
-      :part(parity.encode(try @master_chunk(), @plan.branch_count - 1)[@plan.ring().slot_of(to)])
-    :relay(some(part)) if to != @plan.source => :part(part)
+    :deal if @plan.ring.is_peer(to) =>
+      :part(parity.encode(try @master_chunk(), @plan.ring.peer_count())[@plan.ring.slot_of(to)])
+    :relay(some(part)) if to != @plan.ring.source => :part(part)
     :alarm(sighting) if is_witness => :alarm(sighting.chunk is none)
     :alarm_echo(_, echoes) => :alarm_echoes(echoes)
     :transcript(transcript, _) if is_witness => :transcript(transcript)
@@ -183,31 +190,33 @@ spec fn Branch.draft_for(self, to: BranchId) -> Message? {
 // If this branch has a chunk to deal now, its parts fit in memory.
 pub spec fn Branch.can_deal(self) -> Bool {
   if @round() == :deal and @master_chunk() is some(chunk) {
-    parity.encode(chunk, @plan.branch_count - 1) returns _
+    parity.encode(chunk, @plan.ring.peer_count()) returns _
   }
 }
 
 // What this branch would send if every link were open.
 fn Branch.drafts(self) -> List<Post> {
   claim every post in result {
-    every to in post.recipients { to < @plan.branch_count and @draft_for(to) == post.message }
+    every to in post.recipients {
+      to < @plan.ring.branch_count and @draft_for(to) == post.message
+    }
   }
 
-  claim every to in 0..@plan.branch_count {
+  claim every to in 0..@plan.ring.branch_count {
     @draft_for(to) is none or any post in result { post.recipients.has(to) }
   }
 
   claim @can_deal()
 
-  everyone = List<BranchId>.filled_by(@plan.branch_count, id => id)
-  peers = everyone.filter(id => id != @plan.source)
-  witnesses = agreement.witnesses(@id, @plan.branch_count)
+  everyone = List<BranchId>.filled_by(@plan.ring.branch_count, id => id)
+  peers = everyone.filter(id => id != @plan.ring.source)
+  witnesses = agreement.witnesses(@id, @plan.ring.branch_count)
 
   match @stage {
     :deal => {
       chunk = @master_chunk() else return []
-      parts = parity.encode(chunk, @plan.branch_count - 1)
-      peers.map(peer => post(:part(parts[@plan.ring().slot_of(peer)]), [peer]))
+      parts = parity.encode(chunk, @plan.ring.peer_count())
+      peers.map(peer => post(:part(parts[@plan.ring.slot_of(peer)]), [peer]))
     }
     :relay(none) => []
     :relay(some(part)) => [post(:part(part), peers)]
@@ -223,7 +232,7 @@ fn post(take message: Message, recipients: [BranchId]) -> Post { Post { message,
 // Ends the round. `inbox` has what came from each branch. A message of the wrong kind for this
 // round counts as silence.
 pub fn Branch.receive(edit self, take inbox: List<Message?>) {
-  require inbox.size == @plan.branch_count
+  require inbox.size == @plan.ring.branch_count
   proved require @is_not_silenced(inbox)
   claim (old self).leads_to(self, inbox)
   claim if (old self).round() is not none { @rounds_played() == (old self).rounds_played() + 1 }
@@ -232,7 +241,7 @@ pub fn Branch.receive(edit self, take inbox: List<Message?>) {
   heard = @without_closed_links(inbox)
 
   @stage = match replace(edit @stage, :deal) {
-    :deal => :relay(@part_to_relay(heard[@plan.source]))
+    :deal => :relay(@part_to_relay(heard[@plan.ring.source]))
     :relay(_) => :alarm(@sight(heard))
     :alarm(sighting) => :alarm_echo(sighting, agreement.echo(@id, heard.map(alarm_in)))
     :alarm_echo(sighting, _) => @keep_or_inquire(sighting, agreed_alarms(heard))
@@ -249,7 +258,7 @@ pub fn Branch.receive(edit self, take inbox: List<Message?>) {
 // no chunk to keep, but it takes two liars to cause that.
 pub spec fn Branch.is_not_silenced(self, inbox: List<Message?>) -> Bool {
   if @round() == :alarm_echo and @sighted_chunk() is none {
-    inbox.size == @plan.branch_count
+    inbox.size == @plan.ring.branch_count
       and inbox.size <= Size.max_items()
       and agreed_alarms(@without_closed_links(inbox)).has(true)
   }
@@ -257,7 +266,7 @@ pub spec fn Branch.is_not_silenced(self, inbox: List<Message?>) -> Bool {
 
 // What arrives on a closed link makes no difference at all.
 pub proof fn ignores_closed_links(branch: Branch, one: List<Message?>, other: List<Message?>) {
-  require one.size == other.size == branch.plan.branch_count, one.size <= Size.max_items()
+  require one.size == other.size == branch.plan.ring.branch_count, one.size <= Size.max_items()
   require branch.is_not_silenced(one), branch.is_not_silenced(other)
   require every sender in 0..one.size {
     if branch.trust.is_open(sender, branch.id) { one[sender] == other[sender] }
@@ -314,7 +323,7 @@ fn transcript_echoes_in(message: Message?) -> Echoes<Transcript> {
 // A dealt part of the wrong size counts as silence, so that a liar can't have it passed on.
 fn Branch.part_to_relay(self, dealt: Message?) -> Part? {
   part = try part_in(dealt)
-  if part.size == parity.part_size(@chunk_size(), @plan.branch_count - 1) { part } else { none }
+  if part.size == parity.part_size(@chunk_size(), @plan.ring.peer_count()) { part } else { none }
 }
 
 // So does a transcript that the inquiry would find not valid. It finds the same of silence.
@@ -322,24 +331,24 @@ fn Branch.transcripts_to_echo(self, heard: [Message?]) -> List<Transcript?> {
   claim result.size == heard.size
   claim every speaker, message in heard {
     is_kept = message is some(:transcript(told))
-      and told.could_be_true(@plan.ring(), @trust, speaker, @chunk_size())
+      and told.could_be_true(@plan.ring, @trust, speaker, @chunk_size())
     result[speaker] == if is_kept { transcript_in(message) } else { none }
   }
 
   List.filled_by(heard.size, speaker => {
     transcript = try transcript_in(heard[speaker])
-    is_valid = transcript.is_valid(@plan.ring(), @trust, speaker, @chunk_size())
+    is_valid = transcript.is_valid(@plan.ring, @trust, speaker, @chunk_size())
     if is_valid { transcript } else { none }
   })
 }
 
 fn Branch.sight(self, heard: [Message?]) -> Sighting {
-  proved require heard.size == @plan.branch_count
+  proved require heard.size == @plan.ring.branch_count
   claim @sees(result, heard)
 
   if @master_chunk() is some(chunk) { return Sighting { transcript: :dealt(chunk), chunk } }
 
-  ring = @plan.ring()
+  ring = @plan.ring
   hand = exchange.screen(ring, @trust, @id, relayed_parts(ring, heard), @chunk_size())
   Sighting { chunk: exchange.read(ring, @trust, @id, hand, @chunk_size()), transcript: :held(hand) }
 }
@@ -392,9 +401,9 @@ fn Branch.hold_inquiry(edit self, testimonies: [Testimony]) {
   @trust.record(held.findings)
   @inquiries.push(held)
 
-  if @trust.is_expelled(@plan.source) { return }
-  some(:dealt(chunk)) =
-    testimonies[@plan.source].transcript else impossible("a source that gives no chunk is expelled")
+  if @trust.is_expelled(@plan.ring.source) { return }
+  some(:dealt(chunk)) = testimonies[@plan.ring.source].transcript
+    else impossible("a source that gives no chunk is expelled")
   @contents.extend(chunk)
 }
 
@@ -403,6 +412,6 @@ fn Branch.inquiry_into(self, testimonies: [Testimony]) -> Inquiry {
   Inquiry {
     chunk: @chunk_number(),
     alarmed: everyone.filter(id => testimonies[id].raised_alarm),
-    findings: inquiry.judge(@plan.ring(), @trust, testimonies, @chunk_size()),
+    findings: inquiry.judge(@plan.ring, @trust, testimonies, @chunk_size()),
   }
 }

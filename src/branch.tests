@@ -11,7 +11,7 @@ fn message_of(round: Round) -> Message {
 
 test "in every round, a message of the wrong kind is the same as silence" {
   var peer = Branch.new_peer(
-    Plan { branch_count: 5, source: 0, recording_size: 1, chunk_size: 1 },
+    Plan { ring: Ring { branch_count: 5, source: 0 }, recording_size: 1, chunk_size: 1 },
     Trust(),
     1,
   )

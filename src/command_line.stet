@@ -2,7 +2,7 @@
 import cli
 import ./ledger { Ledger }
 import ./liar { Liar, Lie }
-import ./plan { BranchId, CappedBranchCount, ChunkSize }
+import ./plan { BranchId, CappedBranchCount, ChunkSize, Ring }
 import ./simulation { Setup }
 import ./trust { Trust }
 
@@ -62,9 +62,8 @@ pub fn Options.setup(self, master: Frozen<List<u8>>, before: Ledger) -> Setup {
   @check_against_findings(before.trust)
   Setup {
     master,
-    branch_count: before.branch_count,
+    ring: Ring { branch_count: before.branch_count, source: @sender() },
     chunk_size: @chunk_size,
-    source: @sender(),
     liar: @liar,
     known: before.trust,
   }

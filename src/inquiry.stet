@@ -164,7 +164,7 @@ fn violations_in(trust: Trust, accounts: [Account]) -> List<(BranchId, Violation
 fn disputes_in(ring: Ring, trust: Trust, accounts: [Account]) -> List<Dispute> {
   require accounts.size == ring.branch_count
   require every account in accounts {
-    if account is :stands_by(hand) { hand.size == accounts.size - 1 }
+    if account is :stands_by(hand) { hand.size == ring.peer_count() }
   }
 
   claim every link in result {
@@ -218,7 +218,7 @@ pub proof fn spares_the_honest(
   liar: Int,
 ) {
   require testimonies.size == arrived.size == ring.branch_count, trust.blames_only(liar)
-  require every hand in arrived { hand.size == arrived.size - 1 }
+  require every hand in arrived { hand.size == ring.peer_count() }
 
   // An honest source dealt the chunk's parts, and says so.
   require liar == ring.source
@@ -228,7 +228,7 @@ pub proof fn spares_the_honest(
   require liar == ring.source or every peer in 0..arrived.size {
     if ring.is_peer(peer) and peer != liar {
       slot = ring.slot_of(peer)
-      arrived[peer][slot] == parity.encode(chunk, arrived.size - 1)[slot]
+      arrived[peer][slot] == parity.encode(chunk, ring.peer_count())[slot]
     }
   }
 
@@ -311,7 +311,7 @@ proof fn reports_part_alike(
 ) {
   require accounts.size == ring.branch_count, slot < ring.peer_count(), other < accounts.size
   require every account in accounts {
-    if account is :stands_by(hand) { hand.size == accounts.size - 1 }
+    if account is :stands_by(hand) { hand.size == ring.peer_count() }
   }
 
   require every high in 0..accounts.size {
@@ -347,7 +347,8 @@ pub spec fn are_truthful(
 ) -> Bool {
   count = testimonies.size
   ring.branch_count == count <= Size.max_items()
-    and (liar == ring.source or testimonies[ring.source].is_true_of_source(chunk_size, count - 1))
+    and (liar == ring.source
+      or testimonies[ring.source].is_true_of_source(chunk_size, ring.peer_count()))
     and (every peer in 0..count {
       peer == ring.source
         or peer == liar
@@ -357,7 +358,8 @@ pub spec fn are_truthful(
       every other in 0..count {
         if ring.is_peer(peer) and peer != liar and other != liar and trust.is_open(peer, other) {
           slot = ring.slot_of(peer)
-          testimonies[other].part_at(slot, count - 1) == testimonies[peer].part_at(slot, count - 1)
+          testimonies[other].part_at(slot, ring.peer_count())
+            == testimonies[peer].part_at(slot, ring.peer_count())
         }
       }
     }
@@ -406,7 +408,7 @@ pub proof fn finds_news_of_the_liar(
   claim judge(ring, trust, testimonies, chunk_size).blame_only(liar)
   claim judge(ring, trust, testimonies, chunk_size).are_news_to(trust)
 
-  no_hand = Hand.filled(testimonies.size - 1, none)
+  no_hand = Hand.filled(ring.peer_count(), none)
   hands = testimonies.map(testimony => {
     if testimony.transcript is some(:held(hand)) and hand.size == no_hand.size {
       hand

@@ -55,7 +55,7 @@ fn take_turn(options: Options, master: Frozen<List<u8>>, path: Path, wait: Durat
           and any Ledger.text(after) returned text {
             result == text.bytes
               and after.branch_count == before.branch_count
-              and after.branch_count == outcome.setup.branch_count
+              and after.branch_count == outcome.setup.ring.branch_count
               and (options.resize is none or options.resize == after.branch_count)
               and outcome.honest.first() is some(branch)
               and identical(after.trust, branch.trust)

@@ -30,7 +30,7 @@ pub fn Liar.act(self, turn: Turn) -> List<u8>? {
     :corrupt => spoil_for(try next_victim(turn), try turn.truth, turn.to).encode()
     :grudge => spoil_for(first_victim(turn), try turn.truth, turn.to).encode()
     :slander =>
-      slanderous(try turn.truth, turn.liar.plan.ring().slot_of(try next_victim(turn))).encode()
+      slanderous(try turn.truth, turn.liar.plan.ring.slot_of(try next_victim(turn))).encode()
     :false_alarm => alarming(try turn.truth).encode()
     :two_faced => two_faced(try turn.truth, turn).encode()
     :silent => none
@@ -40,13 +40,13 @@ pub fn Liar.act(self, turn: Turn) -> List<u8>? {
 
 // The first other peer, going round the ring from the source.
 fn first_victim(turn: Turn) -> BranchId {
-  ring = turn.liar.plan.ring()
+  ring = turn.liar.plan.ring
   ring.peer_at(if turn.liar.id == ring.peer_at(0) { 1 } else { 0 })
 }
 
 // The first other peer that still listens to the liar. There's none once it's expelled.
 fn next_victim(turn: Turn) -> BranchId? {
-  ring = turn.liar.plan.ring()
+  ring = turn.liar.plan.ring
   for slot in 0..ring.peer_count() {
     peer = ring.peer_at(slot)
     if peer != turn.liar.id and turn.liar.trust.is_open(turn.liar.id, peer) { return peer }
@@ -81,7 +81,7 @@ fn two_faced(truth: Message, turn: Turn) -> Message {
   is_odd = turn.to % 2 == 1
   match truth {
     :alarm(_) =>
-      :alarm(turn.to == agreement.witnesses(turn.liar.id, turn.liar.plan.branch_count)[0])
+      :alarm(turn.to == agreement.witnesses(turn.liar.id, turn.liar.plan.ring.branch_count)[0])
     :alarm_echoes(_) => :alarm_echoes([is_odd, is_odd, is_odd])
     else => truth
   }

@@ -1,3 +1,4 @@
+import ./plan { Ring }
 import ./promises { expect_promises_kept }
 import ./simulation { Outcome, Setup }
 import ./trust { Dispute, Grounds }
@@ -13,9 +14,8 @@ fn play(
 ) -> Outcome {
   setup = Setup {
     master: Frozen.of(copy recording.bytes),
-    branch_count,
+    ring: Ring { branch_count, source },
     chunk_size: 6,
-    source,
     liar,
   }
 
@@ -111,7 +111,13 @@ test "a two-faced branch is outvoted, and costs no inquiry" {
 
 test "a two-faced branch alarms one witness, and echoes differently to different branches" {
   var alarms = List<(BranchId, Message?)>()
-  setup = Setup { master: Frozen.of([1]), branch_count: 4, chunk_size: 1, liar: 2 }
+  setup = Setup {
+    master: Frozen.of([1]),
+    ring: Ring { branch_count: 4, source: 0 },
+    chunk_size: 1,
+    liar: 2,
+  }
+
   _ = simulation.run(setup, turn => {
     wire = Liar { lie: :two_faced }.act(turn)
     if turn.round.purpose == :alarms { alarms.push((turn.to, Message.decode(try wire))) }

@@ -14,7 +14,7 @@ pub fn act(seed: Int, turn: Turn) -> List<u8>? {
   step = turn.liar.chunk_number() * Round.all.size + Int(turn.round)
   var rng = random.stream(seed, step)
   mood = if rng.chance(0.5) { Mood.honest } else { Mood.all[rng.below(Mood.all.size)] }
-  victim = rng.below(turn.liar.plan.branch_count)
+  victim = rng.below(turn.liar.plan.ring.branch_count)
 
   match mood {
     :honest => return turn.truth?.encode()
@@ -39,7 +39,7 @@ fn invented(edit rng: Rng, round: Round, turn: Turn) -> Message {
   plan = turn.liar.plan
   size = turn.liar.chunk_size()
   match round {
-    :deal | :relay => :part(rng.bytes(parity.part_size(size, plan.branch_count - 1)))
+    :deal | :relay => :part(rng.bytes(parity.part_size(size, plan.ring.peer_count())))
     :alarm => :alarm(rng.chance(0.5))
     :alarm_echo => :alarm_echoes([rng.chance(0.5), rng.chance(0.5), rng.chance(0.5)])
     :transcript => :transcript(:dealt(rng.bytes(size)))

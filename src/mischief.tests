@@ -1,4 +1,5 @@
 import ./ledger { Ledger }
+import ./plan { Ring }
 import ./promises { expect_promises_kept }
 import ./setups { draw_setup }
 import ./simulation { Outcome, Setup }
@@ -14,7 +15,7 @@ test "no random liar breaks a promise" (seed: Int) { expect_promises_kept(play(s
 
 fn ending_of(outcome: Outcome) -> Text {
   trust = outcome.trust()
-  who = if outcome.setup.liar == outcome.setup.source { "source" } else { "peer" }
+  who = if outcome.setup.liar == outcome.setup.ring.source { "source" } else { "peer" }
   fate = if trust.expelled.values().first() is some(grounds) {
     "{grounds} in inquiry {outcome.inquiries().size}"
   } else {
@@ -65,8 +66,9 @@ data Series { saved: Ledger, inquiries: Int = 0 }
 fn Series.send(edit self, setup: Setup, seed: Int) {
   outcome = simulation.run(setup, turn => act(seed, turn))
   expect_promises_kept(outcome)
-  @saved = ledger.parse(Ledger { branch_count: setup.branch_count, trust: outcome.trust() }.text())
-  expect @saved.branch_count == setup.branch_count and @saved.trust == outcome.trust()
+  @saved =
+    ledger.parse(Ledger { branch_count: setup.ring.branch_count, trust: outcome.trust() }.text())
+  expect @saved.branch_count == setup.ring.branch_count and @saved.trust == outcome.trust()
   @inquiries += outcome.inquiries().size
 }
 
@@ -74,15 +76,16 @@ fn Series.send(edit self, setup: Setup, seed: Int) {
 fn series_with_one_liar(seed: Int) -> Series {
   var rng = random.new(seed)
   first = setup_from(seed)
-  var series = Series { saved: Ledger { branch_count: first.branch_count } }
+  var series = Series { saved: Ledger { branch_count: first.ring.branch_count } }
   for _ in 0..6 {
     known = series.saved.trust
-    source = rng.below(first.branch_count)
+    source = rng.below(first.ring.branch_count)
     if known.is_expelled(source) { continue }
 
     liar = if rng.chance(0.7) { first.liar } else { none }
     master = Frozen.of(rng.bytes(rng.below(12)))
-    series.send(Setup { ..first, master, source, liar, known }, seed: rng.below(1_000_000))
+    ring = Ring { ..first.ring, source }
+    series.send(Setup { ..first, master, ring, liar, known }, seed: rng.below(1_000_000))
   }
 
   series
@@ -104,9 +107,8 @@ fn series_with_resizes(seed: Int) -> Series {
 
     setup = Setup {
       master: Frozen.of(rng.bytes(rng.below(12))),
-      branch_count: before.branch_count,
+      ring: Ring { branch_count: before.branch_count, source },
       chunk_size: rng.between(1, 6),
-      source,
       liar: if rng.chance(0.7) and before.trust.could_blame(liar) { some(liar) } else { none },
       known: before.trust,
     }

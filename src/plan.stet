@@ -40,14 +40,7 @@ pub fn Ring.slot_of(self, peer: BranchId) -> Size {
 
 expect List.filled_by(3, slot => Ring { branch_count: 4, source: 2 }.peer_at(slot)) == [3, 0, 1]
 
-pub data Plan {
-  branch_count: BranchCount,
-  source: BranchId,
-  recording_size: Size,
-  chunk_size: ChunkSize,
-} where source < branch_count
-
-pub fn Plan.ring(self) -> Ring { Ring { branch_count: @branch_count, source: @source } }
+pub data Plan { ring: Ring, recording_size: Size, chunk_size: ChunkSize }
 
 pub fn Plan.chunk_count(self) -> Size { @recording_size.ceil_div(@chunk_size) }
 

@@ -8,14 +8,14 @@ pub fn expect_promises_kept(outcome: Outcome) {
   known = setup.known
   first = outcome.honest[0]
   expect outcome.honest.size
-    == setup.branch_count - Int(liar is not none or not known.expelled.is_empty())
+    == setup.ring.branch_count - Int(liar is not none or not known.expelled.is_empty())
 
   for branch in outcome.honest {
     expect branch.id != liar and not known.expelled.has(branch.id)
     expect branch.contents == first.contents
     expect branch.inquiries == first.inquiries
-    if liar != setup.source { expect branch.contents == setup.master.value }
-    if not branch.trust.expelled.has(setup.source) {
+    if liar != setup.ring.source { expect branch.contents == setup.master.value }
+    if not branch.trust.expelled.has(setup.ring.source) {
       expect branch.contents.size == setup.master.size
     }
 

@@ -20,10 +20,10 @@ pub fn describe(
     "recording: {plan.recording_size.with_noun("byte", "bytes")} in "
       + plan.chunk_count().with_noun("chunk", "chunks"),
   ]
-  if shows_source { lines.push("source: branch {plan.source}") }
+  if shows_source { lines.push("source: branch {plan.ring.source}") }
   if shows_known { lines.push("known before: {summary(outcome.setup.known)}") }
   if resized_from is some(count) {
-    lines.push("resized: from {count} to {plan.branch_count} branches")
+    lines.push("resized: from {count} to {plan.ring.branch_count} branches")
   }
 
   lines.push("rounds: {outcome.rounds.with_commas()} of at most {plan.max_rounds().with_commas()}")

@@ -3,20 +3,16 @@ import ./branch { Branch, Inquiry, World }
 import ./impossible { impossible }
 import ./message { Message, Purpose, Round }
 import ./network { Network }
-import ./plan { BranchCount, BranchId, ChunkSize, Plan }
+import ./plan { BranchCount, BranchId, ChunkSize, Plan, Ring }
 import ./trust { Trust }
 
 pub data Setup {
   master: Frozen<List<u8>>,
-  branch_count: BranchCount,
+  ring: Ring,
   chunk_size: ChunkSize,
-  source: BranchId = 0,
   liar: BranchId? = none,
   known: Trust = Trust(),  // what earlier runs found
-}
-  where source < branch_count,
-    not known.is_expelled(source),
-    has_one_liar_at_most(branch_count, liar, known)
+} where not known.is_expelled(ring.source), has_one_liar_at_most(ring.branch_count, liar, known)
 
 // With no liar in sight, there can still be a dispute from a run in which one of its ends lied.
 fn has_one_liar_at_most(branch_count: BranchCount, liar: BranchId?, known: Trust) -> Bool {
@@ -30,12 +26,7 @@ fn dishonest(liar: BranchId?, known: Trust) -> BranchId? { liar else known.expel
 spec fn Setup.is_honest(self, id: BranchId) -> Bool { id != @liar and not @known.is_expelled(id) }
 
 fn Setup.plan(self) -> Plan {
-  Plan {
-    branch_count: @branch_count,
-    source: @source,
-    recording_size: @master.size,
-    chunk_size: @chunk_size,
-  }
+  Plan { ring: @ring, recording_size: @master.size, chunk_size: @chunk_size }
 }
 
 // The liar's chance to send on one link in one round. It gets one even where the link is closed.
@@ -75,7 +66,7 @@ pub spec fn Outcome.keeps_promises(self) -> Bool {
 
 spec fn Outcome.has_every_honest_branch(self) -> Bool {
   (every branch in @honest { @setup.is_honest(branch.id) and branch.round() is none })
-    and every id in 0..@setup.branch_count {
+    and every id in 0..@setup.ring.branch_count {
       not @setup.is_honest(id) or any branch in @honest { branch.id == id }
     }
 }
@@ -94,8 +85,9 @@ spec fn Outcome.is_unanimous(self) -> Bool {
 // The bytes are an honest source's whole recording. They fall short only if the source is expelled.
 spec fn Outcome.is_true_to_the_source(self) -> Bool {
   every branch in @honest {
-    (@setup.liar == @setup.source or branch.contents == @setup.master.value)
-      and (branch.trust.expelled.has(@setup.source) or branch.contents.size == @setup.master.size)
+    (@setup.liar == @setup.ring.source or branch.contents == @setup.master.value)
+      and (branch.trust.expelled.has(@setup.ring.source)
+        or branch.contents.size == @setup.master.size)
   }
 }
 
@@ -138,18 +130,18 @@ pub fn run(setup: Setup, lie: fn(Turn) -> List<u8>?) -> Outcome {
 fn play(setup: Setup, lie: fn(Turn) -> List<u8>?) -> Outcome {
   claim identical(result.setup, setup) and result.keeps_promises()
 
-  Setup { master, branch_count, source, liar, known, .. } = setup
+  Setup { master, ring, liar, known, .. } = setup
   plan = setup.plan()
-  var branches = List.filled_by(branch_count, id => {
-    if id == source {
+  var branches = List.filled_by(ring.branch_count, id => {
+    if id == ring.source {
       Branch.new_source(plan, known, master)
     } else {
       Branch.new_peer(plan, known, id)
     }
   })
 
-  timekeeper = if liar == source { plan.ring().peer_at(0) } else { source }
-  var network = Network(branch_count), rounds = 0
+  timekeeper = if liar == ring.source { ring.peer_at(0) } else { ring.source }
+  var network = Network(ring.branch_count), rounds = 0
   while branches[timekeeper].round() is some(round) {
     invariant are_in_place(branches, setup),
       network.branch_count() == branches.size,
@@ -178,9 +170,9 @@ pub fn play_script(setup: Setup, take script: Deque<List<u8>?>) -> Outcome {
 }
 
 spec fn are_in_place(branches: [Branch], setup: Setup) -> Bool {
-  branches.size == setup.branch_count
+  branches.size == setup.ring.branch_count
     and branches.size <= Size.max_items()
-    and branches[setup.source].has_master(setup.master.value)
+    and branches[setup.ring.source].has_master(setup.master.value)
     and every id, branch in branches { branch.id == id and branch.plan == setup.plan() }
 }
 
@@ -188,7 +180,7 @@ spec fn world_of(branches: [Branch], setup: Setup) -> World {
   require are_in_place(branches, setup)
 
   World {
-    ring: setup.plan().ring(),
+    ring: setup.ring,
     known: setup.known,
     branches,
     liar: if dishonest(setup.liar, setup.known) is some(id) { id } else { -1 },
@@ -314,7 +306,7 @@ fn send_lies(edit network: Network, liar: Branch, round: Round, lie: fn(Turn) ->
   claim liar.can_deal()
 
   posts = liar.posts()
-  for to in 0..liar.plan.branch_count {
+  for to in 0..liar.plan.ring.branch_count {
     invariant network.carries(
       liar.id,
       liar.id,
@@ -329,7 +321,7 @@ fn send_lies(edit network: Network, liar: Branch, round: Round, lie: fn(Turn) ->
 
 // The branch is on this network, and has sent nothing yet in this round.
 spec fn awaits(network: Network, branch: Branch) -> Bool {
-  network.branch_count() == branch.plan.branch_count
+  network.branch_count() == branch.plan.ring.branch_count
     and every to in 0..network.branch_count() { network.packet(branch.id, to) is none }
 }
 
@@ -356,7 +348,7 @@ fn broken_rule(outcome: Outcome) -> Str? {
     "honest branches hold different bytes"
   } else if outcome.honest.any(branch => branch.trust != trust or branch.round() is not none) {
     "honest branches are out of step"
-  } else if liar != outcome.setup.source and outcome.contents() != outcome.setup.master.value {
+  } else if liar != outcome.setup.ring.source and outcome.contents() != outcome.setup.master.value {
     "an honest source's recording was changed"
   } else if trust.disputes.any(
     dispute => dispute.low != liar and dispute.high != liar and not known.disputes.has(dispute)

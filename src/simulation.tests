@@ -6,6 +6,8 @@ import ./parity
 import ./promises { expect_promises_kept }
 import ./setups { draw_setup }
 
+const four_branches = Ring { branch_count: 4, source: 0 }
+
 type FewBranches = Int where 4 <= it <= 7
 type SmallChunk = Int where 1 <= it <= 12
 type ShortRecording = List<u8> where it.size <= 40
@@ -16,8 +18,8 @@ test "with no liar, every branch gets the recording, in four rounds a chunk" (
   chunk_size: SmallChunk,
 ) {
   master = Frozen<List<u8>>.of(copy recording)
-  outcome =
-    run(Setup { master, branch_count, chunk_size, source: each(0..branch_count) }, _ => none)
+  ring = Ring { branch_count, source: each(0..branch_count) }
+  outcome = run(Setup { master, ring, chunk_size }, _ => none)
   expect outcome.honest.size == branch_count
   expect outcome.honest.all(branch => branch.contents == recording and branch.inquiries.is_empty())
   expect outcome.rounds == 4 * recording.size.ceil_div(chunk_size)
@@ -26,7 +28,12 @@ test "with no liar, every branch gets the recording, in four rounds a chunk" (
 
 test "a quiet broadcast costs little more than sending each peer a copy" {
   var rng = random.new(1)
-  setup = Setup { master: Frozen.of(rng.bytes(80_000)), branch_count: 10, chunk_size: 40_000 }
+  setup = Setup {
+    master: Frozen.of(rng.bytes(80_000)),
+    ring: Ring { branch_count: 10, source: 0 },
+    chunk_size: 40_000,
+  }
+
   outcome = run(setup, _ => none)
 
   // Each of 9 parts, an eighth of the chunk, goes to its peer and from there to 8 more.
@@ -40,7 +47,13 @@ test "a liar that sends any messages at all breaks no promise" (
   chunk_size: SmallChunk,
   messages: List<Message?>,
 ) {
-  setup = Setup { master: Frozen.of(copy recording), branch_count: 4, chunk_size, liar: each(0..4) }
+  setup = Setup {
+    master: Frozen.of(copy recording),
+    ring: four_branches,
+    chunk_size,
+    liar: each(0..4),
+  }
+
   var script = Deque<List<u8>?>()
   for message in messages { script.push_back(message?.encode()) }
   expect_promises_kept(play_script(setup, script))
@@ -54,7 +67,7 @@ test "a liar that now and then damages a message, or misshapes its transcript, b
     setup = draw_setup(edit rng, min_size: 1, max_size: 14, max_chunk_size: 5)
 
     // Its witnesses have to hear the same transcript, or it's agreed to have given none.
-    story = misshapen_transcript(edit rng, setup.branch_count)
+    story = misshapen_transcript(edit rng, setup.ring)
     tells_story = rng.chance(0.5)
     expect_promises_kept(run(setup, turn => {
       if tells_story and turn.round == :transcript { return Message.transcript(story).encode() }
@@ -76,10 +89,10 @@ fn damaged(edit rng: random.Rng, take wire: List<u8>) -> List<u8> {
 }
 
 // It may be of the wrong kind, have too few parts or too many, or have parts of any small size.
-fn misshapen_transcript(edit rng: random.Rng, branch_count: Int) -> Transcript {
+fn misshapen_transcript(edit rng: random.Rng, ring: Ring) -> Transcript {
   if rng.chance(0.3) { return :dealt(rng.bytes(rng.below(6))) }
 
-  part_count = if rng.chance(0.5) { branch_count - 1 } else { rng.below(branch_count + 2) }
+  part_count = if rng.chance(0.5) { ring.peer_count() } else { rng.below(ring.branch_count + 2) }
   :held(List.filled_by(part_count, _ => {
     if rng.chance(0.2) { none } else { some(rng.bytes(rng.below(4))) }
   }))
@@ -111,7 +124,7 @@ test "a misshapen part or transcript is the same as silence, but for the liar's 
 // On some turns, this is the true dealt part or transcript, changed so that it can't be true.
 fn misshapen(seed: Int, turn: Turn) -> Message? {
   step = turn.liar.chunk_number() * Round.all.size + Int(turn.round)
-  var rng = random.stream(seed, step * turn.liar.plan.branch_count + turn.to)
+  var rng = random.stream(seed, step * turn.liar.plan.ring.branch_count + turn.to)
   match try turn.truth {
     :part(part) if turn.round == :deal and rng.chance(0.1) => :part(resized(edit rng, part))
     :transcript(truth) if rng.chance(0.4) => :transcript(invalid(edit rng, truth, turn.liar))
@@ -120,7 +133,7 @@ fn misshapen(seed: Int, turn: Turn) -> Message? {
 }
 
 fn invalid(edit rng: random.Rng, truth: Transcript, liar: Branch) -> Transcript {
-  part_count = liar.plan.branch_count - 1
+  part_count = liar.plan.ring.peer_count()
   is_wrong_kind = rng.chance(0.2)
   match truth {
     :dealt(chunk) if is_wrong_kind =>
@@ -131,7 +144,7 @@ fn invalid(edit rng: random.Rng, truth: Transcript, liar: Branch) -> Transcript 
       var forged = copy hand
       slot = rng.below(part_count)
       part = rng.bytes(parity.part_size(liar.chunk_size(), part_count))
-      if not exchange.is_due(liar.plan.ring(), liar.trust, slot, liar.id) {
+      if not exchange.is_due(liar.plan.ring, liar.trust, slot, liar.id) {
         forged[slot] = part
       } else if rng.chance(0.5) {
         forged[slot] = resized(edit rng, part)
@@ -186,7 +199,7 @@ fn tell(story: Story, truth: Transcript) -> Transcript? {
 
 test "no mix of wrong parts, split alarms, false echoes and stories breaks a rule" {
   master = Frozen<List<u8>>.of([1, 2, 3, 4, 5, 6])
-  setup = Setup { master, branch_count: 4, chunk_size: 2, liar: each(0..4) }
+  setup = Setup { master, ring: four_branches, chunk_size: 2, liar: each(0..4) }
   parts = [each(PartLie.all), each(PartLie.all), each(PartLie.all)]
   for story in Story.all {
     for bits in 0..8 {
@@ -197,7 +210,7 @@ test "no mix of wrong parts, split alarms, false echoes and stories breaks a rul
 }
 
 test "the simulator's own check notices a run that broke a rule" {
-  setup = Setup { master: Frozen.of([1]), branch_count: 4, chunk_size: 1, liar: 3 }
+  setup = Setup { master: Frozen.of([1]), ring: four_branches, chunk_size: 1, liar: 3 }
   expelling = run(setup, _ => none)
   quiet = run(Setup { ..setup, liar: none }, _ => none)
   other = run(Setup { ..setup, master: Frozen.of([2]) }, _ => none)

@@ -50,7 +50,7 @@ proof fn after_deal(world: World, next: World, inboxes: [List<Message?>]) {
   prove next.is_aligned()
 
   if world.lead().master_chunk() is some(chunk) {
-    prove every slot, part in parity.encode(chunk, world.branches.size - 1) {
+    prove every slot, part in parity.encode(chunk, world.ring.peer_count()) {
       if world.trust().is_open(world.ring.source, world.ring.peer_at(slot)) {
         next.dealt()[slot] == part
       }
@@ -84,13 +84,13 @@ proof fn after_relay(world: World, next: World, inboxes: [List<Message?>]) {
 spec fn Branch.has_read(self, dealt: [Part?], liar: Int) -> Bool {
   @stage is :alarm(sighting)
     and sighting.transcript is :held(hand)
-    and exchange.is_relayed(@plan.ring(), @trust, @id, hand, dealt, @chunk_size(), liar)
-    and exchange.read(@plan.ring(), @trust, @id, hand, @chunk_size()) returns _
-    and sighting.chunk == exchange.read(@plan.ring(), @trust, @id, hand, @chunk_size())
+    and exchange.is_relayed(@plan.ring, @trust, @id, hand, dealt, @chunk_size(), liar)
+    and exchange.read(@plan.ring, @trust, @id, hand, @chunk_size()) returns _
+    and sighting.chunk == exchange.read(@plan.ring, @trust, @id, hand, @chunk_size())
 }
 
 spec fn Branch.has_own_chunk(self) -> Bool {
-  @id != @plan.source or (@stage is :alarm(sighting) and @sees(sighting, []))
+  @id != @plan.ring.source or (@stage is :alarm(sighting) and @sees(sighting, []))
 }
 
 proof fn peer_reads_its_hand(world: World, id: BranchId, later: Branch, inbox: List<Message?>) {
@@ -110,7 +110,7 @@ proof fn peer_reads_its_hand(world: World, id: BranchId, later: Branch, inbox: L
 }
 
 proof fn relayed_hands_fit(world: World, dealt: [Part?]) {
-  require world.is_aligned(), world.lead().round() == :alarm, dealt.size == world.branches.size - 1
+  require world.is_aligned(), world.lead().round() == :alarm, dealt.size == world.ring.peer_count()
   require if world.lead().master_chunk() is some(chunk) {
     exchange.is_true_deal(world.ring, world.trust(), dealt, chunk)
   }
@@ -150,7 +150,7 @@ proof fn relayed_hands_fit(world: World, dealt: [Part?]) {
 spec fn read_well(peer: Branch, other: Branch, chunk: [u8], liar: Int) -> Bool {
   found = peer.sighted_chunk()
     else return peer.id != liar and liar != -1 and peer.trust.expelled.is_empty()
-  if liar == peer.plan.source {
+  if liar == peer.plan.ring.source {
     other.sighted_chunk() is none or other.sighted_chunk() == found
   } else {
     found == chunk
@@ -158,40 +158,26 @@ spec fn read_well(peer: Branch, other: Branch, chunk: [u8], liar: Int) -> Bool {
 }
 
 proof fn peers_read_well(peer: Branch, other: Branch, dealt: [Part?], chunk: [u8], liar: Int) {
-  require peer.id != peer.plan.source,
-    other.id != peer.plan.source,
+  require peer.id != peer.plan.ring.source,
+    other.id != peer.plan.ring.source,
     peer.plan == other.plan,
     peer.round() is not none
   require peer.trust.allows(liar), identical(peer.trust, other.trust)
   require peer.chunk_size() == other.chunk_size() == chunk.size
   require peer.has_read(dealt, liar), other.has_read(dealt, liar)
-  require liar == peer.plan.source
-    or exchange.is_true_deal(peer.plan.ring(), peer.trust, dealt, chunk)
+  require liar == peer.plan.ring.source
+    or exchange.is_true_deal(peer.plan.ring, peer.trust, dealt, chunk)
   claim read_well(peer, other, chunk, liar)
 
   if peer.testimony().transcript is some(:held(mine))
       and other.testimony().transcript is some(:held(yours)) {
-    if liar == peer.plan.source {
+    if liar == peer.plan.ring.source {
       exchange.quiet_peers_agree(
-        peer.plan.ring(),
-        peer.trust,
-        peer.id,
-        mine,
-        other.id,
-        yours,
-        dealt,
-        chunk,
-        liar,
+        peer.plan.ring, peer.trust, peer.id, mine, other.id, yours, dealt, chunk, liar,
       )
     } else {
       exchange.true_deal_is_never_misread(
-        peer.plan.ring(),
-        peer.trust,
-        peer.id,
-        mine,
-        dealt,
-        chunk,
-        liar,
+        peer.plan.ring, peer.trust, peer.id, mine, dealt, chunk, liar,
       )
     }
   }

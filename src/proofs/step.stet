@@ -4,7 +4,7 @@ part of branch
 // Whether receiving this inbox turns the branch into `next`.
 pub spec fn Branch.leads_to(self, next: Branch, inbox: List<Message?>) -> Bool {
   opaque
-  if inbox.size != @plan.branch_count or inbox.size > Size.max_items() { return false }
+  if inbox.size != @plan.ring.branch_count or inbox.size > Size.max_items() { return false }
   if @round() is none { return identical(next, self) }
   if next.id != @id or next.plan != @plan or next.master != @master { return false }
 
@@ -12,7 +12,7 @@ pub spec fn Branch.leads_to(self, next: Branch, inbox: List<Message?>) -> Bool {
   match @stage {
     :deal => @knows_as_much_as(next)
       and next.stage is :relay(part)
-      and part == @part_to_relay(heard[@plan.source])
+      and part == @part_to_relay(heard[@plan.ring.source])
     :relay(_) =>
       @knows_as_much_as(next) and next.stage is :alarm(sighting) and @sees(sighting, heard)
     :alarm(sighting) => @knows_as_much_as(next)
@@ -38,25 +38,20 @@ spec fn Branch.sees(self, sighting: Sighting, heard: [Message?]) -> Bool {
     return sighting.chunk == chunk and sighting.transcript is :dealt(told) and told == chunk
   }
 
-  @plan.branch_count == heard.size <= Size.max_items()
+  @plan.ring.branch_count == heard.size <= Size.max_items()
     and sighting.transcript is :held(hand)
-    and relayed_parts(@plan.ring(), heard) returns _
+    and relayed_parts(@plan.ring, heard) returns _
     and exchange.screen(
-      @plan.ring(),
+      @plan.ring,
       @trust,
       @id,
-      relayed_parts(@plan.ring(), heard),
+      relayed_parts(@plan.ring, heard),
       @chunk_size(),
     ) returns _
-    and hand == exchange.screen(
-      @plan.ring(),
-      @trust,
-      @id,
-      relayed_parts(@plan.ring(), heard),
-      @chunk_size(),
-    )
-    and exchange.read(@plan.ring(), @trust, @id, hand, @chunk_size()) returns _
-    and sighting.chunk == exchange.read(@plan.ring(), @trust, @id, hand, @chunk_size())
+    and hand
+      == exchange.screen(@plan.ring, @trust, @id, relayed_parts(@plan.ring, heard), @chunk_size())
+    and exchange.read(@plan.ring, @trust, @id, hand, @chunk_size()) returns _
+    and sighting.chunk == exchange.read(@plan.ring, @trust, @id, hand, @chunk_size())
 }
 
 spec fn Branch.keeps_or_inquires(self, next: Branch, sighting: Sighting, alarms: [Bool]) -> Bool {
@@ -75,21 +70,21 @@ spec fn Branch.keeps_or_inquires(self, next: Branch, sighting: Sighting, alarms:
 }
 
 spec fn Branch.concludes(self, next: Branch, testimonies: [Testimony]) -> Bool {
-  if not (@plan.branch_count == testimonies.size <= Size.max_items()) { return false }
+  if not (@plan.ring.branch_count == testimonies.size <= Size.max_items()) { return false }
 
   @inquiry_into(testimonies) returns _
-    and inquiry.judge(@plan.ring(), @trust, testimonies, @chunk_size()) returns _
-    and @trust.after(inquiry.judge(@plan.ring(), @trust, testimonies, @chunk_size())) returns _
+    and inquiry.judge(@plan.ring, @trust, testimonies, @chunk_size()) returns _
+    and @trust.after(inquiry.judge(@plan.ring, @trust, testimonies, @chunk_size())) returns _
     and identical(
       next.trust,
-      @trust.after(inquiry.judge(@plan.ring(), @trust, testimonies, @chunk_size())),
+      @trust.after(inquiry.judge(@plan.ring, @trust, testimonies, @chunk_size())),
     )
     and next.inquiries == @inquiries + [@inquiry_into(testimonies)]
     and next.stage is :deal
-    and if next.trust.is_expelled(@plan.source) {
+    and if next.trust.is_expelled(@plan.ring.source) {
       next.contents == @contents
     } else {
-      testimonies[@plan.source].transcript is some(:dealt(chunk))
+      testimonies[@plan.ring.source].transcript is some(:dealt(chunk))
         and next.contents == @contents + chunk
     }
 }

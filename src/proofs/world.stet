@@ -30,7 +30,7 @@ pub spec fn World.is_in_step(self) -> Bool {
 // The branches are at the same point, and know the same true things.
 pub spec fn World.is_aligned(self) -> Bool {
   lead = @lead()
-  lead.plan.ring() == @ring
+  lead.plan.ring == @ring
     and lead.trust.allows(@liar)
     and lead.builds_on(@known, @liar)
     and (if lead.master is some(master) { lead.contents.is_prefix_of(master.value) })
