@@ -40,35 +40,8 @@ fn majority<T: Copy + Equal>(a: T?, b: T?, c: T?) -> T? {
   if a == b or a == c { a } else if b == c { b } else { none }
 }
 
-// Each honest witness's echoes arrived as it sent them. `heard[w]` is what reached witness w.
-spec fn are_faithful<T: Copy + Equal>(echoes: [Echoes<T>], heard: [List<T?>], liar: Int) -> Bool {
-  echoes.size == heard.size >= 4 and every witness, statements in heard {
-    statements.size == heard.size
-      and (witness == liar or echoes[witness] == echo(witness, statements))
-  }
-}
-
-// Whatever the liar says or echoes to whom, any two honest branches decide alike for every speaker.
-pub proof fn honest_branches_agree<T: Copy + Equal>(
-  heard: [List<T?>],
-  mine: [Echoes<T>],
-  yours: [Echoes<T>],
-  liar: Int,
-  speaker: BranchId,
-  said: T,
-) {
-  require are_faithful(mine, heard, liar), are_faithful(yours, heard, liar), speaker < heard.size
-  require speaker == liar or every witness in witnesses(speaker, heard.size) {
-    witness == liar or heard[witness][speaker] == said
-  }
-
-  claim decide(speaker, mine) == decide(speaker, yours)
-
-  // The liar can't change or suppress what an honest branch said.
-  claim if speaker != liar { decide(speaker, mine) == said }
-}
-
-// The rest allows for closed links, and covers the liar's own view too, as long as it's still in.
+// The rest proves that the agreement works. It allows for closed links, and covers the liar's own
+// view too, as long as it's still in.
 
 // The witness in one of the speaker's three seats.
 pub spec fn witness_of(speaker: BranchId, seat: Int, count: BranchCount) -> BranchId {
@@ -136,7 +109,8 @@ pub spec fn is_view_of<T: Copy + Equal>(
   }
 }
 
-// Every branch that's still in decides as if it had seen every witness's true echoes.
+// Every branch that's still in decides as if it had seen every witness's true echoes. So they all
+// decide alike, and the liar can't change or suppress what an honest branch said.
 pub proof fn every_view_agrees<T: Copy + Equal>(
   said: [T?],
   echoes: [Echoes<T>],

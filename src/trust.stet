@@ -195,7 +195,8 @@ pub fn Trust.record(edit self, findings: Findings) {
   }
 }
 
-// A claim can't call `record`, which edits the record.
+// `record` as a function. `ledger.parse` builds its record with this, and claims need it because
+// they can't call a method that edits.
 pub fn Trust.after(take self, findings: Findings) -> Trust {
   @record(findings)
   self
