@@ -1,5 +1,7 @@
 // What the branches conclude after an alarm, once they've agreed on each other's transcripts. They
 // all judge the same testimony by the same rules, so they all find the same.
+part proofs/findings
+
 import ./exchange { Hand }
 import ./parity { Part, PartCount }
 import ./plan { BranchId, Ring }
@@ -205,227 +207,4 @@ fn conflict(ring: Ring, link: Dispute, low: Account, high: Account) -> Bool {
 // The source has no part of its own.
 fn differ_on(ring: Ring, owner: BranchId, one: Hand, other: Hand) -> Bool {
   owner != ring.source and one[ring.slot_of(owner)] != other[ring.slot_of(owner)]
-}
-
-// However the liar acts and whatever it testifies, every finding involves it. `arrived[p]` has the
-// parts that reached peer p, and `chunk` matters only for its size if the source is the liar.
-pub proof fn spares_the_honest(
-  ring: Ring,
-  trust: Trust,
-  testimonies: [Testimony],
-  chunk: [u8],
-  arrived: [Hand],
-  liar: Int,
-) {
-  require testimonies.size == arrived.size == ring.branch_count, trust.blames_only(liar)
-  require every hand in arrived { hand.size == ring.peer_count() }
-
-  // An honest source dealt the chunk's parts, and says so.
-  require liar == ring.source
-    or (not testimonies[ring.source].raised_alarm
-      and testimonies[ring.source].transcript is some(:dealt(told))
-      and told == chunk)
-  require liar == ring.source or every peer in 0..arrived.size {
-    if ring.is_peer(peer) and peer != liar {
-      slot = ring.slot_of(peer)
-      arrived[peer][slot] == parity.encode(chunk, ring.peer_count())[slot]
-    }
-  }
-
-  // Each honest peer relayed its part to the other honest peers.
-  require every peer in 0..arrived.size {
-    every other in 0..arrived.size {
-      if ring.is_peer(peer) and ring.is_peer(other) and peer != liar and other != liar {
-        arrived[other][ring.slot_of(peer)] == arrived[peer][ring.slot_of(peer)]
-      }
-    }
-  }
-
-  // It reports the hand that it held, and raised an alarm just if it saw a mismatch there.
-  require every peer in 0..arrived.size {
-    peer == ring.source
-      or peer == liar
-      or (testimonies[peer].transcript is some(:held(hand))
-        and hand == exchange.screen(ring, trust, peer, arrived[peer], chunk.size)
-        and testimonies[peer].raised_alarm
-          == (exchange.read(ring, trust, peer, hand, chunk.size) is none))
-  }
-
-  claim judge(ring, trust, testimonies, chunk.size).blame_only(liar)
-
-  accounts = examine_all(ring, trust, testimonies, chunk.size)
-  prove every peer in 0..arrived.size {
-    if ring.is_peer(peer) and peer != liar {
-      accounts[peer] is :stands_by(hand)
-        and hand == exchange.screen(ring, trust, peer, arrived[peer], chunk.size)
-    }
-  }
-
-  prove every link in disputes_in(ring, trust, accounts) { link.involves(liar) }
-}
-
-// Whoever raises an alarm, truly or not, the inquiry finds something.
-pub proof fn no_alarm_is_in_vain(
-  ring: Ring,
-  trust: Trust,
-  testimonies: [Testimony],
-  chunk_size: Size,
-  alarmed: BranchId,
-  liar: Int,
-) {
-  require testimonies.size == ring.branch_count,
-    trust.blames_only(liar),
-    not trust.is_expelled(ring.source)
-  require testimonies.size <= Size.max_items()
-  require alarmed < testimonies.size, testimonies[alarmed].raised_alarm
-  require not trust.is_expelled(alarmed)
-
-  claim judge(ring, trust, testimonies, chunk_size) != Findings {}
-
-  // If nothing were found, the alarmed peer would hold just the parts of the source's chunk.
-  accounts = examine_all(ring, trust, testimonies, chunk_size)
-  if violations_in(trust, accounts).is_empty() and disputes_in(ring, trust, accounts).is_empty() {
-    if testimonies[ring.source].transcript is some(:dealt(chunk))
-        and accounts[alarmed] is :stands_by(hand) {
-      parts = parity.encode(chunk, hand.size)
-      prove every slot, part in parts {
-        if exchange.is_due(ring, trust, slot, alarmed) { hand[slot] == part }
-      } by {
-        // The part's peer has no conflict with the source, or with the alarmed peer.
-        reports_part_alike(ring, trust, accounts, slot, ring.source)
-        reports_part_alike(ring, trust, accounts, slot, alarmed)
-      }
-
-      exchange.true_parts_read_back(ring, trust, alarmed, hand, chunk, liar)
-    }
-  }
-}
-
-// With no dispute, a branch that's linked to a part's peer reports that part as the peer does.
-proof fn reports_part_alike(
-  ring: Ring,
-  trust: Trust,
-  accounts: [Account],
-  slot: Size,
-  other: BranchId,
-) {
-  require accounts.size == ring.branch_count, slot < ring.peer_count(), other < accounts.size
-  require every account in accounts {
-    if account is :stands_by(hand) { hand.size == ring.peer_count() }
-  }
-
-  require every high in 0..accounts.size {
-    every low in 0..high { are_at_peace(ring, trust, accounts, low, high) }
-  }
-
-  claim if trust.is_open(ring.peer_at(slot), other)
-      and accounts[ring.peer_at(slot)] is :stands_by(own)
-      and accounts[other] is :stands_by(hand) {
-    hand[slot] == own[slot]
-  }
-}
-
-// If these two still have a link, their accounts of it agree.
-spec fn are_at_peace(
-  ring: Ring,
-  trust: Trust,
-  accounts: [Account],
-  low: BranchId,
-  high: BranchId,
-) -> Bool {
-  not (trust.is_open(low, high)
-    and conflict(ring, Dispute { low, high }, accounts[low], accounts[high]))
-}
-
-// The honest branches followed the rules in an exchange, and these are their true reports of it.
-pub spec fn are_truthful(
-  ring: Ring,
-  testimonies: [Testimony],
-  trust: Trust,
-  chunk_size: Size,
-  liar: Int,
-) -> Bool {
-  count = testimonies.size
-  ring.branch_count == count <= Size.max_items()
-    and (liar == ring.source
-      or testimonies[ring.source].is_true_of_source(chunk_size, ring.peer_count()))
-    and (every peer in 0..count {
-      peer == ring.source
-        or peer == liar
-        or testimonies[peer].is_true_of_peer(ring, trust, peer, chunk_size)
-    })
-    and every peer in 0..count {
-      every other in 0..count {
-        if ring.is_peer(peer) and peer != liar and other != liar and trust.is_open(peer, other) {
-          slot = ring.slot_of(peer)
-          testimonies[other].part_at(slot, ring.peer_count())
-            == testimonies[peer].part_at(slot, ring.peer_count())
-        }
-      }
-    }
-}
-
-pub spec fn Testimony.is_true_of_source(self, chunk_size: Size, part_count: PartCount) -> Bool {
-  not @raised_alarm
-    and @transcript is some(:dealt(chunk))
-    and chunk.size == chunk_size
-    and parity.encode(chunk, part_count) returns _
-}
-
-pub spec fn Testimony.is_true_of_peer(
-  self,
-  ring: Ring,
-  trust: Trust,
-  peer: BranchId,
-  chunk_size: Size,
-) -> Bool {
-  @transcript is some(:held(hand))
-    and exchange.is_screened(ring, trust, peer, hand, chunk_size)
-    and exchange.read(ring, trust, peer, hand, chunk_size) returns _
-    and @raised_alarm == (exchange.read(ring, trust, peer, hand, chunk_size) is none)
-}
-
-// The part in this slot, according to the testimony.
-pub spec fn Testimony.part_at(self, slot: Int, part_count: PartCount) -> Part? {
-  match try @transcript {
-    :dealt(chunk) => parity.encode(chunk, part_count).get(slot)
-    :held(hand) => try hand.get(slot)
-  }
-}
-
-// The two lemmas above, as a whole broadcast needs them.
-pub proof fn finds_news_of_the_liar(
-  ring: Ring,
-  trust: Trust,
-  testimonies: [Testimony],
-  chunk_size: Size,
-  liar: Int,
-) {
-  require trust.blames_only(liar), trust.expelled.is_empty(), chunk_size <= Size.max_items()
-  require are_truthful(ring, testimonies, trust, chunk_size, liar)
-  require testimonies.any(testimony => testimony.raised_alarm)
-
-  claim judge(ring, trust, testimonies, chunk_size).blame_only(liar)
-  claim judge(ring, trust, testimonies, chunk_size).are_news_to(trust)
-
-  no_hand = Hand.filled(ring.peer_count(), none)
-  hands = testimonies.map(testimony => {
-    if testimony.transcript is some(:held(hand)) and hand.size == no_hand.size {
-      hand
-    } else {
-      no_hand
-    }
-  })
-
-  if liar != ring.source and testimonies[ring.source].transcript is some(:dealt(chunk)) {
-    // An honest source's transcript is the chunk that it dealt.
-    spares_the_honest(ring, trust, testimonies, chunk, hands, liar)
-  } else {
-    // With a lying source, any chunk of the right size will do.
-    spares_the_honest(ring, trust, testimonies, repeated_byte(0, chunk_size), hands, liar)
-  }
-
-  if testimonies.find_where(testimony => testimony.raised_alarm) is some(alarmed) {
-    no_alarm_is_in_vain(ring, trust, testimonies, chunk_size, alarmed, liar)
-  }
 }
