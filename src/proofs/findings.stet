@@ -1,57 +1,79 @@
 // Why an inquiry never blames an honest branch, and why it always finds something.
 part of inquiry
 
-// However the liar acts and whatever it testifies, every finding involves it. `arrived[p]` has the
-// parts that reached peer p, and `chunk` matters only for its size if the source is the liar.
+// The honest branches followed the rules in an exchange, and these are their true reports of it.
+pub spec fn are_truthful(
+  ring: Ring,
+  testimonies: [Testimony],
+  trust: Trust,
+  chunk_size: Size,
+  liar: Int,
+) -> Bool {
+  count = testimonies.size
+  ring.branch_count == count <= Size.max_items()
+    and (liar == ring.source
+      or testimonies[ring.source].is_true_of_source(chunk_size, ring.peer_count()))
+    and (every peer in 0..count {
+      peer == ring.source
+        or peer == liar
+        or testimonies[peer].is_true_of_peer(ring, trust, peer, chunk_size)
+    })
+    and every peer in 0..count {
+      every other in 0..count {
+        if ring.is_peer(peer) and peer != liar and other != liar and trust.is_open(peer, other) {
+          slot = ring.slot_of(peer)
+          testimonies[other].part_at(slot, ring.peer_count())
+            == testimonies[peer].part_at(slot, ring.peer_count())
+        }
+      }
+    }
+}
+
+pub spec fn Testimony.is_true_of_source(self, chunk_size: Size, part_count: PartCount) -> Bool {
+  not @raised_alarm
+    and @transcript is some(:dealt(chunk))
+    and chunk.size == chunk_size
+    and parity.encode(chunk, part_count) returns _
+}
+
+pub spec fn Testimony.is_true_of_peer(
+  self,
+  ring: Ring,
+  trust: Trust,
+  peer: BranchId,
+  chunk_size: Size,
+) -> Bool {
+  @transcript is some(:held(hand))
+    and exchange.is_screened(ring, trust, peer, hand, chunk_size)
+    and exchange.read(ring, trust, peer, hand, chunk_size) returns _
+    and @raised_alarm == (exchange.read(ring, trust, peer, hand, chunk_size) is none)
+}
+
+// The part in this slot, according to the testimony.
+pub spec fn Testimony.part_at(self, slot: Int, part_count: PartCount) -> Part? {
+  match try @transcript {
+    :dealt(chunk) => parity.encode(chunk, part_count).get(slot)
+    :held(hand) => try hand.get(slot)
+  }
+}
+
+// However the liar acts and whatever it testifies, every finding involves it.
 pub proof fn spares_the_honest(
   ring: Ring,
   trust: Trust,
   testimonies: [Testimony],
-  chunk: [u8],
-  arrived: [Hand],
+  chunk_size: Size,
   liar: Int,
 ) {
-  require testimonies.size == arrived.size == ring.branch_count, trust.blames_only(liar)
-  require every hand in arrived { hand.size == ring.peer_count() }
+  require trust.blames_only(liar), are_truthful(ring, testimonies, trust, chunk_size, liar)
+  claim judge(ring, trust, testimonies, chunk_size).blame_only(liar)
 
-  // An honest source dealt the chunk's parts, and says so.
-  require liar == ring.source
-    or (not testimonies[ring.source].raised_alarm
-      and testimonies[ring.source].transcript is some(:dealt(told))
-      and told == chunk)
-  require liar == ring.source or every peer in 0..arrived.size {
-    if ring.is_peer(peer) and peer != liar {
-      slot = ring.slot_of(peer)
-      arrived[peer][slot] == parity.encode(chunk, ring.peer_count())[slot]
-    }
-  }
-
-  // Each honest peer relayed its part to the other honest peers.
-  require every peer in 0..arrived.size {
-    every other in 0..arrived.size {
-      if ring.is_peer(peer) and ring.is_peer(other) and peer != liar and other != liar {
-        arrived[other][ring.slot_of(peer)] == arrived[peer][ring.slot_of(peer)]
+  accounts = examine_all(ring, trust, testimonies, chunk_size)
+  prove every branch, account in accounts {
+    if branch != liar {
+      account is :stands_by(hand) and every slot, part in hand {
+        part == testimonies[branch].part_at(slot, ring.peer_count())
       }
-    }
-  }
-
-  // It reports the hand that it held, and raised an alarm just if it saw a mismatch there.
-  require every peer in 0..arrived.size {
-    peer == ring.source
-      or peer == liar
-      or (testimonies[peer].transcript is some(:held(hand))
-        and hand == exchange.screen(ring, trust, peer, arrived[peer], chunk.size)
-        and testimonies[peer].raised_alarm
-          == (exchange.read(ring, trust, peer, hand, chunk.size) is none))
-  }
-
-  claim judge(ring, trust, testimonies, chunk.size).blame_only(liar)
-
-  accounts = examine_all(ring, trust, testimonies, chunk.size)
-  prove every peer in 0..arrived.size {
-    if ring.is_peer(peer) and peer != liar {
-      accounts[peer] is :stands_by(hand)
-        and hand == exchange.screen(ring, trust, peer, arrived[peer], chunk.size)
     }
   }
 
@@ -131,63 +153,7 @@ spec fn are_at_peace(
     and conflict(ring, Dispute { low, high }, accounts[low], accounts[high]))
 }
 
-// The honest branches followed the rules in an exchange, and these are their true reports of it.
-pub spec fn are_truthful(
-  ring: Ring,
-  testimonies: [Testimony],
-  trust: Trust,
-  chunk_size: Size,
-  liar: Int,
-) -> Bool {
-  count = testimonies.size
-  ring.branch_count == count <= Size.max_items()
-    and (liar == ring.source
-      or testimonies[ring.source].is_true_of_source(chunk_size, ring.peer_count()))
-    and (every peer in 0..count {
-      peer == ring.source
-        or peer == liar
-        or testimonies[peer].is_true_of_peer(ring, trust, peer, chunk_size)
-    })
-    and every peer in 0..count {
-      every other in 0..count {
-        if ring.is_peer(peer) and peer != liar and other != liar and trust.is_open(peer, other) {
-          slot = ring.slot_of(peer)
-          testimonies[other].part_at(slot, ring.peer_count())
-            == testimonies[peer].part_at(slot, ring.peer_count())
-        }
-      }
-    }
-}
-
-pub spec fn Testimony.is_true_of_source(self, chunk_size: Size, part_count: PartCount) -> Bool {
-  not @raised_alarm
-    and @transcript is some(:dealt(chunk))
-    and chunk.size == chunk_size
-    and parity.encode(chunk, part_count) returns _
-}
-
-pub spec fn Testimony.is_true_of_peer(
-  self,
-  ring: Ring,
-  trust: Trust,
-  peer: BranchId,
-  chunk_size: Size,
-) -> Bool {
-  @transcript is some(:held(hand))
-    and exchange.is_screened(ring, trust, peer, hand, chunk_size)
-    and exchange.read(ring, trust, peer, hand, chunk_size) returns _
-    and @raised_alarm == (exchange.read(ring, trust, peer, hand, chunk_size) is none)
-}
-
-// The part in this slot, according to the testimony.
-pub spec fn Testimony.part_at(self, slot: Int, part_count: PartCount) -> Part? {
-  match try @transcript {
-    :dealt(chunk) => parity.encode(chunk, part_count).get(slot)
-    :held(hand) => try hand.get(slot)
-  }
-}
-
-// The two lemmas above, as a whole broadcast needs them.
+// `spares_the_honest` and `no_alarm_is_in_vain` together, as a whole broadcast needs them.
 pub proof fn finds_news_of_the_liar(
   ring: Ring,
   trust: Trust,
@@ -202,23 +168,7 @@ pub proof fn finds_news_of_the_liar(
   claim judge(ring, trust, testimonies, chunk_size).blame_only(liar)
   claim judge(ring, trust, testimonies, chunk_size).are_news_to(trust)
 
-  no_hand = Hand.filled(ring.peer_count(), none)
-  hands = testimonies.map(testimony => {
-    if testimony.transcript is some(:held(hand)) and hand.size == no_hand.size {
-      hand
-    } else {
-      no_hand
-    }
-  })
-
-  if liar != ring.source and testimonies[ring.source].transcript is some(:dealt(chunk)) {
-    // An honest source's transcript is the chunk that it dealt.
-    spares_the_honest(ring, trust, testimonies, chunk, hands, liar)
-  } else {
-    // With a lying source, any chunk of the right size will do.
-    spares_the_honest(ring, trust, testimonies, repeated_byte(0, chunk_size), hands, liar)
-  }
-
+  spares_the_honest(ring, trust, testimonies, chunk_size, liar)
   if testimonies.find_where(testimony => testimony.raised_alarm) is some(alarmed) {
     no_alarm_is_in_vain(ring, trust, testimonies, chunk_size, alarmed, liar)
   }

@@ -163,7 +163,7 @@ proof fn peers_read_well(peer: Branch, other: Branch, dealt: [Part?], chunk: [u8
     peer.plan == other.plan,
     peer.round() is not none
   require peer.trust.allows(liar), identical(peer.trust, other.trust)
-  require peer.chunk_size() == other.chunk_size() == chunk.size
+  require peer.chunk_size() == other.chunk_size() == chunk.size, chunk.size <= Size.max_items()
   require peer.has_read(dealt, liar), other.has_read(dealt, liar)
   require liar == peer.plan.ring.source
     or exchange.is_true_deal(peer.plan.ring, peer.trust, dealt, chunk)
