@@ -62,7 +62,7 @@ pub spec fn are_echoes_of<T: Copy + Equal>(
   said: [T?],
   echoes: [Echoes<T>],
   trust: Trust,
-  liar: Int,
+  liar: BranchId?,
 ) -> Bool {
   said.size == echoes.size
     and 4 <= said.size <= Size.max_items()
@@ -83,7 +83,7 @@ pub proof fn true_echoes_decide<T: Copy + Equal>(
   echoes: [Echoes<T>],
   speaker: BranchId,
   trust: Trust,
-  liar: Int,
+  liar: BranchId?,
 ) {
   require trust.allows(liar), are_echoes_of(said, echoes, trust, liar)
   require speaker < said.size, speaker != liar
@@ -96,7 +96,7 @@ pub spec fn is_view_of<T: Copy + Equal>(
   view: [Echoes<T>],
   listener: BranchId,
   trust: Trust,
-  liar: Int,
+  liar: BranchId?,
 ) -> Bool {
   view.size == echoes.size and view.size <= Size.max_items() and every witness in 0..view.size {
     every seat in 0..3 {
@@ -118,7 +118,7 @@ pub proof fn every_view_agrees<T: Copy + Equal>(
   listener: BranchId,
   speaker: BranchId,
   trust: Trust,
-  liar: Int,
+  liar: BranchId?,
 ) {
   require trust.allows(liar), not trust.is_expelled(listener), speaker < said.size
   require are_echoes_of(said, echoes, trust, liar), is_view_of(echoes, view, listener, trust, liar)

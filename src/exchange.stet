@@ -66,7 +66,7 @@ pub proof fn true_parts_read_back(
   receiver: BranchId,
   hand: [Part?],
   chunk: [u8],
-  liar: Int,
+  liar: BranchId?,
 ) {
   require trust.allows(liar), hand.size == ring.peer_count(), receiver != ring.source
   require not trust.is_expelled(ring.source), not trust.is_expelled(receiver)
@@ -114,7 +114,7 @@ pub spec fn is_relayed(
   hand: [Part?],
   dealt: [Part?],
   chunk_size: Size,
-  liar: Int,
+  liar: BranchId?,
 ) -> Bool {
   is_screened(ring, trust, receiver, hand, chunk_size)
     and hand.size == dealt.size
@@ -135,7 +135,7 @@ pub proof fn true_deal_is_never_misread(
   hand: [Part?],
   dealt: [Part?],
   chunk: [u8],
-  liar: Int,
+  liar: BranchId?,
 ) {
   require trust.allows(liar), liar != ring.source, receiver != ring.source
   require not trust.is_expelled(receiver)
@@ -145,14 +145,14 @@ pub proof fn true_deal_is_never_misread(
   claim if read(ring, trust, receiver, hand, chunk.size) is some(found) { found == chunk }
 
   // It takes another peer, who lies and is still in, to cause a mismatch.
-  claim if receiver == liar or trust.expelled.has(liar) or not ring.is_peer(liar) {
-    read(ring, trust, receiver, hand, chunk.size) == chunk
-  }
+  spec is_exposed =
+    liar is some(id) and id != receiver and ring.is_peer(id) and not trust.is_expelled(id)
+  claim is_exposed or read(ring, trust, receiver, hand, chunk.size) == chunk
 
-  if receiver == liar or trust.expelled.has(liar) or not ring.is_peer(liar) {
-    true_parts_read_back(ring, trust, receiver, hand, chunk, liar)
+  if is_exposed and liar is some(peer) {
+    parity.survives_one_bad_part(chunk, hand, ring.slot_of(peer))
   } else {
-    parity.survives_one_bad_part(chunk, hand, ring.slot_of(liar))
+    true_parts_read_back(ring, trust, receiver, hand, chunk, liar)
   }
 }
 
@@ -167,7 +167,7 @@ pub proof fn quiet_peers_agree(
   yours: [Part?],
   dealt: [Part?],
   chunk: [u8],
-  liar: Int,
+  liar: BranchId?,
 ) {
   require trust.allows(liar), me != ring.source, me != liar, you != ring.source, you != liar
   require liar == ring.source or is_true_deal(ring, trust, dealt, chunk)

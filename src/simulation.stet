@@ -179,12 +179,7 @@ spec fn are_in_place(branches: [Branch], setup: Setup) -> Bool {
 spec fn world_of(branches: [Branch], setup: Setup) -> World {
   require are_in_place(branches, setup)
 
-  World {
-    ring: setup.ring,
-    known: setup.known,
-    branches,
-    liar: if dishonest(setup.liar, setup.known) is some(id) { id } else { -1 },
-  }
+  World { ring: setup.ring, known: setup.known, branches, liar: dishonest(setup.liar, setup.known) }
 }
 
 // The network has what this branch's rules tell it to send, apart from the liar's messages to

@@ -11,7 +11,7 @@ pub fn Dispute.between(a: BranchId, b: BranchId) -> Dispute {
   Dispute { low: min(a, b), high: max(a, b) }
 }
 
-pub fn Dispute.involves(self, branch: Int) -> Bool { @low == branch or @high == branch }
+pub fn Dispute.involves(self, branch: BranchId?) -> Bool { @low == branch or @high == branch }
 
 // The ways that a branch's own agreed statements can show that it broke the rules.
 pub type Violation = no_transcript | false_alarm | hidden_mismatch
@@ -21,7 +21,7 @@ pub type Grounds = violation(Violation) | too_many_disputes
 // What one inquiry showed.
 pub data Findings { disputes: List<Dispute> = [], violations: List<(BranchId, Violation)> = [] }
 
-pub spec fn Findings.blame_only(self, liar: Int) -> Bool {
+pub spec fn Findings.blame_only(self, liar: BranchId?) -> Bool {
   (every dispute in @disputes { dispute.involves(liar) })
     and every (branch, _) in @violations { branch == liar }
 }
@@ -43,21 +43,20 @@ pub type Trust {
   }
 
 pub fn Trust.new() -> Trust {
-  claim every liar: Int { result.blames_only(liar) }
+  claim every liar: BranchId? { result.blames_only(liar) }
 
   Trust {}
 }
 
-pub spec fn Trust.blames_only(self, liar: Int) -> Bool {
+pub spec fn Trust.blames_only(self, liar: BranchId?) -> Bool {
   (every dispute in @disputes { dispute.involves(liar) })
     and every branch, _ in @expelled { branch == liar }
 }
 
-// The record fits this liar. If nobody lies, which is -1, one link may be closed from an earlier
-// run.
-pub spec fn Trust.allows(self, liar: Int) -> Bool {
+// The record fits this liar. If nobody lies, one link may be closed from an earlier run.
+pub spec fn Trust.allows(self, liar: BranchId?) -> Bool {
   @blames_only(liar)
-    or (liar == -1 and @expelled.is_empty() and every one in @disputes {
+    or (liar is none and @expelled.is_empty() and every one in @disputes {
       every other in @disputes { one == other }
     })
 }
@@ -94,7 +93,7 @@ pub fn Trust.is_open(self, a: BranchId, b: BranchId) -> Bool {
   }
 
   // Honest branches can always reach each other.
-  claim every liar: Int {
+  claim every liar: BranchId? {
     if @blames_only(liar) and a != liar and b != liar { result }
   }
 
@@ -102,7 +101,7 @@ pub fn Trust.is_open(self, a: BranchId, b: BranchId) -> Bool {
 }
 
 // Until the liar is expelled, only one link can be closed.
-pub proof fn Trust.closes_one_link(self, liar: Int) {
+pub proof fn Trust.closes_one_link(self, liar: BranchId?) {
   require @allows(liar)
 
   claim every a: BranchId {
@@ -112,7 +111,7 @@ pub proof fn Trust.closes_one_link(self, liar: Int) {
   claim every a: BranchId {
     every b: BranchId {
       every c: BranchId {
-        if not @expelled.has(liar) and not @is_open(a, b) and not @is_open(a, c) { b == c }
+        if @expelled.is_empty() and not @is_open(a, b) and not @is_open(a, c) { b == c }
       }
     }
   }
@@ -156,12 +155,12 @@ pub fn Trust.record(edit self, findings: Findings) {
   }
 
   // If every finding involves the liar, no honest branch is expelled or disputes another.
-  claim every liar: Int {
+  claim every liar: BranchId? {
     if (old self).blames_only(liar) and findings.blame_only(liar) { @blames_only(liar) }
   }
 
   // So news of one liar can come only twice.
-  claim every liar: Int {
+  claim every liar: BranchId? {
     if (old self).blames_only(liar)
         and findings.blame_only(liar)
         and findings.are_news_to(old self) {

@@ -7,7 +7,7 @@ pub spec fn are_truthful(
   testimonies: [Testimony],
   trust: Trust,
   chunk_size: Size,
-  liar: Int,
+  liar: BranchId?,
 ) -> Bool {
   count = testimonies.size
   ring.branch_count == count <= Size.max_items()
@@ -63,7 +63,7 @@ pub proof fn spares_the_honest(
   trust: Trust,
   testimonies: [Testimony],
   chunk_size: Size,
-  liar: Int,
+  liar: BranchId?,
 ) {
   require trust.blames_only(liar), are_truthful(ring, testimonies, trust, chunk_size, liar)
   claim judge(ring, trust, testimonies, chunk_size).blame_only(liar)
@@ -87,7 +87,7 @@ pub proof fn no_alarm_is_in_vain(
   testimonies: [Testimony],
   chunk_size: Size,
   alarmed: BranchId,
-  liar: Int,
+  liar: BranchId?,
 ) {
   require testimonies.size == ring.branch_count,
     trust.blames_only(liar),
@@ -159,7 +159,7 @@ pub proof fn finds_news_of_the_liar(
   trust: Trust,
   testimonies: [Testimony],
   chunk_size: Size,
-  liar: Int,
+  liar: BranchId?,
 ) {
   require trust.blames_only(liar), trust.expelled.is_empty(), chunk_size <= Size.max_items()
   require are_truthful(ring, testimonies, trust, chunk_size, liar)

@@ -81,7 +81,7 @@ proof fn after_relay(world: World, next: World, inboxes: [List<Message?>]) {
 }
 
 // This peer holds a hand that came of relaying these parts, and has read it.
-spec fn Branch.has_read(self, dealt: [Part?], liar: Int) -> Bool {
+spec fn Branch.has_read(self, dealt: [Part?], liar: BranchId?) -> Bool {
   @stage is :alarm(sighting)
     and sighting.transcript is :held(hand)
     and exchange.is_relayed(@plan.ring, @trust, @id, hand, dealt, @chunk_size(), liar)
@@ -147,9 +147,9 @@ proof fn relayed_hands_fit(world: World, dealt: [Part?]) {
 }
 
 // `chunk` is an honest source's. Otherwise it matters only for its size.
-spec fn read_well(peer: Branch, other: Branch, chunk: [u8], liar: Int) -> Bool {
+spec fn read_well(peer: Branch, other: Branch, chunk: [u8], liar: BranchId?) -> Bool {
   found = peer.sighted_chunk()
-    else return peer.id != liar and liar != -1 and peer.trust.expelled.is_empty()
+    else return peer.id != liar and liar is not none and peer.trust.expelled.is_empty()
   if liar == peer.plan.ring.source {
     other.sighted_chunk() is none or other.sighted_chunk() == found
   } else {
@@ -157,7 +157,13 @@ spec fn read_well(peer: Branch, other: Branch, chunk: [u8], liar: Int) -> Bool {
   }
 }
 
-proof fn peers_read_well(peer: Branch, other: Branch, dealt: [Part?], chunk: [u8], liar: Int) {
+proof fn peers_read_well(
+  peer: Branch,
+  other: Branch,
+  dealt: [Part?],
+  chunk: [u8],
+  liar: BranchId?,
+) {
   require peer.id != peer.plan.ring.source,
     other.id != peer.plan.ring.source,
     peer.plan == other.plan,
@@ -511,7 +517,7 @@ proof fn two_conclude_alike(
   lead: Branch,
   later_lead: Branch,
   testimonies: [Testimony],
-  liar: Int,
+  liar: BranchId?,
 ) {
   require branch.keeps_up_with(lead, liar), lead.trust.expelled.is_empty()
   require later.id == branch.id, later.plan == later_lead.plan

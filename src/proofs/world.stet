@@ -1,11 +1,12 @@
 // All the branches together, and what's true of them between any two rounds.
 part of branch
 
-// `liar` is -1 if nobody lies and nobody was expelled before. `known` is what earlier runs found.
+// `liar` is none if nobody lies and nobody was expelled before. `known` is what earlier runs found.
 // The liar's own Branch is what it would know if it were honest.
 // That follows the rules too, so it stays in step until it's expelled.
-pub spec data World { ring: Ring, known: Trust, branches: List<Branch>, liar: Int }
-  where ring.branch_count == branches.size <= Size.max_items() and -1 <= liar < branches.size
+pub spec data World { ring: Ring, known: Trust, branches: List<Branch>, liar: BranchId? }
+  where ring.branch_count == branches.size <= Size.max_items(),
+    if liar is some(id) { id < branches.size }
 
 // An honest branch, to compare the others with. It's the source if that's honest.
 pub spec fn World.lead(self) -> Branch {
@@ -14,7 +15,7 @@ pub spec fn World.lead(self) -> Branch {
 
 spec fn World.trust(self) -> Trust { @lead().trust }
 spec fn World.is_in(self, id: BranchId) -> Bool { not @trust().is_expelled(id) }
-spec fn World.is_liar_in(self) -> Bool { @liar != -1 and @trust().expelled.is_empty() }
+spec fn World.is_liar_in(self) -> Bool { @liar is not none and @trust().expelled.is_empty() }
 
 pub spec fn World.is_in_step(self) -> Bool {
   @is_aligned() and match @lead().round() {
@@ -38,13 +39,13 @@ pub spec fn World.is_aligned(self) -> Bool {
 }
 
 // It has kept what was known, and learned more only by inquiries, each of which added a strike.
-spec fn Branch.builds_on(self, known: Trust, liar: Int) -> Bool {
+spec fn Branch.builds_on(self, known: Trust, liar: BranchId?) -> Bool {
   @trust.remembers(known)
     and known.strikes() + @inquiries.size <= @trust.strikes()
-    and if @inquiries.is_empty() { identical(@trust, known) } else { liar != -1 }
+    and if @inquiries.is_empty() { identical(@trust, known) } else { liar is not none }
 }
 
-spec fn Branch.keeps_up_with(self, lead: Branch, liar: Int) -> Bool {
+spec fn Branch.keeps_up_with(self, lead: Branch, liar: BranchId?) -> Bool {
   @plan == lead.plan
     and identical(@trust, lead.trust)
     and @inquiries == lead.inquiries
