@@ -1,6 +1,6 @@
 // The disputes and expulsions that are kept from one run to the next, and their form as text.
 import ./plan { BranchId, CappedBranchCount }
-import ./trust { Dispute, Findings, Grounds, Trust, Violation }
+import ./trust { Dispute, Findings, Grounds, Trust, Violation, why_not_one_liar }
 
 // The rule holds of a ledger that's about to be saved too, so the next run never refuses it.
 pub data Ledger { branch_count: CappedBranchCount, trust: Trust = Trust() }
@@ -36,22 +36,15 @@ pub fn Ledger.resized(self, branch_count: CappedBranchCount) -> Ledger {
   Ledger { ..self, branch_count }
 }
 
-// Says why one liar among these branches couldn't have left these findings.
+// Says why no runs among these branches could have left these findings. They have to be about
+// branches that exist, fit one liar, and expel it for its disputes exactly when it has two or more.
 fn flaw(branch_count: Int, disputes: Set<Dispute>, expelled: Map<BranchId, Grounds>) -> LogLine? {
   if disputes.any(dispute => dispute.high >= branch_count)
       or expelled.any((branch, _) => branch >= branch_count) {
     return "it names a branch that doesn't exist"
   }
 
-  if disputes.keys().first() is some(first)
-      and not (is_in_all(first.low, disputes) or is_in_all(first.high, disputes)) {
-    return "no branch is in every dispute, so one liar couldn't have left it"
-  }
-
-  if expelled.size > 1 { return "it expels more than one branch" }
-  if expelled.any((branch, _) => not is_in_all(branch, disputes)) {
-    return "it expels a branch that isn't in every dispute"
-  }
+  if why_not_one_liar(disputes, expelled) is some(reason) { return reason }
 
   is_for_disputes = expelled.any((_, grounds) => grounds == :too_many_disputes)
   if is_for_disputes == (disputes.size >= 2) { return none }
@@ -60,10 +53,6 @@ fn flaw(branch_count: Int, disputes: Set<Dispute>, expelled: Map<BranchId, Groun
   }
 
   "it has two or more disputes, but expels nobody for disputes"
-}
-
-fn is_in_all(branch: BranchId, disputes: Set<Dispute>) -> Bool {
-  disputes.all(dispute => dispute.involves(branch))
 }
 
 table word_for(grounds: Grounds) -> Str {

@@ -3,7 +3,7 @@ import ./branch { Branch, Inquiry, World }
 import ./impossible { impossible }
 import ./message { Message, Purpose, Round }
 import ./network { Network }
-import ./plan { BranchCount, BranchId, ChunkSize, Plan, Ring }
+import ./plan { BranchId, ChunkSize, Plan, Ring }
 import ./trust { Trust }
 
 pub data Setup {
@@ -12,16 +12,10 @@ pub data Setup {
   chunk_size: ChunkSize,
   liar: BranchId? = none,
   known: Trust = Trust(),  // what earlier runs found
-} where not known.is_expelled(ring.source), has_one_liar_at_most(ring.branch_count, liar, known)
-
-// With no liar in sight, there can still be a dispute from a run in which one of its ends lied.
-fn has_one_liar_at_most(branch_count: BranchCount, liar: BranchId?, known: Trust) -> Bool {
-  id = dishonest(liar, known) else return known.disputes.size <= 1
-  id < branch_count and known.could_blame(id)
 }
-
-// The branch that doesn't count as honest, because it lies now or was expelled before.
-fn dishonest(liar: BranchId?, known: Trust) -> BranchId? { liar else known.expelled.keys().first() }
+  where not known.is_expelled(ring.source),
+    known.could_blame(known.culprit(liar)),
+    if known.culprit(liar) is some(id) { id < ring.branch_count }
 
 spec fn Setup.is_honest(self, id: BranchId) -> Bool { id != @liar and not @known.is_expelled(id) }
 
@@ -179,7 +173,7 @@ spec fn are_in_place(branches: [Branch], setup: Setup) -> Bool {
 spec fn world_of(branches: [Branch], setup: Setup) -> World {
   require are_in_place(branches, setup)
 
-  World { ring: setup.ring, known: setup.known, branches, liar: dishonest(setup.liar, setup.known) }
+  World { ring: setup.ring, known: setup.known, branches, liar: setup.known.culprit(setup.liar) }
 }
 
 // The network has what this branch's rules tell it to send, apart from the liar's messages to

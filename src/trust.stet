@@ -1,5 +1,7 @@
 // The lasting record of who distrusts whom. Each branch keeps its own, and changes it only by
 // findings that all honest branches share.
+part one_liar
+
 import ./plan { BranchId, max_liars }
 
 // Two branches whose stories conflict, so that one of them has to be lying.
@@ -46,26 +48,6 @@ pub fn Trust.new() -> Trust {
   claim every liar: BranchId? { result.blames_only(liar) }
 
   Trust {}
-}
-
-pub spec fn Trust.blames_only(self, liar: BranchId?) -> Bool {
-  (every dispute in @disputes { dispute.involves(liar) })
-    and every branch, _ in @expelled { branch == liar }
-}
-
-// The record fits this liar. If nobody lies, one link may be closed from an earlier run.
-pub spec fn Trust.allows(self, liar: BranchId?) -> Bool {
-  @blames_only(liar)
-    or (liar is none and @expelled.is_empty() and every one in @disputes {
-      every other in @disputes { one == other }
-    })
-}
-
-// Whether this branch could be the one liar behind all that's known.
-pub fn Trust.could_blame(self, liar: BranchId) -> Bool {
-  claim result == @blames_only(liar)
-
-  @disputes.all(dispute => dispute.involves(liar)) and @expelled.all((branch, _) => branch == liar)
 }
 
 // Every dispute and expulsion of the earlier record is still here, on the same grounds.
