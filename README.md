@@ -1,13 +1,21 @@
 # Long broadcasts with disputes
 
-This simulates the branches of a talking book library as they agree on a long recording, a chunk at
-a time, while one of them may lie. One branch is the source, and the others are its peers.
+The branches of a talking book library need identical copies of each master recording, even if one
+branch lies about what it has sent or received. Full agreement on every byte would cost too much. So
+they make a cheap check on each chunk, hold an inquiry only after a mismatch, and remember who
+disputes whom. This program simulates that on one machine. It reports the disputes, the bytes that
+were sent and the contents that were agreed.
+
+## Sending a recording
+One branch is the source, which sends the recording, and the others are its peers. Run these
+commands from the top of the project. They send a short recording among four branches, of which
+branch 2 starts to lie in the second chunk.
 
     stet build
     printf 'It was the best of times.' > tmp/book
     tmp/main tmp/book --chunk-size 6 --liar 2 --from-chunk 1 --out tmp/copy
 
-prints
+The liar is found out and expelled, the agreed recording is saved as tmp/copy, and this is printed:
 
     recording: 25 bytes in 5 chunks
     rounds: 24 of at most 24
@@ -26,7 +34,8 @@ prints
 There can be 4 to 200 branches (`--branches`). By default there are 4, with chunks of 65,536 bytes
 and no liar. Branches and chunks count from 0. `--source` chooses the branch that sends, 0 by
 default. Its peers follow it round the ring (3, 0, 1 for source 2 of four), and that's the order in
-which parts are dealt and victims picked. `--lie` chooses what the `--liar` does:
+which parts are dealt and victims picked. `tmp/main --help` lists all the options, and `--lie`
+chooses what the `--liar` does:
 
 | Lie | What the liar does |
 |-|-|
@@ -47,14 +56,6 @@ which parts are dealt and victims picked. `--lie` chooses what the `--liar` does
 | 141 | the report's reader had gone, as after `\| head`; the ledger and the copy are saved by then |
 
 With 1 or 3, no copy is saved, and a file that's already at `--out` stays as it was.
-
-Each simulated branch keeps its own copy in memory, so 1 GB among 4 branches takes about 5 GB and 6
-seconds. If memory runs out, the program exits with 102 or the system kills it.
-
-An inquiry is costly, because every branch hears and judges every transcript. Its time grows with
-the square of the number of branches, and with the cube once there are hundreds. With a liar among
-200 branches, 25 bytes take 2 seconds and 1 MB takes 30. An inquiry also needs about 80 times the
-chunk's size in memory among 4 branches, and more among more.
 
 ## A series of books
 `--ledger` keeps disputes and expulsions from one run to the next, so a liar can force just two
@@ -153,6 +154,14 @@ changes no file:
 - A lying source with one dispute can spoil every book and stay in, because its closed link uses up
   the check part. Each such run exits with 3, so send from another branch with `--source`.
 
+Each simulated branch keeps its own copy in memory, so 1 GB among 4 branches takes about 5 GB and 6
+seconds. If memory runs out, the program exits with 102 or the system kills it.
+
+An inquiry is costly, because every branch hears and judges every transcript. Its time grows with
+the square of the number of branches, and with the cube once there are hundreds. With a liar among
+200 branches, 25 bytes take 2 seconds and 1 MB takes 30. An inquiry also needs about 80 times the
+chunk's size in memory among 4 branches, and more among more.
+
 ## How it works
 1. **Exchange** (src/exchange.stet, two rounds). The source codes the chunk as one part for each
    peer, of which one is a check part. The peers relay their parts, and check that they fit together.
@@ -168,94 +177,74 @@ A part that's due and doesn't come is a mismatch, even where it could be rebuilt
 can't be read, or is of the wrong kind for its round, counts as silence. So does a dealt part of the
 wrong size, which isn't relayed, and a transcript that isn't valid, which isn't echoed.
 
-src/branch.stet puts these together as the rules of one branch, which know nothing of the simulator.
-src/proofs/ says what's true of all the branches between rounds, and why each round keeps it true.
-
 ## What's proved
-**Of a whole run,** for any recording, chunk size, number of branches and source, any earlier
-findings that the command accepts, and one liar that sends any bytes or none on each of its links in
-each round:
+`stet prove` proves these for every input. There's at most one liar, which may send any bytes or
+none on each of its links in each round.
+
+**A whole run** keeps these promises, with any options and any ledger that the command accepts. They
+are stated in `Outcome.keeps_promises` in src/simulation.stet, and rest on no check at run time.
 - Honest branches end with identical bytes, and the same disputes, expulsions and inquiries.
 - If the source is honest, those bytes are its whole recording. If it lies, they still have the full
   length, unless it's expelled.
-- Every dispute involves the liar, and only the liar is expelled. If nobody lies, the findings stay
-  just as they were.
-- No earlier dispute or expulsion is lost, and its grounds don't change.
+- Every dispute involves the liar, and only the liar is expelled. No earlier finding is lost or
+  changed, and if nobody lies, none is added.
 - There are at most two inquiries, even over a series of runs that each start from the last one's
-  findings. A run has at most one if a dispute was known, and none if a branch was expelled before
-  or nobody lies.
-- The run takes at most four rounds for each chunk, and four more if there's a liar.
-- No run fails the simulator's own checks, or crashes because a branch has no chunk to keep.
+  findings. A run takes at most four rounds for each chunk, and four more if there's a liar.
 
-These are about the loop that the command runs, with its encoded messages and its network. They're
-stated in `Outcome.keeps_promises` in src/simulation.stet, and don't rest on any check at run time.
+**The branches** follow these rules:
+- An honest branch sends nothing on a closed link, and what arrives there makes no difference to it.
+  It sends no part or transcript that holds more than a true one can.
+- A branch is expelled exactly when an inquiry finds it in violation or it has a second dispute. A
+  violation is found only if the branch's own agreed alarm and transcript show it.
+- Once the branches agree that an alarm was raised, the inquiry finds something new.
 
-**Of the command,** which compares the agreed contents with the recording on every run:
-- Apart from `--help`, it exits with 0 only if every honest branch holds the bytes that were read
-  from the recording.
-- Apart from the ledger, it saves nothing but those bytes, and writes to a file in no other way.
-- Any ledger and options that it accepts meet the conditions of the promises above.
-- The ledger that it saves has every finding that it read from the old one, and is the honest
-  branches' record at the end of the run.
-- That ledger has the number of branches that the run was among. That's N with `--resize N`, and
-  otherwise the old ledger's, if there was one.
-- It saves a copy only where it has looked for a ledger and seen none. Recognizing one is only
-  tested.
-- Once the ledger's save has succeeded, it exits with 2 only by the failure that says so. That
-  failure's words, and a save of the ledger that fails at its last step, are only tested.
-
-It's only tested that the ledger and the copy do get saved, that neither overwrites the other or the
-recording, that the report stays out of the recording, and that a ledger's text is read and written
-correctly.
-
-**Of one honest branch,** whatever arrives:
-- It sends nothing on a disputed link or to an expelled branch, and what arrives there makes no
-  difference to it.
-- It sends no part or transcript that holds more bytes or parts than a true one of that chunk can.
-- It never takes back agreed bytes, a dispute, an expulsion or its grounds.
-
-**Of single steps,** with one liar at most:
-- Whatever happens to one part, the parts never decode to a wrong chunk. If it's only missing, they
-  decode to the right one.
-- Honest peers that see no mismatch read the same chunk, even if the source dealt whatever it liked,
-  and even with a closed link.
-- Honest branches decide alike on what each branch said, even with a closed link, and the liar can't
-  change what an honest one said.
-- A witness drops a transcript that came on an open link exactly when it's misshapen: of the wrong
-  kind or size for its sender, or with a part that would have had to cross a closed link.
-- A branch is expelled exactly when an inquiry finds it in violation or it has a second dispute, and
-  the grounds on record are the true ones.
-- An inquiry finds a violation only if the branch's own agreed alarm and transcript show it. That it
-  finds every such violation is only tested.
-- Once the branches agree that one of them raised an alarm, the inquiry finds a new dispute or a new
-  violation. A liar's alarm may be outvoted first, and then nothing comes of it.
-- Resizing a ledger fails exactly when a finding names a branch that would close. Otherwise it has
-  the same findings, and still passes the check that one liar could have left them. That check
-  itself is only tested.
+**The command** treats its files in these ways:
+- Apart from `--help`, it exits with 0 only if every honest branch holds the bytes that it read from
+  the recording. That's because it compares them on every run.
+- Apart from the ledger, it saves nothing but those bytes, and only where it has looked for a ledger
+  and seen none.
+- The ledger that it saves is the honest branches' record, with every finding that it read from the
+  old one. Only `--resize N` changes the number of branches, and then to N.
+- A ledger can be resized exactly when no finding names a branch that would close.
 - A ledger that doesn't end with a newline is never accepted.
-- The network delivers each message once, unchanged and under its sender's name. It counts each
-  message's bytes once, unless a branch sends it to itself.
+- Once the ledger's save has succeeded, it exits with 2 only by the failure that says so.
 
-**Where the proofs stop.** They're about calls that return. They don't rule out running out of
-memory, a crash on a bad index or an overflow, or a `--lie` that crashes or hangs. The prover lists
-one assumption, that four functions which a branch runs in each exchange or inquiry do return. The
-limit on sizes is about what a message holds, and not its encoding or the total that's sent.
+The proofs are about calls that return. They don't rule out running out of memory, a crash on a bad
+index or an overflow, or a `--lie` that crashes or hangs. They assume that four functions which a
+branch runs in each exchange or inquiry do return. `stet prove --list-claims` lists every claim,
+including those about the parity code, the agreement and the network.
 
-## What's tested or checked
-The simulator still checks every run against the spec's promises, and panics if one is broken. The
-tests expect those promises, and so that the run returns, of each lie above, of 4,000 seeded liars,
-of 1,000 series of books and 1,000 more with resizes, of generated and damaged messages, and of every
-combination from a small menu of lies among four branches. Each ledger is also checked before it's
-saved, by the rule that the next run will apply to it.
+## What's only tested
+`stet test --scripts` runs the tests. They try each named lie, thousands of seeded liars and series
+of books, damaged messages, and the command itself on simulated and real files. They show that those
+runs return and keep their promises, which the simulator also checks on every run.
 
-Besides those named above, these are only tested:
-- **The rules:** the order of the peers round the ring; that a missing part is a mismatch; that a
-  message of the wrong kind, or one that can't be read, counts as silence; and that a misshapen part
-  or transcript gives the same run as silence, but for the liar's own bytes.
-- **The ledger:** which ledgers are refused; that the next run accepts a resized one; that it's
-  saved first, and whole despite a kill or a power cut; that runs take turns; and what a waiting
-  run prints.
-- **The command:** reading the recording; what each named lie does; the report, with its totals of
-  bytes sent and its words for each of the grounds; that a good run does exit with 0; that an
-  `--out` with no place is refused before the run; and the rest of the command line, with its
-  defaults, limits and exit codes.
+These things are tested, and not proved:
+- **The rules.** The peers follow the source round the ring, and an inquiry finds every violation. A
+  missing part is a mismatch, and a message that's unreadable, misshapen or of the wrong kind counts
+  as silence.
+- **The ledger.** Its text is read and written correctly, the right ledgers are refused, and the
+  next run accepts a resized one. It's saved first, and is whole despite a kill or a power cut. Runs
+  take turns on it, and one that waits says so.
+- **Other files.** The recording is read correctly, and the ledger and the copy do get saved. Each
+  slip above is refused, which includes recognizing a ledger at `--out`. A late failure has the
+  right words, even if it's the last step of the ledger's own save that fails.
+- **What you see.** Each named lie does what its row says, and the report is right, with its totals
+  of bytes. A good run does exit with 0, and the options have their defaults, limits and exit codes.
+
+## Finding your way in the code
+SPEC.md is the brief, and NOTES.md has the rules that a change has to keep.
+
+| Where | What's there |
+|-|-|
+| src/main.stet | the steps of a run, and what's proved of the command |
+| src/command_line.stet | the options, and which of them go together |
+| src/file_checks.stet, src/ledger_turn.stet | the parts of main that check the files, and take a turn on the ledger |
+| src/ledger.stet, src/report.stet | the text of a ledger, and of the report |
+| src/simulation.stet, src/network.stet | the loop that plays each round, and the links |
+| src/liar.stet, src/mischief.stet | the named lies, and the random one |
+| src/branch.stet | the rules of one branch, which join the three steps above and know nothing of the simulator |
+| src/trust.stet, src/one_liar.stet | the record of findings, and whether one liar could have left it |
+| src/proofs/ | what's true of all the branches between rounds, and why each round keeps it true |
+| src/command/ | the tests of the whole command, by topic; a module's own tests are beside it |
+| test/ | the scripts that try the built program with real sizes, slips with files, and turns |
