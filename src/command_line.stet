@@ -28,8 +28,11 @@ const program = "broadcast"
 // The failure for a command that can't be run as it's given.
 pub fn refusal(message: LogLine) -> cli.Error { cli.invalid(program, message) }
 
-// Fails if the command line is wrong in a way that no file could put right, or asks for the help.
+// Fails if the command line is wrong in a way that no file could put right.
 pub fn read_options() -> Options {
+  // `cli.read` answers --help itself and ends the program, so no failure of this exits with 0.
+  claim never fails cli.Error { reason: :help, .. }
+
   options = cli.read<Options>(program) catch e { fail with_branch_limit(e) }
   options.check_together()
   options

@@ -1,12 +1,12 @@
-// The command, which reads a recording, simulates its broadcast and prints a report. Only this
-// module may use files, so the code that does is in its parts.
+// The command, which reads a recording, simulates its broadcast and prints a report. The limits let
+// only this module use files, so the two files below are parts of it, and not modules of their own.
 part file_checks, ledger_turn
 
 import cli
 import file_details
 import io
-import ./ledger { Ledger }
 import ./command_line { Options, read_options, refusal }
+import ./ledger { Ledger }
 import ./plan { CappedBranchCount }
 import ./report
 import ./simulation { Outcome }
@@ -25,12 +25,9 @@ claim before io.update(_, _, wait, _) { wait < forever }
 claim never uses files except [files.read, io.save, io.update]
 claim never uses io.update except [take_turn]
 
-// A broadcast that has ended.
-data Run {
-  outcome: Outcome,
-  // the ledger's old number of branches, if the run changed it
-  resized_from: CappedBranchCount? = none,
-}
+// A broadcast that has ended. If it changed the ledger's number of branches, `resized_from` is the
+// old one.
+data Run { outcome: Outcome, resized_from: CappedBranchCount? = none }
 
 // The outcome is one that the simulator gave for this recording.
 spec fn is_run_of(master: Frozen<List<u8>>, outcome: Outcome) -> Bool {
@@ -69,7 +66,7 @@ fn write_copy_and_report(options: Options, run: Run) {
   io.with_stdout(print => print(text))
 }
 
-// Returns the exit code of a broadcast that ends. Whatever exits with 2 is a failure.
+// Returns 0, 1 or 3, by how the broadcast ends. Anything else is a failure, which main reports.
 fn carry_out(options: Options) -> u8 {
   // Once the ledger has been saved, any failure says so.
   claim if io.update returned _ {
