@@ -66,8 +66,17 @@ fn write_copy_and_report(options: Options, run: Run) {
   io.with_stdout(print => print(text))
 }
 
+// Every honest branch holds the recording that was read.
+spec fn is_recording_agreed() -> Bool {
+  last read_recording(_) returned recording and any simulation.run(_, _) returned outcome {
+    every branch in outcome.honest { branch.contents == recording }
+  }
+}
+
 // Returns 0, 1 or 3, by how the broadcast ends. Anything else is a failure, which main reports.
 fn carry_out(options: Options) -> u8 {
+  claim if succeeds and result == 0 { is_recording_agreed() }
+
   // Once the ledger has been saved, any failure says so.
   claim if io.update returned _ {
     (succeeds and result != 2) or fails WriteFailure { ledger: :saved, .. }
@@ -90,11 +99,7 @@ fn carry_out(options: Options) -> u8 {
 
 fn main() -> u8 {
   // Apart from --help, exit code 0 means that every honest branch holds the recording.
-  claim if result == 0 {
-    last read_recording(_) returned recording and any simulation.run(_, _) returned outcome {
-      every branch in outcome.honest { branch.contents == recording }
-    }
-  }
+  claim if result == 0 { is_recording_agreed() }
 
   carry_out(read_options()) catch e {
     match e {

@@ -69,6 +69,8 @@ pub proof fn spares_the_honest(
   claim judge(ring, trust, testimonies, chunk_size).blame_only(liar)
 
   accounts = examine_all(ring, trust, testimonies, chunk_size)
+
+  // An honest branch shows no violation, and stands by the parts that it truly had.
   prove every branch, account in accounts {
     if branch != liar {
       account is :stands_by(hand) and every slot, part in hand {
