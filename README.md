@@ -205,7 +205,7 @@ are stated in `Outcome.keeps_promises` in src/simulation.stet, and rest on no ch
   and seen none.
 - The ledger that it saves is the honest branches' record, with every finding that it read from the
   old one. Only `--resize N` changes the number of branches, and then to N.
-- A ledger can be resized exactly when no finding names a branch that would close.
+- The step that resizes a ledger fails exactly when a finding names a branch that would close.
 - A ledger that doesn't end with a newline is never accepted.
 - Once the ledger's save has succeeded, it exits with 2 only by the failure that says so.
 
